@@ -1,0 +1,15 @@
+# Notes
+
+## Open questions about the spec
+- **Motors restart by themselves.** A refrigerator's thermostat starts its motor again later, when everything else is running, and no startup order protects against that. The spec only asks about the startup order, so such a plan passes, with a caution on the screen and the checklist. Should it fail instead?
+- **Which is "the overloaded line" when a cord and its generator are both overloaded?** We take the strict reading, that both are. Optional appliances only get the room that's left with every essential one running, even one that has to be unplugged from its own cord. That keeps room to plug it in somewhere else.
+- **May a surge exceed a rating for a moment?** Only on a generator for which the lead has entered a higher starting rating. A cord has one rating, and surges have to fit in it.
+
+## Rules that must always hold
+1. Each appliance's load counts against every cord and generator above it, and against nothing else.
+2. A startup order passes only if each surge fits on top of everything already running.
+3. If some order would work, I'm offered one that does, and an offer never makes things worse on any cord or generator.
+4. I'm never told to unplug an essential appliance while optional ones on the overloaded line remain. If I unplug what I'm told to, the rest can be started.
+5. A checklist never has me switch things on in an order that fails.
+6. Nothing has more plugs in it than it has outlets.
+7. What I've entered isn't lost: not by replugging, by a crash, or by a second copy of the program.
