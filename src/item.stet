@@ -1,0 +1,38 @@
+// The things that a kitchen arrives with, and the ratings on their labels.
+import unicode
+
+// No portable equipment comes near this. It keeps sums far from overflowing.
+pub const max_watts = 9_999_999
+
+pub type Watts = Int where 0 <= it <= max_watts
+pub type Outlets = Int where it >= 1, "must be at least 1"
+pub type Name = Text where is_name(it), "can't be blank or have control characters"
+
+pub data Item { name: Name, kind: Kind }
+pub type Kind = generator(Generator) | cord(Cord) | appliance(Appliance)
+
+// `surge_rating` is the total that it can deliver for a moment, sold as "starting watts".
+pub data Generator { rating: Watts, surge_rating: Watts, outlets: Outlets }
+  where rating <= surge_rating, "the starting rating can't be below the running one"
+
+pub data Cord { rating: Watts, outlets: Outlets }
+
+// `surge` is the brief extra draw, on top of `running`, when its motor starts.
+pub data Appliance { running: Watts, surge: Watts, is_essential: Bool }
+
+// Names go on printed checklists, so they can't have characters that a printer would obey.
+pub fn is_name(text: Str) -> Bool {
+  not unicode.trim(text).is_empty()
+    and text.chars.all(char => char >= ' ' and not char.is_unsafe_to_print())
+}
+
+pub fn Item.outlets(self) -> Int {
+  match @kind {
+    :generator(generator) => generator.outlets
+    :cord(cord) => cord.outlets
+    :appliance(_) => 0
+  }
+}
+
+expect is_name("Frigo nº 2") and not is_name("") and not is_name(" \u{a0}")
+expect not is_name("a\nb") and not is_name("a\tb") and not is_name("\x1b[2J")

@@ -1,0 +1,44 @@
+// Short ways to write items and plans in tests.
+import ./item { Appliance, Cord, Generator, Item, Outlets, Watts }
+import ./plan { Plan, Row }
+
+pub fn generator(name: Str, rating: Watts, surge_rating: Watts, outlets: Outlets = 4) -> Item {
+  Item { name, kind: :generator(Generator { rating, surge_rating, outlets }) }
+}
+
+pub fn cord(name: Str, rating: Watts, outlets: Outlets = 3) -> Item {
+  Item { name, kind: :cord(Cord { rating, outlets }) }
+}
+
+pub fn essential(name: Str, running: Watts, surge: Watts = 0) -> Item {
+  Item { name, kind: :appliance(Appliance { running, surge, is_essential: true }) }
+}
+
+pub fn optional(name: Str, running: Watts, surge: Watts = 0) -> Item {
+  Item { name, kind: :appliance(Appliance { running, surge, is_essential: false }) }
+}
+
+// Makes a plan from depths and items. The appliances start in the order that they're listed.
+pub fn outline(entries: [(Size, Item)]) -> Plan {
+  Plan.of(List.filled_by(entries.size, at => Row {
+    item: entries[at].1,
+    depth: entries[at].0,
+    turn: at,
+  }))
+}
+
+// The fridge's surge overloads the orange cord, unless the fridge starts before the urn.
+pub fn kitchen() -> Plan {
+  outline([
+    (0, generator("Honda", 3000, 3500)),
+    (1, cord("Orange cord", 1800)),
+    (2, optional("Urn", 1000)),
+    (2, cord("Strip", 1500, outlets: 2)),
+    (3, essential("Fridge", 200, surge: 1200)),
+    (1, essential("Lights", 300)),
+    (0, generator("Yamaha", 2000, 2000, outlets: 1)),
+    (0, cord("Spare cord", 1200)),
+    (1, optional("Radio", 20)),
+    (0, essential("Freezer", 300, surge: 1500)),
+  ])
+}
