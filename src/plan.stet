@@ -82,3 +82,96 @@ pub fn Plan.generator_of(self, at: Size) -> Size? {
   top = try @rows[..at + 1].find_last_where(row => row.depth == 0)
   if @rows[top].item.kind is :generator(_) { top } else { none }
 }
+
+// Returns the rows, in the order of their turns.
+fn turn_order(rows: [Row]) -> List<Size> {
+  List.filled_by(rows.size, at => Size(at)).sorted_by(at => rows[at].turn)
+}
+
+// Gives these rows the last turns, in this order, and keeps the order of the others.
+fn give_last_turns(edit rows: List<Row>, last: [Size]) {
+  moved = Set.of(last)
+  order = turn_order(rows).filter(at => not moved.has(at)) + last
+  for turn, at in order { rows[at].turn = turn }
+}
+
+// Returns a copy of a branch, shifted so that its top is at `depth`.
+fn at_depth(branch: [Row], depth: Size) -> List<Row> {
+  branch.map(row => Row { ..row, depth: row.depth - branch[0].depth + depth })
+}
+
+// Adds an item that isn't plugged in, and returns its row. Generators go before the loose items.
+pub fn Plan.add(edit self, take item: Item) -> Size {
+  first_loose = @rows.find_where(row => row.depth == 0 and row.item.kind is not :generator(_))
+  at = if item.kind is :generator(_) { first_loose else @rows.size } else { @rows.size }
+  var rows = copy @rows
+  rows.insert(at, Row { item, depth: 0, turn: 0 })
+  give_last_turns(edit rows, [at])
+  self = Plan.of(rows)
+  at
+}
+
+pub fn Plan.replace(edit self, at: Size, take item: Item) {
+  var rows = copy @rows
+  rows[at].item = item
+  self = Plan.of(rows)
+}
+
+// Removes one item. What was plugged into it stays in the plan, unplugged.
+pub fn Plan.remove(edit self, at: Size) {
+  end = @branch_end(at)
+  freed = @rows[at + 1..end].map(row => Row { ..row, depth: row.depth - @rows[at].depth - 1 })
+  self = Plan.of(@rows[..at] + @rows[end..] + freed) catch _ {
+    panic("removing keeps a plan valid")
+  }
+}
+
+// Unplugs these items, and moves them to the end of the outline. Each keeps its whole branch.
+pub fn Plan.unplug(edit self, items: [Size]) {
+  var kept = List<Row>(), loose = List<Row>(), at = 0
+  while at < @rows.size {
+    if items.has(at) {
+      loose.append(at_depth(@rows[at..@branch_end(at)], 0))
+      at = @branch_end(at)
+    } else {
+      kept.push(@rows[at])
+      at += 1
+    }
+  }
+
+  self = Plan.of(kept + loose) catch _ { panic("unplugging keeps a plan valid") }
+}
+
+// Whether this item could move to a free outlet of `target`. A cord can't feed itself.
+pub fn Plan.can_plug(self, at: Size, target: Size) -> Bool {
+  @rows[at].item.kind is not :generator(_)
+    and @plug_count(target) < @rows[target].item.outlets()
+    and not at <= target < @branch_end(at)
+    and @parent(at) != target
+}
+
+// Plugs an item and its branch into `target`, and returns its new row. What's new to a generator
+// starts after what was already on it.
+pub fn Plan.plug(edit self, at: Size, target: Size) -> Size {
+  require @can_plug(at, target)
+
+  end = @branch_end(at)
+  var rows = copy @rows
+  if @generator_of(at) != @generator_of(target) {
+    give_last_turns(edit rows, turn_order(@rows).filter(row => at <= row < end))
+  }
+
+  branch = at_depth(rows[at..end], @rows[target].depth + 1)
+  rows.remove_range(at, end)
+  target_end = @branch_end(target)
+  place = if target_end >= end { target_end - branch.size } else { target_end }
+  self = Plan.of(rows[..place] + branch + rows[place..]) catch _ { panic("the outlet was free") }
+  place
+}
+
+// Makes the appliances in these rows start in this order.
+pub fn Plan.set_order(edit self, order: [Size]) {
+  var rows = copy @rows
+  give_last_turns(edit rows, order)
+  self = Plan.of(rows) catch _ { panic("any turns are valid") }
+}

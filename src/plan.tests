@@ -1,4 +1,4 @@
-import ./samples { cord, generator, kitchen, optional, outline }
+import ./samples { cord, essential, generator, kitchen, optional, outline }
 
 test "an item is plugged into the nearest row before it that's less deep" {
   plan = kitchen()
@@ -26,4 +26,94 @@ test "rows that can't be wired up are refused" {
   expect outline([(0, cord("C", 900)), (2, lamp)]) fails :too_deep("Lamp")
   expect outline([(0, cord("C", 900)), (1, generator("G", 9, 9))]) fails :generator_plugged_in("G")
   expect outline([(0, lamp), (0, cord("lamp", 900))]) fails :name_taken("lamp")
+}
+
+fn Plan.sketch(self) -> Text {
+  @rows.map(row => ">".repeat(row.depth) + row.item.name).join(", ")
+}
+
+test "a new generator goes before the loose items, and anything else after them" {
+  var plan = Plan.empty()
+  expect plan.add(optional("Lamp", 60)) == 0
+  expect plan.add(generator("G", 900, 900)) == 0
+  expect plan.add(cord("C", 900)) == 2
+  expect plan.sketch() == "G, Lamp, C"
+}
+
+test "a cord takes its branch with it" {
+  var plan = kitchen()
+  expect plan.plug(3, 6) == 5
+  expect plan.sketch().starts_with("Honda, >Orange cord, >>Urn, >Lights, Yamaha, >Strip, >>Fridge,")
+  plan.unplug([5])
+  expect plan.sketch().ends_with("Yamaha, Spare cord, >Radio, Freezer, Strip, >Fridge")
+}
+
+test "nothing goes into a full item, an appliance or its own branch" {
+  var plan = kitchen()
+  _ = plan.plug(9, 6)
+  expect plan.name(9) == "Radio" and not plan.can_plug(9, 6) and not plan.can_plug(9, 2)
+  expect not plan.can_plug(1, 1) and not plan.can_plug(1, 3) and not plan.can_plug(6, 0)
+}
+
+test "removing a cord leaves what was on it" {
+  var plan = kitchen()
+  plan.remove(1)
+  expect plan.sketch() == "Honda, >Lights, Yamaha, Spare cord, >Radio, Freezer, Urn, Strip, >Fridge"
+}
+
+test "an edit that's refused changes nothing" {
+  var plan = kitchen()
+  expect plan.replace(1, cord("Orange cord", 1800, outlets: 1)) fails :too_few_outlets(_)
+  expect plan.add(essential("FRIDGE", 1)) fails :name_taken(_)
+  expect plan == kitchen()
+}
+
+test "an appliance keeps its turn on the same generator, and goes last on another" {
+  var plan = kitchen()
+  urn = plan.plug(2, 0)
+  expect turn_order(plan.rows)[2] == urn
+  moved = plan.plug(urn, 6)
+  expect turn_order(plan.rows).last() == moved
+}
+
+type Pick = Int where 0 <= it < 10
+type Change = plug(Pick, Pick) | unplug(Pick) | remove(Pick)
+
+// Returns each item's name, and the name of what it's plugged into.
+fn Plan.wiring(self) -> Map<Text, Text?> {
+  var wiring = Map<Text, Text?>()
+  for at, row in @rows {
+    wiring[row.item.name] = @parent(at).map(above => @rows[above].item.name)
+  }
+
+  wiring
+}
+
+test "each edit changes just the plugs that it names, and loses no item" (changes: List<Change>) {
+  var plan = kitchen(), expected = kitchen().wiring()
+  for change in changes {
+    match change {
+      :plug(at, target) => if max(at, target) < plan.rows.size and plan.can_plug(at, target) {
+        name = copy plan.name(at)
+        expected[name] = copy plan.name(target)
+        place = plan.plug(at, target)
+        expect plan.name(place) == name
+      }
+      :unplug(at) => if at < plan.rows.size {
+        expected[plan.name(at)] = none
+        plan.unplug([at])
+      }
+      :remove(at) => if at < plan.rows.size {
+        _ = expected.swap_remove(plan.name(at))
+        for _, edit above in expected {
+          if above == plan.name(at) { above = none }
+        }
+
+        plan.remove(at)
+      }
+    }
+
+    expect plan.wiring() == expected
+    expect plan.rows.all(row => kitchen().rows.any(first => first.item == row.item))
+  }
 }
