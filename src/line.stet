@@ -1,0 +1,58 @@
+// The arithmetic of one cord or generator: what passes through it, and whether that fits.
+import ./item { Watts }
+
+// An appliance, and its row in the plan.
+pub data Load { row: Size, running: Watts, surge: Watts, is_essential: Bool }
+
+// A cord or a generator. It feeds the rows after its own and before `end`.
+pub data Line { row: Size, end: Size, rating: Watts, surge_rating: Watts }
+
+pub fn Line.feeds(self, load: Load) -> Bool { @row < load.row < @end }
+
+// What passes through the line once all of these loads have settled.
+pub spec fn Line.total(self, loads: [Load]) -> Int {
+  loads.sum(load => if @feeds(load) { load.running } else { 0 })
+}
+
+// What passes through the line at the moment when the load at `step` starts.
+pub spec fn Line.starting_total(self, order: [Load], step: Int) -> Int {
+  @total(order[..step]) + order[step].running + order[step].surge
+}
+
+// The rule for a startup order: each surge fits on top of everything that's already running, and
+// so does the whole load afterward.
+pub spec fn Line.is_safe(self, order: [Load]) -> Bool {
+  @total(order) <= @rating and every step in 0..order.size {
+    if @feeds(order[step]) { @starting_total(order, step) <= @surge_rating }
+  }
+}
+
+// `peak` is the most that passes through a line during startup, which is when `peak_load` starts.
+pub data Draw { running: Int, peak: Int, peak_load: Load? }
+
+pub fn Line.draw(self, order: [Load]) -> Draw {
+  claim result.running == @total(order)
+  claim every step in 0..order.size {
+    if @feeds(order[step]) { @starting_total(order, step) <= result.peak }
+  }
+
+  claim result.peak == 0 or any step in 0..order.size {
+    @feeds(order[step]) and @starting_total(order, step) == result.peak
+  }
+
+  var running = 0, peak = 0, peak_load: Load? = none
+  for load in order {
+    if not @feeds(load) { continue }
+    running += load.running
+    if running + load.surge > peak { (peak, peak_load) = (running + load.surge, load) }
+  }
+
+  Draw { running, peak, peak_load }
+}
+
+pub fn Line.carries(self, order: [Load]) -> Bool {
+  claim result == @is_safe(order)
+
+  draw = @draw(order)
+  draw.running <= @rating and draw.peak <= @surge_rating
+}
