@@ -1,0 +1,78 @@
+// Random kitchens, and a slow, plain reading of the spec to judge the program by. The judging calls
+// none of the program's code.
+import ./plan { Plan, Row }
+import ./samples { cord, essential, generator, optional }
+
+// Few and round numbers make ties and exact fits common.
+type Hundreds = Int where 0 <= it <= 8
+type Depth = Int where 1 <= it <= 3
+
+pub type Piece =
+  | cord(depth: Depth, rating: Hundreds)
+  | appliance(depth: Depth, running: Hundreds, surge: Hundreds, is_essential: Bool)
+
+pub data Kitchen { rating: Hundreds, headroom: Hundreds, pieces: Pieces }
+type Pieces = List<Piece> where it.size <= 8
+
+// Makes a plan with one generator, in row 0.
+pub fn Kitchen.plan(self) -> Plan {
+  rating = 1000 + @rating * 200
+  var rows: List<Row> = [
+    Row { item: generator("G", rating, rating + @headroom * 100, 8), depth: 0, turn: 0 },
+  ]
+  var deepest = 1
+  for at, piece in @pieces {
+    (depth, item) = match piece {
+      :cord(wanted, size) => (min(wanted, deepest), cord("C{at}", 500 + size * 200, 8))
+      :appliance(wanted, running, surge, true) =>
+        (min(wanted, deepest), essential("E{at}", running * 100, surge * 100))
+      :appliance(wanted, running, surge, false) =>
+        (min(wanted, deepest), optional("O{at}", running * 100, surge * 100))
+    }
+
+    rows.push(Row { item, depth, turn: at })
+    deepest = if piece is :cord(_, _) { depth + 1 } else { depth }
+  }
+
+  Plan.of(rows)
+}
+
+// Returns the rows of the cords and the generator above this row.
+pub fn rows_above(plan: Plan, at: Size) -> List<Size> {
+  var above = List<Size>(), depth = plan.rows[at].depth
+  for row in reverse 0..at {
+    if plan.rows[row].depth < depth {
+      above.push(row)
+      depth = plan.rows[row].depth
+    }
+  }
+
+  above
+}
+
+// Switches these rows on one by one, and returns the rows of the lines that go past a rating.
+pub fn tripped(plan: Plan, order: [Size]) -> Set<Size> {
+  var flowing = List.filled(plan.rows.size, 0), over = Set<Size>()
+  for at in order {
+    :appliance(appliance) = plan.rows[at].item.kind else panic("only appliances are switched on")
+    for above in rows_above(plan, at) {
+      (steady, brief) = match plan.rows[above].item.kind {
+        :generator(supply) => (supply.rating, supply.surge_rating)
+        :cord(supply) => (supply.rating, supply.rating)
+        :appliance(_) => panic("an appliance has no outlets")
+      }
+
+      flowing[above] += appliance.running
+      if flowing[above] > steady or flowing[above] + appliance.surge > brief { over.add(above) }
+    }
+  }
+
+  over
+}
+
+// Tries every way to start `waiting` after `started`.
+pub fn can_start(plan: Plan, waiting: [Size], started: [Size] = []) -> Bool {
+  if not tripped(plan, started).is_empty() { return false }
+  waiting.is_empty()
+    or waiting.any(next => can_start(plan, waiting.filter(at => at != next), started + [next]))
+}
