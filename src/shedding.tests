@@ -1,0 +1,63 @@
+import ./model { Kitchen, can_start, rows_above }
+import ./plan { Plan }
+import ./samples { cord, essential, generator, kitchen, optional, outline }
+
+fn to_unplug(plan: Plan) -> List<Text> {
+  proposal = propose(Circuit.of(plan, 0))
+  (proposal.optional + proposal.essential).map(load => copy plan.name(load.row))
+}
+
+test "nothing is unplugged if a better order is enough" { expect to_unplug(kitchen()).is_empty() }
+
+test "several optional appliances go before one essential one" {
+  plan = outline([
+    (0, generator("G", 2000, 2000)),
+    (1, essential("Sterilizer", 1800)),
+    (1, optional("Fan", 300)),
+    (1, optional("Radio", 20)),
+    (1, optional("Blender", 400)),
+  ])
+  expect to_unplug(plan) == ["Fan", "Blender"]
+}
+
+test "an essential appliance goes only after every optional one on its cord" {
+  plan = outline([
+    (0, generator("G", 5000, 5000)),
+    (1, cord("Thin", 1000)),
+    (2, essential("Fridge", 200, surge: 1200)),
+    (2, optional("Lamp", 10)),
+    (1, optional("Radio", 20)),
+  ])
+  expect to_unplug(plan) == ["Lamp", "Fridge"]
+}
+
+test "the generator keeps room for an essential appliance that its cord can't carry" {
+  plan = outline([
+    (0, generator("G", 3000, 3000)),
+    (1, cord("Thin", 1000)),
+    (2, essential("Sterilizer", 1500)),
+    (1, optional("Urn", 2000)),
+  ])
+  expect to_unplug(plan) == ["Urn", "Sterilizer"]
+}
+
+test "proposals hold up against trying every order" (random: Kitchen) {
+  plan = random.plan()
+  circuit = Circuit.of(plan, 0)
+  proposal = propose(circuit)
+  with_essential = circuit.order.filter(load => not proposal.optional.has(load))
+  left = with_essential.filter(load => not proposal.essential.has(load))
+  expect can_start(plan, left.map(load => load.row))
+
+  // None of them could have stayed.
+  for cut in proposal.optional {
+    expect not can_start(plan, (with_essential + [cut]).map(load => load.row))
+  }
+
+  for cut in proposal.essential {
+    expect not can_start(plan, (left + [cut]).map(load => load.row))
+    expect rows_above(plan, cut.row).any(line => {
+      left.all(load => load.is_essential or not rows_above(plan, load.row).has(line))
+    })
+  }
+}
