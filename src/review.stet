@@ -1,0 +1,139 @@
+// The verdict on one generator's circuit, and how it's put to the lead.
+import ./circuit { Circuit }
+import ./line { Draw, Line, Load }
+import ./plan { Plan }
+import ./shedding { Proposal }
+import ./startup
+
+// `draws` has one for each of the circuit's lines. `offer` is a better order, if there is one.
+pub data Review { circuit: Circuit, draws: List<Draw>, verdict: Verdict, offer: List<Load>? }
+
+pub type Verdict = passes | wrong_order | overloaded(Proposal)
+
+pub type Tone = good | bad | advice | caution
+pub data Finding { tone: Tone, text: Text }
+
+pub fn Review.of(plan: Plan, generator: Size) -> Review {
+  claim (result.verdict is :passes)
+    == every line in result.circuit.lines { line.is_safe(result.circuit.order) }
+
+  // The order is only blamed if there's one on offer that passes.
+  claim if result.verdict is :wrong_order {
+    result.offer is some(offer) and every line in result.circuit.lines { line.is_safe(offer) }
+  }
+
+  // Unplugging is only proposed if the best order fails.
+  claim if result.verdict is :overloaded(_) {
+    any line in result.circuit.lines { not line.is_safe(startup.best_order(result.circuit.order)) }
+  }
+
+  circuit = Circuit.of(plan, generator)
+  verdict: Verdict = if circuit.passes() {
+    :passes
+  } else if Circuit { ..circuit, order: startup.best_order(circuit.order) }.passes() {
+    :wrong_order
+  } else {
+    :overloaded(shedding.propose(circuit))
+  }
+
+  draws = circuit.lines.map(line => line.draw(circuit.order))
+  offer = startup.better_order(circuit)
+  Review { circuit, draws, verdict, offer }
+}
+
+// Reviews each generator, from the top of the outline down.
+pub fn all(plan: Plan) -> List<Review> {
+  var reviews = List<Review>()
+  for at, row in plan.rows {
+    if row.item.kind is :generator(_) { reviews.push(Review.of(plan, at)) }
+  }
+
+  reviews
+}
+
+pub fn Review.generator(self) -> Size { @circuit.lines[0].row }
+
+// Unplugs what's proposed, if anything is, and puts the rest in the best order.
+pub fn Review.apply(self, edit plan: Plan) {
+  plan.set_order(startup.best_order(@circuit.order).map(load => load.row))
+  if @verdict is :overloaded(proposal) {
+    plan.unplug((proposal.optional + proposal.essential).map(load => load.row))
+  }
+}
+
+pub fn watts(amount: Int) -> Text { "{amount.with_commas()} W" }
+
+fn names(plan: Plan, loads: [Load]) -> Text {
+  loads.map(load => copy plan.name(load.row)).join(", ")
+}
+
+// What to do comes first, since a small screen may cut off the rest.
+pub fn Review.findings(self, plan: Plan) -> List<Finding> {
+  var findings = List<Finding>()
+  match @verdict {
+    :passes => {
+      findings.push(Finding { tone: :good, text: "Every surge fits in this order." })
+      if @offer is some(offer) {
+        findings.push(Finding { tone: :advice, text: @gain(plan, offer) })
+      }
+    }
+    :wrong_order => {
+      offer = @offer else panic("a wrong order comes with an offer")
+      findings.push(Finding { tone: :advice, text: "This order passes: {names(plan, offer)}." })
+    }
+    :overloaded(proposal) => findings.push(Finding { tone: :advice, text: cuts(plan, proposal) })
+  }
+
+  for at, line in @circuit.lines {
+    if overload(plan, line, @draws[at]) is some(text) {
+      findings.push(Finding { tone: :bad, text })
+    }
+
+    if @verdict is :passes and @restart_risk(plan, line, @draws[at]) is some(text) {
+      findings.push(Finding { tone: :caution, text })
+    }
+  }
+
+  findings
+}
+
+fn cuts(plan: Plan, proposal: Proposal) -> Text {
+  var text = "No order is enough."
+  if not proposal.optional.is_empty() { text.add(" Unplug {names(plan, proposal.optional)}.") }
+  if not proposal.essential.is_empty() {
+    text.add(" The essentials alone are too much, so unplug {names(plan, proposal.essential)}")
+    text.add(" and find another outlet.")
+  }
+
+  text
+}
+
+fn overload(plan: Plan, line: Line, draw: Draw) -> Text? {
+  name = plan.name(line.row)
+  if draw.running > line.rating {
+    return "{name} carries {watts(draw.running)}, and is rated for {watts(line.rating)}."
+  }
+
+  if draw.peak <= line.surge_rating { return none }
+  motor = draw.peak_load else panic("a peak above 0 has a load")
+  "{name} reaches {watts(draw.peak)} as {plan.name(motor.row)} starts, "
+    + "and is rated for {watts(line.surge_rating)}."
+}
+
+// Describes the line that the offer helps most.
+fn Review.gain(self, plan: Plan, offer: [Load]) -> Text {
+  order = @circuit.order
+  line = @circuit.lines.max_by(each_line => each_line.draw(order).peak - each_line.draw(offer).peak)
+    else panic("a circuit has its generator")
+  "A better order lowers the peak on {plan.name(line.row)} "
+    + "from {watts(line.draw(order).peak)} to {watts(line.draw(offer).peak)}."
+}
+
+// A thermostat starts its motor again later, on top of everything, whatever the order was.
+fn Review.restart_risk(self, plan: Plan, line: Line, draw: Draw) -> Text? {
+  motor = try @circuit.order.filter(load => line.feeds(load)).max_by(load => load.surge)
+  peak = draw.running + motor.surge
+  if peak <= line.surge_rating { return none }
+  "If {plan.name(motor.row)} restarts with everything on, {plan.name(line.row)} reaches "
+    + "{watts(peak)}, and is rated for {watts(line.surge_rating)}."
+}

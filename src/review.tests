@@ -1,0 +1,55 @@
+import ./model { Kitchen, tripped }
+import ./samples { cord, essential, generator, kitchen, optional, outline }
+
+fn said(plan: Plan) -> List<Text> {
+  Review.of(plan, 0).findings(plan).map(finding => finding.text)
+}
+
+test "a wrong order comes with the right one, and then with a caution about restarts" {
+  var plan = kitchen()
+  expect said(plan) == [
+    "This order passes: Fridge, Urn, Lights.",
+    "Orange cord reaches 2,400 W as Fridge starts, and is rated for 1,800 W.",
+  ]
+  Review.of(plan, 0).apply(edit plan)
+  expect said(plan) == [
+    "Every surge fits in this order.",
+    "If Fridge restarts with everything on, Orange cord reaches 2,400 W, and is rated for 1,800 W.",
+  ]
+}
+
+test "an order that passes is still offered more headroom" {
+  plan = outline([
+    (0, generator("G", 5000, 5000)),
+    (1, optional("Urn", 1000)),
+    (1, essential("Fridge", 200, surge: 1200)),
+  ])
+  expect said(plan)[1] == "A better order lowers the peak on G from 2,400 W to 1,400 W."
+}
+
+test "an overload names what to unplug, and the line" {
+  plan = outline([
+    (0, generator("G", 5000, 5000)),
+    (1, cord("Thin", 1000)),
+    (2, essential("Sterilizer", 1500)),
+    (2, optional("Lamp", 10)),
+  ])
+  expect said(plan) == [
+    "No order is enough. Unplug Lamp. "
+      + "The essentials alone are too much, so unplug Sterilizer and find another outlet.",
+    "Thin carries 1,510 W, and is rated for 1,000 W.",
+  ]
+}
+
+test "following the advice always gives a plan that trips nothing" (random: Kitchen) {
+  var plan = random.plan()
+  before = Review.of(plan, 0)
+  expect before.findings(plan).any(finding => finding.tone is :bad)
+    == (before.verdict is not :passes)
+
+  before.apply(edit plan)
+  after = Review.of(plan, 0)
+  expect after.verdict is :passes and after.offer is none
+  expect tripped(plan, after.circuit.order.map(load => load.row)).is_empty()
+  expect plan.rows.size == random.plan().rows.size
+}
