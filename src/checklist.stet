@@ -1,0 +1,117 @@
+// The pages that the crew works from, as plain text. Each generator has its own.
+import unicode
+import extra/tui
+import ./line { Load }
+import ./plan { Plan }
+import ./review { Review, watts }
+
+const page_columns = 76
+
+// A form feed makes a printer start a new sheet.
+pub fn document(plan: Plan) -> Text { pages(plan, review.all(plan)).join("\x0c") }
+
+// Returns a page for each generator, and then one for what has no power, if anything hasn't.
+pub fn pages(plan: Plan, reviews: [Review]) -> List<Text> {
+  var pages = reviews.map(reviewed => page(plan, reviewed))
+  if loose_page(plan) is some(text) { pages.push(text) }
+  pages
+}
+
+// Returns the order that the crew may follow, which is none unless it passes.
+fn approved_order(reviewed: Review) -> List<Load>? {
+  claim if result is some(order) {
+    order == reviewed.circuit.order and every line in reviewed.circuit.lines { line.is_safe(order) }
+  }
+
+  if reviewed.circuit.passes() { reviewed.circuit.order } else { none }
+}
+
+fn page(plan: Plan, reviewed: Review) -> Text {
+  var text = heading("Checklist for {plan.name(reviewed.generator())}")
+  findings = reviewed.findings(plan)
+  if approved_order(reviewed) is some(order) {
+    text.add(wiring_steps(plan, reviewed.generator()))
+    text.add(startup_steps(plan, order))
+    for finding in findings {
+      if finding.tone is :caution { text.add("\n" + paragraph("Caution: ", finding.text)) }
+    }
+  } else {
+    text.add("DO NOT START. Change the plan, and print this again.\n\n")
+    for finding in findings { text.add(paragraph("  - ", finding.text)) }
+  }
+
+  text + "\n" + load_table(plan, reviewed)
+}
+
+fn wiring_steps(plan: Plan, generator: Size) -> Text {
+  var text = "Before starting\n"
+  text.add(
+    tick_box(
+      "Switch every appliance off. If one has no switch, leave it unplugged until its turn below."
+    )
+  )
+  for at in generator + 1..plan.branch_end(generator) {
+    parent = plan.parent(at) else panic("it's below a generator")
+    text.add(tick_box("Plug {plan.name(at)} into {plan.name(parent)}."))
+  }
+
+  text + tick_box("Start {plan.name(generator)}, and let it settle.")
+}
+
+fn startup_steps(plan: Plan, order: [Load]) -> Text {
+  if order.is_empty() { return "\nThere's nothing to switch on.\n" }
+  var text = "\nSwitch on in this order, and let each one settle before the next\n"
+  for step, load in order {
+    surge = if load.surge > 0 { " + {watts(load.surge)} surge" } else { "" }
+    essential = if load.is_essential { ", essential" } else { "" }
+    text.add(
+      tick_box("{step + 1}. {plan.name(load.row)} ({watts(load.running)}{surge}{essential})")
+    )
+  }
+
+  text
+}
+
+fn load_table(plan: Plan, reviewed: Review) -> Text {
+  var rows: List<List<Text>> = [["Load on", "Running", "Rated", "Startup peak", "Rated"]]
+  for at, line in reviewed.circuit.lines {
+    draw = reviewed.draws[at]
+    rows.push([
+      plan.name(line.row),
+      watts(draw.running),
+      watts(line.rating),
+      watts(draw.peak),
+      watts(line.surge_rating),
+    ])
+  }
+
+  unicode.format_table(rows, [:left, :right, :right, :right, :right])
+}
+
+fn loose_page(plan: Plan) -> Text? {
+  var text = ""
+  for at, row in plan.rows {
+    if row.item.kind is :appliance(appliance) and plan.generator_of(at) is none {
+      essential = if appliance.is_essential { " (ESSENTIAL)" } else { "" }
+      text.add(paragraph("  - ", "{row.item.name}{essential}"))
+    }
+  }
+
+  if text.is_empty() { none } else { heading("Appliances with no power") + text }
+}
+
+fn heading(title: Str) -> Text { "{title}\n{"=".repeat(unicode.display_width(title))}\n\n" }
+
+fn tick_box(step: Str) -> Text { paragraph("  [ ] ", step) }
+
+// Wraps the text to the page, with its later lines indented past the marker.
+fn paragraph(marker: Str, text: Str) -> Text {
+  var wrapped = ""
+  for at, runs in tui.wrap([tui.Run { text }], page_columns - marker.size) {
+    wrapped.add(if at == 0 { copy marker } else { " ".repeat(marker.size) })
+    wrapped.add(runs.map(run => run.text).join("").trim_end())
+    wrapped.add("\n")
+  }
+
+  wrapped
+}
