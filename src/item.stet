@@ -1,4 +1,5 @@
 // The things that a kitchen arrives with, and the ratings on their labels.
+import json { Json }
 import unicode
 
 // No portable equipment comes near this. It keeps sums far from overflowing.
@@ -10,6 +11,8 @@ pub type Name = Text where is_name(it), "can't be blank or have control characte
 
 pub data Item { name: Name, kind: Kind }
 pub type Kind = generator(Generator) | cord(Cord) | appliance(Appliance)
+
+pub Kind is Json { tag = :member("type") }
 
 // `surge_rating` is the total that it can deliver for a moment, sold as "starting watts".
 pub data Generator { rating: Watts, surge_rating: Watts, outlets: Outlets }

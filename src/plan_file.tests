@@ -1,0 +1,77 @@
+import sim
+import system { FakeDisk, FakeLog }
+import tasks
+import ./model { Kitchen }
+import ./samples { kitchen, optional }
+
+with Fs, Disk, FileInfo, FileControl = FakeDisk.new(), Log = FakeLog.new()
+
+fn on_disk() -> Plan? { PlanFile.read("plan.json")?.plan }
+
+fn kitchen_with(name: Str) -> Plan {
+  var plan = kitchen()
+  _ = plan.add(optional(name, 60))
+  plan
+}
+
+test "a plan reads back as it was" (random: Kitchen) {
+  expect decode(encode(random.plan()).bytes) == random.plan()
+}
+
+test "a file with impossible numbers or wiring is refused" {
+  (good, bad) = each(
+    (`"running": 1000`, `"running": -1`),
+    (`"running": 1000`, `"running": 10000000`),
+    (`"surge_rating": 3500`, `"surge_rating": 2999`),
+    (`"outlets": 2`, `"outlets": 0`),
+    (`"outlets": 4`, `"outlets": 1`),
+    (`"depth": 3`, `"depth": 9`),
+    (`"Radio"`, `"urn"`),
+    (`"Radio"`, `"\u001b[2J"`),
+    (`"turn": 0`, `"turn": 0, "color": 1`),
+  )
+  expect encode(kitchen()).contains(good)
+  expect decode(encode(kitchen()).replace(good, bad).bytes) fails Failure { .. }
+}
+
+test "of two copies that save at once, one is told, and the other's work stays" {
+  Fs.files["plan.json"] = encode(kitchen()).into_bytes()
+  opened = PlanFile.read("plan.json") else panic("it's there")
+  names = ["Fan", "Lamp"]
+  were_saved = tasks.map(names, name => {
+    var file = copy opened
+    file.save("plan.json", kitchen_with(name)) catch _ { return false }
+    true
+  })
+
+  expect were_saved.count(was_saved => was_saved) == 1
+  expect on_disk() == kitchen_with(if were_saved[0] { "Fan" } else { "Lamp" })
+}
+
+test "a save that fails leaves a whole plan, and doesn't block the next save" {
+  var file = PlanFile.empty()
+  before = each(Plan.empty(), kitchen())
+  file.save("plan.json", before)
+  simulate(() => {
+    file.save("plan.json", kitchen_with("Fan")) catch _ {}
+  })
+
+  expect (on_disk() else Plan.empty()) == before or on_disk() == kitchen_with("Fan")
+
+  // The lead undoes the change.
+  file.save("plan.json", before)
+  expect (on_disk() else Plan.empty()) == before
+}
+
+test "a crash while saving leaves the old plan or the new one" {
+  Fs.files["plan.json"] = encode(kitchen()).into_bytes()
+  simulate(() => sim.with_crashes(() => {
+    {
+      var file = PlanFile.read("plan.json") else panic("the file has gone")
+      file.save("plan.json", kitchen_with("Fan"))
+    } catch _ {}
+  }))
+
+  Disk.restart(Sim.below(9))
+  expect on_disk() == kitchen() or on_disk() == kitchen_with("Fan")
+}
