@@ -90,11 +90,9 @@ fn load_table(plan: Plan, reviewed: Review) -> Text {
 
 fn loose_page(plan: Plan) -> Text? {
   var text = ""
-  for at, row in plan.rows {
-    if row.item.kind is :appliance(appliance) and plan.generator_of(at) is none {
-      essential = if appliance.is_essential { " (ESSENTIAL)" } else { "" }
-      text.add(paragraph("  - ", "{row.item.name}{essential}"))
-    }
+  for at in plan.unpowered_appliances() {
+    essential = if plan.rows[at].item.is_essential() { " (ESSENTIAL)" } else { "" }
+    text.add(paragraph("  - ", "{plan.name(at)}{essential}"))
   }
 
   if text.is_empty() { none } else { heading("Appliances with no power") + text }

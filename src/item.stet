@@ -29,6 +29,8 @@ pub fn is_name(text: Str) -> Bool {
     and text.chars.all(char => char >= ' ' and not char.is_unsafe_to_print())
 }
 
+pub fn Item.is_essential(self) -> Bool { @kind is :appliance(appliance) and appliance.is_essential }
+
 pub fn Item.outlets(self) -> Int {
   match @kind {
     :generator(generator) => generator.outlets

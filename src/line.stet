@@ -53,6 +53,9 @@ pub fn Line.draw(self, order: [Load]) -> Draw {
 pub fn Line.carries(self, order: [Load]) -> Bool {
   claim result == @is_safe(order)
 
-  draw = @draw(order)
-  draw.running <= @rating and draw.peak <= @surge_rating
+  not @is_exceeded_by(@draw(order))
+}
+
+pub fn Line.is_exceeded_by(self, draw: Draw) -> Bool {
+  draw.running > @rating or draw.peak > @surge_rating
 }

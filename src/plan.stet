@@ -83,6 +83,17 @@ pub fn Plan.generator_of(self, at: Size) -> Size? {
   if @rows[top].item.kind is :generator(_) { top } else { none }
 }
 
+// Returns the rows of the appliances that no generator reaches.
+pub fn Plan.unpowered_appliances(self) -> List<Size> {
+  var found = List<Size>(), has_power = false
+  for at, row in @rows {
+    if row.depth == 0 { has_power = row.item.kind is :generator(_) }
+    if not has_power and row.item.kind is :appliance(_) { found.push(at) }
+  }
+
+  found
+}
+
 // Returns the rows, in the order of their turns.
 fn turn_order(rows: [Row]) -> List<Size> {
   List.filled_by(rows.size, at => Size(at)).sorted_by(at => rows[at].turn)

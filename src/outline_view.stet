@@ -1,0 +1,110 @@
+// The outline of what's plugged into what, with the load on each cord and generator.
+import extra/term_ui as ui
+import extra/tui { Style }
+import ./app { App }
+import ./line { Draw, Line }
+import ./plan { Plan }
+import ./review { Review, watts }
+import ./widgets { muted, tone_style }
+
+const bar_cells = 8
+
+const columns = [
+  ui.TableColumn { title: "Item" },
+  ui.TableColumn { title: "Outlets", width: :fit, align: :right },
+  ui.TableColumn { title: "Running", width: :fit, align: :right },
+  ui.TableColumn { title: "Startup peak", width: :fit, align: :right },
+  ui.TableColumn { title: "Load", width: :fixed(bar_cells) },
+]
+
+pub fn show(edit app: App) {
+  app.selected = ui.table_list(
+    "outline",
+    columns,
+    app.plan.rows.size,
+    app.selected,
+    (at, column) => { cell(app, at, column) },
+  )
+}
+
+fn cell(app: App, at: Size, column: Size) {
+  item = app.plan.rows[at].item
+  reviewed = app.review_at(at)
+  style = Style { bold: item.kind is :generator(_), dim: reviewed is none }
+  if column == 0 {
+    return ui.label(branch_lines(app.plan.value, at) + widgets.title(item), style: style)
+  }
+
+  if column == 1 {
+    used = if item.outlets() > 0 { "{app.plan.plug_count(at)}/{item.outlets()}" } else { "" }
+    return ui.label(used, style: style, align: :right)
+  }
+
+  if column == 4 and reviewed is none { return ui.label("no power", style: muted) }
+  match item.kind {
+    :appliance(appliance) => {
+      surge = if appliance.surge > 0 { "+{watts(appliance.surge)}" } else { "" }
+      text = match column {
+        2 => watts(appliance.running)
+        3 => surge
+        else => ""
+      }
+
+      ui.label(text, style: style, align: :right)
+    }
+    :cord(cord) if reviewed is none => ui.label(share(0, cord.rating), style: style, align: :right)
+    :cord(_) | :generator(_) => line_cell(reviewed else panic("it has power"), at, column)
+  }
+}
+
+fn line_cell(reviewed: Review, at: Size, column: Size) {
+  index =
+    reviewed.circuit.lines.find_where(line => line.row == at) else panic("it's in its circuit")
+  line = reviewed.circuit.lines[index]
+  draw = reviewed.draws[index]
+  match column {
+    2 => share_label(draw.running, line.rating)
+    3 => share_label(draw.peak, line.surge_rating)
+    _ if line.is_exceeded_by(draw) => ui.label("✗ OVER", style: tone_style(:bad))
+    else => ui.label(bar(line, draw), style: tone_style(:good))
+  }
+}
+
+fn share(load: Int, rating: Int) -> Text { "{load.with_commas()}/{watts(rating)}" }
+
+fn share_label(load: Int, rating: Int) {
+  style = if load > rating { tone_style(:bad) } else { Style {} }
+  ui.label(share(load, rating), style: style, align: :right)
+}
+
+// The running load is solid and the peak is shaded, each as a share of its own rating.
+fn bar(line: Line, draw: Draw) -> Text {
+  solid = filled_cells(draw.running, line.rating)
+  filled = max(solid, filled_cells(draw.peak, line.surge_rating))
+  "█".repeat(solid) + "▒".repeat(filled - solid) + "·".repeat(bar_cells - filled)
+}
+
+fn filled_cells(load: Int, rating: Int) -> Size {
+  require 0 <= load <= rating
+
+  if load == 0 { 0 } else { (load * bar_cells).ceil_div(rating) }
+}
+
+// Returns the lines that join this row to the rows above it.
+fn branch_lines(plan: Plan, at: Size) -> Text {
+  var lines = "", row = at
+  while plan.parent(row) is some(parent) {
+    is_last = plan.branch_end(row) == plan.branch_end(parent)
+    lines.insert(0, branch_piece(row == at, is_last))
+    row = parent
+  }
+
+  lines
+}
+
+table branch_piece(is_own_level: Bool, is_last: Bool) -> Str {
+  true  | false => "├ "
+  true  | true  => "└ "
+  false | false => "│ "
+  false | true  => "  "
+}
