@@ -1,0 +1,59 @@
+import ./model { Kitchen }
+import ./samples { cord, generator, optional }
+
+fn draw_of(typed: Str) -> Item {
+  Form { subject: :appliance, name: " Fan ", running: typed }.item()
+}
+
+test "watts can be typed as they are on a label" {
+  expect draw_of(each("1800", " 1,800 W", "1800w", "15A 120V", "7.5 a 240 v"))
+    == optional("Fan", 1800)
+  expect draw_of("9999999") == optional("Fan", max_watts)
+}
+
+test "anything that could be misread is refused" {
+  typed = each(
+    "",
+    "-5",
+    "1.5",
+    "1,5",
+    "1,80",
+    "1.8kW",
+    "15A",
+    "-1A 120V",
+    "1,5A 230V",
+    "1 800",
+    "a",
+    "10000000",
+    "99999999999999999999",
+    "9999999999A 9999999999V",
+  )
+  expect draw_of(typed) fails Mistake { field: :running, .. }
+}
+
+test "a draw is rounded up, and a rating down" {
+  expect draw_of("1.3A 115V") == optional("Fan", 150)
+  expect Form { subject: :cord, name: "C", running: "1.3A 115V", outlets: "3" }.item()
+    == cord("C", 149)
+}
+
+test "a generator with no starting rating gets no extra for surges" {
+  form = Form { subject: :generator, name: "G", running: "2000", outlets: "4" }
+  expect form.item() == generator("G", 2000, 2000)
+  expect Form { ..form, surge: "1999" }.item() fails Mistake { field: :surge, .. }
+  expect Form { ..form, outlets: each("", "0", "-1") }.item() fails Mistake { field: :outlets, .. }
+  expect Form { ..form, name: " " }.item() fails Mistake { field: :name, .. }
+}
+
+test "opening an item and saving it changes nothing" (random: Kitchen) {
+  for at, row in random.plan().rows { expect Form.of(row.item, at).item() == row.item }
+}
+
+test "whatever is typed is either read or explained" (form: Form) {
+  item = form.item() catch mistake {
+    expect not mistake.message.is_empty()
+    return
+  }
+
+  expect Form.of(item, 0).item() == item
+}
