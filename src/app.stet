@@ -1,6 +1,12 @@
 // The state of the interface, and what the lead can do to it. It knows nothing about keys or files.
-import ./plan { Plan }
+import ./form { Field, Form, Mistake }
+import ./plan { Plan, Problem }
 import ./review { Review }
+
+pub type Dialog = closed | form(Form)
+
+// What undo goes back to.
+data Version { plan: Frozen<Plan>, selected: Size }
 
 // The state is copied for every key, so its large parts are Frozen.
 pub type App {
@@ -8,6 +14,8 @@ pub type App {
   pub readonly reviews: Frozen<List<Review>>,
   // A row of the plan, or 0 if it's empty.
   pub selected: Size = 0,
+  pub dialog: Dialog = :closed,
+  earlier: List<Version> = [],
 }
 
 pub fn App.new(take plan: Plan) -> App {
@@ -20,4 +28,54 @@ pub fn App.has_items(self) -> Bool { not @plan.rows.is_empty() }
 pub fn App.review_at(self, at: Size) -> read Review? {
   generator = try @plan.generator_of(at)
   @reviews.value.first_where(reviewed => reviewed.generator() == generator)
+}
+
+// Every change to the plan comes through here, so the reviews on the screen are never stale.
+fn App.show_version(edit self, take version: Version) {
+  @reviews = Frozen.of(review.all(version.plan.value))
+  @plan = version.plan
+  @selected = version.selected
+}
+
+// Makes a change that can be undone. `change` returns the row to select afterward.
+fn App.change_plan<E>(edit self, change: fn(edit Plan) -> Size fails E) {
+  var plan = copy @plan.value
+  selected = change(edit plan)
+  if plan == @plan.value { return }
+  @earlier.push(Version { plan: @plan, selected: @selected })
+  @show_version(Version { plan: Frozen.of(plan), selected })
+}
+
+pub fn App.can_undo(self) -> Bool { not @earlier.is_empty() }
+
+pub fn App.undo(edit self) {
+  if @earlier.pop() is some(version) { @show_version(version) }
+}
+
+pub fn App.open_selected(edit self) {
+  @dialog = :form(Form.of(@plan.rows[@selected].item, @selected))
+}
+
+// Saves the item and closes its form. If it's refused, returns the field to correct.
+pub fn App.submit_form(edit self) -> Field? {
+  :form(form) = copy @dialog else panic("a form is open")
+  @change_plan((edit plan) => {
+    at = form.row else return plan.add(form.item())
+    plan.replace(at, form.item())
+    at
+  }) catch e {
+    mistake = match e {
+      Mistake(typed) => typed
+      Problem(problem) => Mistake {
+        field: if problem is :too_few_outlets(_) { :outlets } else { :name },
+        message: problem.message(),
+      }
+    }
+
+    @dialog = :form(Form { ..form, complaint: mistake.message })
+    return mistake.field
+  }
+
+  @dialog = :closed
+  none
 }

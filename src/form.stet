@@ -14,6 +14,8 @@ pub data Form {
   surge: Text = "",
   outlets: Text = "",
   is_essential: Bool = false,
+  // Why it was last refused.
+  complaint: Text = "",
 }
 
 pub data Mistake { field: Field, message: Text }
@@ -49,6 +51,15 @@ pub fn Form.of(item: Item, row: Size) -> Form {
       surge: if appliance.surge > 0 { "{appliance.surge}" } else { "" },
       is_essential: appliance.is_essential,
     }
+  }
+}
+
+pub fn Form.typed(self, field: Field) -> edit Text {
+  match field {
+    :name => @name
+    :running => @running
+    :surge => @surge
+    :outlets => @outlets
   }
 }
 

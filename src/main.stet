@@ -11,6 +11,7 @@ import ./app { App }
 import ./checklist
 import ./plan_file { Failure, PlanFile }
 import ./view
+import ./widgets
 
 // Plans a field kitchen's generators, cords and appliances, and the order to switch them on in.
 data Options {
@@ -23,6 +24,23 @@ Options is cli.Cli { file as "FILE" }
 // How long the program has to finish after a signal such as SIGTERM.
 const time_to_stop = 5s
 
+const save_retry_interval = 3s
+
+// `save_failure` says why the latest save failed, if it did.
+type State { app: App, file: PlanFile, save_failure: Text? = none }
+
+// Saves each change at once. After a failure the work goes on, and a timer tries again.
+fn autosave(path: Path, edit state: State) {
+  if state.save_failure is none or ui.every("save", save_retry_interval) {
+    state.save_failure = none
+    state.file.save(path, state.app.plan.value) catch e { state.save_failure = e.message }
+  }
+
+  if state.save_failure is some(reason) {
+    ui.text("NOT SAVED: {reason}", style: widgets.tone_style(:bad))
+  }
+}
+
 fn print_checklists(path: Path) -> u8 {
   file = PlanFile.read(path) else fail Failure { message: "there's no plan at {path.display()}" }
   io.write_stdout(checklist.document(file.plan)) catch e {
@@ -34,10 +52,11 @@ fn print_checklists(path: Path) -> u8 {
 
 fn edit_on_screen(path: Path) -> u8 {
   file = PlanFile.read(path) else PlanFile.empty()
-  var app = App.new(file.plan)
+  var state = State { app: App.new(file.plan), file }
   (ending, received) = terminal.full_screen(time_to_stop, screen => with ScreenIo = screen.io() {
-    ui.run(edit app, (edit draft, edit provider) => with ui.View = edit provider {
-      view.show(edit draft)
+    ui.run(edit state, (edit draft, edit provider) => with ui.View = edit provider {
+      view.show(edit draft.app)
+      autosave(path, edit draft)
     })
   }) catch e {
     fail Failure { message: "can't use the terminal: {e}" }
@@ -45,6 +64,12 @@ fn edit_on_screen(path: Path) -> u8 {
 
   // If a signal stopped the program, it exits by that signal once main has returned.
   if received is some(signal) { Signals.exit_with_signal(signal) }
+
+  state.file.save(path, state.app.plan.value) catch e {
+    Console.print(plan_file.encode(state.app.plan.value))
+    fail Failure { message: "can't save the plan, so it's printed above: {e.message}" }
+  }
+
   match ending {
     :quit => 0
     :interrupted => 130  // as a shell reports Ctrl-C

@@ -1,6 +1,7 @@
 // These tests run the real main on a fake terminal. Time is simulated, so waiting takes no time.
 import sockets { FakeSignals }
 import system { FakeDisk, FakeEnv, FakeLog, FakeStdin, FakeStdout }
+import tasks
 import unix { FakeTerminal }
 import ./samples { kitchen }
 
@@ -53,4 +54,34 @@ test "a file that isn't a plan is left alone" {
   Fs.files["power-plan.json"] = copy "shopping list".bytes
   expect main() == 1 and Fs.files["power-plan.json"] == "shopping list"
   expect Log.lines.any(line => line.contains("doesn't hold a plan"))
+}
+
+fn saved_names() -> List<Text> {
+  file = PlanFile.read("power-plan.json") else return []
+  file.plan.rows.map(row => row.item.name)
+}
+
+test "each change is saved as it's made, and the next run carries on from it" {
+  run_as_written()
+  Stdin.after(1s, "cBlue\r900\r3\r")
+  Stdin.after(3s, "q")
+  _ = tasks.all(
+    () => main(),
+    () => {
+      _ = tasks.sleep(2s)
+      expect saved_names() == ["Blue"]
+    },
+  )
+
+  Stdin.after(1s, "cRed\r900\r3\rq")
+  expect main() == 0 and saved_names() == ["Blue", "Red"]
+}
+
+test "a plan that can't be saved is flagged, and printed at the end" {
+  run_as_written()
+  Fs.free_bytes = 0
+  Stdin.after(1s, "cBlue\r900\r3\r")
+  Stdin.after(2s, "q")
+  expect main() == 1
+  expect Stdout.out.contains("SAVED:") and Stdout.out.contains(`"name": "Blue"`)
 }

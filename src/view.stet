@@ -2,6 +2,8 @@
 import extra/term_ui as ui
 import extra/tui { Run }
 import ./app { App }
+import ./form { Form }
+import ./form_view
 import ./outline_view
 import ./review { Finding, Tone, Verdict }
 import ./widgets { finding_row, tone_mark, tone_style }
@@ -17,8 +19,25 @@ pub fn show(edit app: App) {
     welcome()
   }
 
+  item_keys(edit app)
+  if app.can_undo() and ui.is_pressed(:char('z'), help: "undo") { app.undo() }
   if ui.is_pressed(:char('q'), help: "quit") { ui.quit() }
   ui.key_help()
+  form_view.show(edit app)
+}
+
+fn item_keys(edit app: App) {
+  if ui.is_pressed(:char('g'), help: "generator") {
+    app.dialog = :form(Form { subject: :generator })
+  }
+
+  if ui.is_pressed(:char('c'), help: "cord") { app.dialog = :form(Form { subject: :cord }) }
+  if ui.is_pressed(:char('a'), help: "appliance") {
+    app.dialog = :form(Form { subject: :appliance })
+  }
+
+  if not app.has_items() { return }
+  if ui.is_pressed(:char('e'), help: "edit") or ui.is_pressed(:enter) { app.open_selected() }
 }
 
 fn welcome() {

@@ -1,8 +1,10 @@
 // A Session runs the view with no terminal.
 import ./plan { Plan }
-import ./samples { kitchen }
+import ./samples { cord, essential, generator, kitchen }
 
 const down = "\x1b[B"
+const escape = "\x1b"
+const clear_field = "\x15"
 const end = "\x1b[F"
 
 type Desk { app: App, session: ui.Session }
@@ -46,4 +48,27 @@ test "the findings follow the selection" {
 test "an empty plan says how to begin" {
   var desk = Desk.new(Plan.empty())
   expect desk.press("").contains("g for a generator")
+}
+
+test "items are entered from their labels" {
+  var desk = Desk.new(Plan.empty())
+  _ = desk.press("aFridge\r200\r1200\r \r" + "cBlue\r13A 120V\r3\r" + "gHonda\r3000\r3500\r4\r")
+  expect desk.app.plan.rows.map(row => row.item)
+    == [generator("Honda", 3000, 3500), essential("Fridge", 200, surge: 1200), cord("Blue", 1560)]
+  expect desk.app.dialog is :closed and desk.app.selected == 0
+}
+
+test "a mistake keeps the form open, on the field to correct" {
+  var desk = Desk.new(kitchen())
+  expect desk.press("curn\rlots\r3\r").contains("Enter whole watts")
+  expect desk.session.focused_name() == "running"
+  expect desk.press(clear_field + "900\r\r").contains("Something else is already called")
+  expect desk.session.focused_name() == "name"
+  expect not desk.press(escape).contains("New cord") and desk.app.plan.value == kitchen()
+}
+
+test "a changed rating is checked at once, and can be undone" {
+  var desk = Desk.new(kitchen())
+  expect desk.press(down + "e\r" + clear_field + "2400\r\r").contains("Honda passes")
+  expect desk.press("z").contains("Honda fails") and desk.app.plan.value == kitchen()
 }
