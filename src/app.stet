@@ -3,7 +3,11 @@ import ./form { Field, Form, Mistake }
 import ./plan { Plan, Problem }
 import ./review { Review }
 
-pub type Dialog = closed | form(Form)
+pub type Dialog = closed | form(Form) | plug(OutletChoice)
+
+// `targets` has the rows that the selected item could be plugged into, and `chosen` is one of its
+// indexes.
+pub data OutletChoice { targets: List<Size>, chosen: Size = 0 }
 
 // What undo goes back to.
 data Version { plan: Frozen<Plan>, selected: Size }
@@ -15,6 +19,7 @@ pub type App {
   // A row of the plan, or 0 if it's empty.
   pub selected: Size = 0,
   pub dialog: Dialog = :closed,
+  pub notice: Text = "",
   earlier: List<Version> = [],
 }
 
@@ -78,4 +83,41 @@ pub fn App.submit_form(edit self) -> Field? {
 
   @dialog = :closed
   none
+}
+
+pub fn App.choose_outlet(edit self) {
+  targets = List
+    .filled_by(@plan.rows.size, at => Size(at))
+    .filter(at => @plan.value.can_plug(@selected, at))
+  if targets.is_empty() {
+    @notice = "There's no free outlet for {@plan.name(@selected)}. Add a cord, or unplug something."
+  } else {
+    @dialog = :plug(OutletChoice { targets })
+  }
+}
+
+pub fn App.plug_into_chosen(edit self) {
+  :plug(choice) = replace(edit @dialog, :closed) else panic("an outlet is being chosen")
+  at = @selected
+  @change_plan((edit plan) => plan.plug(at, choice.targets[choice.chosen]))
+}
+
+// The selection follows the item to the end of the outline.
+pub fn App.unplug_selected(edit self) {
+  at = @selected
+  if @plan.parent(at) is none { return }
+  branch_size = @plan.branch_end(at) - at
+  @change_plan((edit plan) => {
+    plan.unplug([at])
+    plan.rows.size - branch_size
+  })
+}
+
+pub fn App.remove_selected(edit self) {
+  at = @selected
+  @notice = "Deleted {@plan.name(at)}. Press z to undo."
+  @change_plan((edit plan) => {
+    plan.remove(at)
+    if at == plan.rows.size and at > 0 { at - 1 } else { at }
+  })
 }

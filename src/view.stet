@@ -5,8 +5,9 @@ import ./app { App }
 import ./form { Form }
 import ./form_view
 import ./outline_view
-import ./review { Finding, Tone, Verdict }
-import ./widgets { finding_row, tone_mark, tone_style }
+import ./plug_view
+import ./review { Finding, Tone }
+import ./widgets { finding_row, tone_mark, tone_style, verdict_words }
 
 // This runs again after every key or timer, so change the state only inside a handler.
 pub fn show(edit app: App) {
@@ -22,8 +23,10 @@ pub fn show(edit app: App) {
   item_keys(edit app)
   if app.can_undo() and ui.is_pressed(:char('z'), help: "undo") { app.undo() }
   if ui.is_pressed(:char('q'), help: "quit") { ui.quit() }
+  notice(edit app)
   ui.key_help()
   form_view.show(edit app)
+  plug_view.show(edit app)
 }
 
 fn item_keys(edit app: App) {
@@ -38,6 +41,22 @@ fn item_keys(edit app: App) {
 
   if not app.has_items() { return }
   if ui.is_pressed(:char('e'), help: "edit") or ui.is_pressed(:enter) { app.open_selected() }
+  if app.plan.rows[app.selected].item.kind is not :generator(_) {
+    if ui.is_pressed(:char('p'), help: "plug in") { app.choose_outlet() }
+    if ui.is_pressed(:char('u'), help: "unplug") { app.unplug_selected() }
+  }
+
+  if ui.is_pressed(:char('x'), help: "delete") or ui.is_pressed(:delete) { app.remove_selected() }
+}
+
+// A notice stays until the next key.
+fn notice(edit app: App) {
+  if app.notice.is_empty() { return }
+  ui.text(app.notice, style: tone_style(:caution))
+  ui.intercept_keys(_ => {
+    app.notice.clear()
+    false
+  })
 }
 
 fn welcome() {
@@ -46,12 +65,6 @@ fn welcome() {
     ui.text("Enter each item from its label: g for a generator, c for a cord, a for an appliance.")
     ui.text("Then select a cord or an appliance, and press p to plug it in.")
   })
-}
-
-table verdict_words(verdict: Verdict) -> (Tone, Str) {
-  :passes        => (:good, "passes")
-  :wrong_order   => (:bad, "fails in this order")
-  :overloaded(_) => (:bad, "is overloaded")
 }
 
 // One line on the whole plan, since most of it may be out of sight.

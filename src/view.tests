@@ -40,7 +40,7 @@ test "the outline shows the load on every cord" {
 
 test "the findings follow the selection" {
   var desk = Desk.new(kitchen())
-  expect desk.press(down.repeat(4)).contains("Honda fails in this order")
+  expect desk.press(down.repeat(4)).contains("Honda needs a better order")
   expect desk.press(down.repeat(2)).contains("Yamaha passes")
   expect desk.press(end).contains("It isn't connected to a generator.")
 }
@@ -70,5 +70,29 @@ test "a mistake keeps the form open, on the field to correct" {
 test "a changed rating is checked at once, and can be undone" {
   var desk = Desk.new(kitchen())
   expect desk.press(down + "e\r" + clear_field + "2400\r\r").contains("Honda passes")
-  expect desk.press("z").contains("Honda fails") and desk.app.plan.value == kitchen()
+  expect desk.press("z").contains("Honda needs") and desk.app.plan.value == kitchen()
+}
+
+test "each outlet is previewed before the plug goes in" {
+  var desk = Desk.new(kitchen())
+  expect desk.press(end + "p" + down).contains("With it there, Honda needs a better order.")
+  expect desk.press(down).contains("With it there, Honda is overloaded.")
+  expect desk.press(down).contains("With it there, Yamaha passes.")
+  expect desk.app.plan.value == kitchen()
+  expect desk.press("\r").contains("└ Freezer") and desk.app.plan.parent(desk.app.selected) == 6
+  _ = desk.press("u")
+  expect desk.app.selected == 9 and desk.app.plan.name(9) == "Freezer"
+}
+
+test "it says so when the outlets have run out" {
+  var desk = Desk.new(Plan.empty())
+  expect desk.press("aFan\r50\r\r\rp").contains("There's no free outlet for Fan.")
+  expect not desk.press(down).contains("no free outlet")
+}
+
+test "everything can be deleted, and brought back" {
+  var desk = Desk.new(kitchen())
+  expect desk.press(end + "x".repeat(11)).contains("g for a generator")
+  _ = desk.press("z".repeat(11))
+  expect desk.app.plan.value == kitchen()
 }

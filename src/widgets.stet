@@ -2,7 +2,7 @@
 import extra/term_ui as ui
 import extra/tui { Style }
 import ./item { Item }
-import ./review { Finding, Tone }
+import ./review { Finding, Tone, Verdict }
 
 pub const muted = Style { dim: true }
 
@@ -18,6 +18,12 @@ pub table tone_mark(tone: Tone) -> Str {
   :bad     => "✗"
   :advice  => "→"
   :caution => "!"
+}
+
+pub table verdict_words(verdict: Verdict) -> (Tone, Str) {
+  :passes        => (:good, "passes")
+  :wrong_order   => (:bad, "needs a better order")
+  :overloaded(_) => (:bad, "is overloaded")
 }
 
 pub fn finding_row(finding: Finding) {
