@@ -3,6 +3,11 @@ import ./form { Field, Form, Mistake }
 import ./plan { Plan, Problem }
 import ./review { Review }
 
+pub table Screen | title: Str {
+  outline        | "1 Outline"
+  startup        | "2 Startup"
+}
+
 pub type Dialog = closed | form(Form) | plug(OutletChoice)
 
 // `targets` has the rows that the selected item could be plugged into, and `chosen` is one of its
@@ -18,6 +23,7 @@ pub type App {
   pub readonly reviews: Frozen<List<Review>>,
   // A row of the plan, or 0 if it's empty.
   pub selected: Size = 0,
+  pub screen: Screen = :outline,
   pub dialog: Dialog = :closed,
   pub notice: Text = "",
   earlier: List<Version> = [],
@@ -82,6 +88,7 @@ pub fn App.submit_form(edit self) -> Field? {
   }
 
   @dialog = :closed
+  @screen = :outline
   none
 }
 
@@ -119,5 +126,32 @@ pub fn App.remove_selected(edit self) {
   @change_plan((edit plan) => {
     plan.remove(at)
     if at == plan.rows.size and at > 0 { at - 1 } else { at }
+  })
+}
+
+// Swaps the selected appliance with its neighbor in the startup order, if it has one on that side.
+pub fn App.move_in_order(edit self, direction: Int) {
+  at = @selected
+  reviewed = @review_at(at) else panic("only what has power is in an order")
+  var order = reviewed.circuit.order.map(load => load.row)
+  step = order.find(at) else panic("an appliance is selected")
+  if not 0 <= step + direction < order.size { return }
+  order.swap(step, step + direction)
+  @change_plan((edit plan) => {
+    plan.set_order(order)
+    at
+  })
+}
+
+// Takes the better order, or the proposal to unplug, for the selected item's generator.
+pub fn App.follow_advice(edit self) {
+  reviewed = copy (@review_at(@selected) else panic("only what has power gets advice"))
+  name = copy @plan.name(@selected)
+  @change_plan((edit plan) => {
+    reviewed.apply(edit plan)
+
+    // If the selected item was unplugged, the result is still to be seen at its generator.
+    at = plan.rows.find_where(row => row.item.name == name) else panic("no item is removed")
+    if plan.generator_of(at) is none { reviewed.generator() } else { at }
   })
 }

@@ -93,3 +93,15 @@ pub fn Circuit.passes(self) -> Bool {
 
   @lines.all(line => line.carries(@order))
 }
+
+// Returns the line with the least room as the load at `step` starts, and that room in watts, which
+// is negative if the load doesn't fit.
+pub fn Circuit.tightest_line(self, step: Size) -> (Line, Int) {
+  load = @order[step]
+  rooms = @lines.filter(line => line.feeds(load)).map(line => {
+    running = line.draw(@order[..step + 1]).running
+    (line, min(line.rating - running, line.surge_rating - running - load.surge))
+  })
+
+  rooms.min_by(((_, room)) => room) else panic("the generator feeds every load")
+}

@@ -1,3 +1,4 @@
+import ./model { Kitchen, tripped }
 import ./samples { cord, essential, generator, kitchen, optional, outline }
 
 test "a load counts against every cord and generator above it" {
@@ -29,4 +30,15 @@ test "a rating may be reached but not passed" {
     (2, essential("Fridge", 200, 1300 + over)),
   ])
   for plan in [running, surging, on_cord] { expect Circuit.of(plan, 0).passes() == (over == 0) }
+}
+
+test "the first step with no room is the first that trips something" (random: Kitchen) {
+  plan = random.plan()
+  circuit = Circuit.of(plan, 0)
+  for step in 0..circuit.order.size {
+    (line, room) = circuit.tightest_line(step)
+    over = tripped(plan, circuit.order[..step + 1].map(load => load.row))
+    expect if room < 0 { over.has(line.row) } else { over.is_empty() }
+    if room < 0 { return }
+  }
 }

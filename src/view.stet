@@ -1,32 +1,47 @@
 // The frame around every screen, and the keys that work on all of them.
 import extra/term_ui as ui
 import extra/tui { Run }
-import ./app { App }
+import ./app { App, Screen }
 import ./form { Form }
 import ./form_view
 import ./outline_view
 import ./plug_view
-import ./review { Finding, Tone }
+import ./review { Finding, Review, Tone }
+import ./startup_view
 import ./widgets { finding_row, tone_mark, tone_style, verdict_words }
 
 // This runs again after every key or timer, so change the state only inside a handler.
 pub fn show(edit app: App) {
-  summary(app)
+  ui.row(() => {
+    screen_tabs(edit app)
+    summary(app)
+  })
+
   ui.separator()
-  if app.has_items() {
-    outline_view.show(edit app)
-    findings(app)
-  } else {
-    welcome()
+  match app.screen {
+    _ if not app.has_items() => welcome()
+    :outline => outline_view.show(edit app)
+    :startup => startup_view.show(edit app)
   }
 
-  item_keys(edit app)
+  if app.has_items() { findings(edit app) }
+  if app.screen is :outline or not app.has_items() { item_keys(edit app) }
   if app.can_undo() and ui.is_pressed(:char('z'), help: "undo") { app.undo() }
   if ui.is_pressed(:char('q'), help: "quit") { ui.quit() }
   notice(edit app)
   ui.key_help()
   form_view.show(edit app)
   plug_view.show(edit app)
+}
+
+fn screen_tabs(edit app: App) {
+  var tab = Size(Int(app.screen))
+  ui.tabs("screens", Screen.all.map(screen => screen.title), edit tab, takes_focus: false)
+  for at, digit in "123".char_list()[..Screen.all.size] {
+    if ui.is_pressed(:char(digit)) { tab = at }
+  }
+
+  app.screen = Screen.all[tab]
 }
 
 fn item_keys(edit app: App) {
@@ -88,16 +103,28 @@ fn badge(tone: Tone, text: Str) -> Run {
 }
 
 // Says how things stand with the selected item's generator.
-fn findings(app: App) {
-  if app.review_at(app.selected) is some(reviewed) {
-    (tone, words) = verdict_words(reviewed.verdict)
-    title = "{app.plan.name(reviewed.generator())} {words}"
-    ui.panel(title, height: :at_most(8), border_style: tone_style(tone), () => {
-      for finding in reviewed.findings(app.plan.value) { finding_row(finding) }
-    })
-  } else {
-    ui.panel(app.plan.name(app.selected), () => {
-      finding_row(Finding { tone: :caution, text: "It isn't connected to a generator." })
-    })
+fn findings(edit app: App) {
+  reviewed = app.review_at(app.selected) else return ui.panel(app.plan.name(app.selected), () => {
+    finding_row(Finding { tone: :caution, text: "It isn't connected to a generator." })
+  })
+
+  (tone, words) = verdict_words(reviewed.verdict)
+  title = "{app.plan.name(reviewed.generator())} {words}"
+  ui.panel(title, height: :at_most(8), border_style: tone_style(tone), () => {
+    for finding in reviewed.findings(app.plan.value) { finding_row(finding) }
+  })
+
+  if is_advice_taken(reviewed) { app.follow_advice() }
+}
+
+// Unplugging has a key of its own, so that nobody does it when they meant to change the order.
+fn is_advice_taken(reviewed: Review) -> Bool {
+  (key, action) = match reviewed.verdict {
+    :overloaded(_) => ('s', "shed that load: unplug those, and put the rest in the best order")
+    :passes | :wrong_order if reviewed.offer is none => return false
+    :passes | :wrong_order => ('o', "take the better order")
   }
+
+  ui.label("Press {key} to {action}.", style: tone_style(:advice))
+  ui.is_pressed(:char(key))
 }

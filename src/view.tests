@@ -1,4 +1,5 @@
 // A Session runs the view with no terminal.
+import ./model { tripped }
 import ./plan { Plan }
 import ./samples { cord, essential, generator, kitchen }
 
@@ -95,4 +96,50 @@ test "everything can be deleted, and brought back" {
   expect desk.press(end + "x".repeat(11)).contains("g for a generator")
   _ = desk.press("z".repeat(11))
   expect desk.app.plan.value == kitchen()
+}
+
+test "the startup screen shows the step that fails, and steps can be moved" {
+  var desk = Desk.new(kitchen())
+  expect desk.press("2").contains("✗ 600 W over Orange cord")
+  expect desk.press("-").contains("Honda needs a better order") and not desk.app.can_undo()
+  screen = desk.press("+")
+  expect screen.contains("Honda passes") and screen.contains("✓ 100 W on Strip")
+  expect desk.app.plan.name(desk.app.selected) == "Urn"
+}
+
+test "the better order is only taken when the lead says so" {
+  var desk = Desk.new(kitchen())
+  expect desk.press("s").contains("Press o to take the better order.")
+  expect desk.app.plan.value == kitchen()
+  screen = desk.press("o")
+  expect screen.contains("Honda passes") and not screen.contains("Press o")
+}
+
+test "shedding unplugs just what was proposed" {
+  var desk = Desk.new(kitchen())
+  expect desk.press("aKettle\r1500\r\r\rp" + down + "\ro").contains("Unplug Kettle.")
+  expect desk.press("s").contains("Honda passes")
+  expect desk.app.plan.unpowered_appliances().map(at => copy desk.app.plan.name(at))
+    == ["Radio", "Freezer", "Kettle"]
+}
+
+test "after any keys at any size, the verdicts are those of the plan" (
+  choices: List<u8>,
+  size: (u8, u8),
+) {
+  var desk = Desk.new(kitchen())
+  desk.session.resize((size.0, size.1 / 4))
+  _ = desk.press("")
+  for choice in choices.first_items(40) {
+    events = desk.session.active_events()
+    desk.session.send_event(events[choice % events.size])
+    _ = desk.press("")
+  }
+
+  plan = desk.app.plan.value
+  expect desk.app.reviews.value.size == plan.rows.count(row => row.item.kind is :generator(_))
+  for reviewed in desk.app.reviews.value {
+    order = reviewed.circuit.order.map(load => load.row)
+    expect (reviewed.verdict is :passes) == tripped(plan, order).is_empty()
+  }
 }
