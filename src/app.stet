@@ -6,6 +6,7 @@ import ./review { Review }
 pub table Screen | title: Str {
   outline        | "1 Outline"
   startup        | "2 Startup"
+  checklists     | "3 Checklists"
 }
 
 pub type Dialog = closed | form(Form) | plug(OutletChoice)
@@ -26,6 +27,8 @@ pub type App {
   pub screen: Screen = :outline,
   pub dialog: Dialog = :closed,
   pub notice: Text = "",
+  // The caller writes them, and clears this.
+  pub wants_checklists: Bool = false,
   earlier: List<Version> = [],
 }
 

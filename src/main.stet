@@ -9,6 +9,7 @@ import terminal
 import extra/term_ui as ui
 import ./app { App }
 import ./checklist
+import ./plan { Plan }
 import ./plan_file { Failure, PlanFile }
 import ./view
 import ./widgets
@@ -41,6 +42,21 @@ fn autosave(path: Path, edit state: State) {
   }
 }
 
+// Returns what to tell the lead.
+fn write_checklists(plan_path: Path, plan: Plan) -> Text {
+  {
+    if io.is_same_file(plan_path, "power-checklists.txt") {
+      return "Not written: that's the plan's own file."
+    }
+
+    io.save("power-checklists.txt", checklist.document(plan))
+  } catch e {
+    return "Not written: {e}"
+  }
+
+  "Wrote power-checklists.txt, with a sheet for each generator."
+}
+
 fn print_checklists(path: Path) -> u8 {
   file = PlanFile.read(path) else fail Failure { message: "there's no plan at {path.display()}" }
   io.write_stdout(checklist.document(file.plan)) catch e {
@@ -57,6 +73,9 @@ fn edit_on_screen(path: Path) -> u8 {
     ui.run(edit state, (edit draft, edit provider) => with ui.View = edit provider {
       view.show(edit draft.app)
       autosave(path, edit draft)
+      if replace(edit draft.app.wants_checklists, false) {
+        draft.app.notice = write_checklists(path, draft.app.plan.value)
+      }
     })
   }) catch e {
     fail Failure { message: "can't use the terminal: {e}" }

@@ -85,3 +85,21 @@ test "a plan that can't be saved is flagged, and printed at the end" {
   expect main() == 1
   expect Stdout.out.contains("SAVED:") and Stdout.out.contains(`"name": "Blue"`)
 }
+
+test "w writes the checklists to a file" {
+  run_as_written()
+  Fs.files["power-plan.json"] = plan_file.encode(kitchen()).into_bytes()
+  Stdin.after(1s, "3w")
+  Stdin.after(2s, "q")
+  expect main() == 0 and Stdout.out.contains("Wrote")
+  expect Fs.files["power-checklists.txt"] == checklist.document(kitchen()).bytes
+}
+
+test "the checklists never replace the plan" {
+  run_as_written()
+  Env.arguments = ["power-checklists.txt"]
+  Fs.files["power-checklists.txt"] = plan_file.encode(kitchen()).into_bytes()
+  Stdin.after(1s, "3w")
+  Stdin.after(2s, "q")
+  expect main() == 0 and PlanFile.read("power-checklists.txt")?.plan == kitchen()
+}

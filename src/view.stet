@@ -2,6 +2,7 @@
 import extra/term_ui as ui
 import extra/tui { Run }
 import ./app { App, Screen }
+import ./checklist_view
 import ./form { Form }
 import ./form_view
 import ./outline_view
@@ -22,9 +23,10 @@ pub fn show(edit app: App) {
     _ if not app.has_items() => welcome()
     :outline => outline_view.show(edit app)
     :startup => startup_view.show(edit app)
+    :checklists => checklist_view.show(edit app)
   }
 
-  if app.has_items() { findings(edit app) }
+  if app.has_items() and app.screen is not :checklists { findings(edit app) }
   if app.screen is :outline or not app.has_items() { item_keys(edit app) }
   if app.can_undo() and ui.is_pressed(:char('z'), help: "undo") { app.undo() }
   if ui.is_pressed(:char('q'), help: "quit") { ui.quit() }
@@ -37,7 +39,7 @@ pub fn show(edit app: App) {
 fn screen_tabs(edit app: App) {
   var tab = Size(Int(app.screen))
   ui.tabs("screens", Screen.all.map(screen => screen.title), edit tab, takes_focus: false)
-  for at, digit in "123".char_list()[..Screen.all.size] {
+  for at, digit in "123".char_list() {
     if ui.is_pressed(:char(digit)) { tab = at }
   }
 

@@ -143,3 +143,10 @@ test "after any keys at any size, the verdicts are those of the plan" (
     expect (reviewed.verdict is :passes) == tripped(plan, order).is_empty()
   }
 }
+
+test "the checklists scroll from the first generator to what has no power" {
+  var desk = Desk.new(kitchen())
+  expect desk.press("3").contains("DO NOT START")
+  expect desk.press("1o3").contains("[ ] 1. Fridge")
+  expect desk.press(end).contains("Freezer (ESSENTIAL)")
+}
