@@ -9,44 +9,56 @@ import ./widgets { muted, tone_style }
 
 const bar_cells = 8
 
-const columns = [
-  ui.TableColumn { title: "Item" },
-  ui.TableColumn { title: "Outlets", width: :fit, align: :right },
-  ui.TableColumn { title: "Running", width: :fit, align: :right },
-  ui.TableColumn { title: "Startup peak", width: :fit, align: :right },
-  ui.TableColumn { title: "Load", width: :fixed(bar_cells) },
-]
+// On a screen that's narrower than this, the names need the room of two of the columns.
+const min_wide_columns = 72
 
-pub fn show(edit app: App) {
-  app.selected = ui.table_list(
-    "outline",
-    columns,
-    app.plan.rows.size,
-    app.selected,
-    (at, column) => { cell(app, at, column) },
-  )
+table Column | title: Str     | width: ui.Length  | align: ui.Align | is_wide_only: Bool {
+  item       | "Item"         | :fill             | :left           | false
+  outlets    | "Outlets"      | :fit              | :right          | true
+  running    | "Running"      | :fit              | :right          | false
+  peak       | "Startup peak" | :fit              | :right          | true
+  load       | "Load"         | :fixed(bar_cells) | :left           | false
 }
 
-fn cell(app: App, at: Size, column: Size) {
+pub fn show(edit app: App) {
+  ui.with_size((width, _) => {
+    columns = Column.all.filter(column => width >= min_wide_columns or not column.is_wide_only)
+    headings = columns.map(column => ui.TableColumn {
+      title: column.title,
+      width: column.width,
+      align: column.align,
+    })
+
+    app.selected = ui.table_list(
+      "outline {columns.size}",
+      headings,
+      app.plan.rows.size,
+      app.selected,
+      (at, index) => { cell(app, at, columns[index]) },
+    )
+  })
+}
+
+fn cell(app: App, at: Size, column: Column) {
   item = app.plan.rows[at].item
   reviewed = app.review_at(at)
   style = Style { bold: item.kind is :generator(_), dim: reviewed is none }
-  if column == 0 {
+  if column is :item {
     return ui.label(branch_lines(app.plan.value, at) + widgets.title(item), style: style)
   }
 
-  if column == 1 {
+  if column is :outlets {
     used = if item.outlets() > 0 { "{app.plan.plug_count(at)}/{item.outlets()}" } else { "" }
     return ui.label(used, style: style, align: :right)
   }
 
-  if column == 4 and reviewed is none { return ui.label("no power", style: muted) }
+  if column is :load and reviewed is none { return ui.label("no power", style: muted) }
   match item.kind {
     :appliance(appliance) => {
       surge = if appliance.surge > 0 { "+{watts(appliance.surge)}" } else { "" }
       text = match column {
-        2 => watts(appliance.running)
-        3 => surge
+        :running => watts(appliance.running)
+        :peak => surge
         else => ""
       }
 
@@ -57,14 +69,14 @@ fn cell(app: App, at: Size, column: Size) {
   }
 }
 
-fn line_cell(reviewed: Review, at: Size, column: Size) {
+fn line_cell(reviewed: Review, at: Size, column: Column) {
   index =
     reviewed.circuit.lines.find_where(line => line.row == at) else panic("it's in its circuit")
   line = reviewed.circuit.lines[index]
   draw = reviewed.draws[index]
   match column {
-    2 => share_label(draw.running, line.rating)
-    3 => share_label(draw.peak, line.surge_rating)
+    :running => share_label(draw.running, line.rating)
+    :peak => share_label(draw.peak, line.surge_rating)
     _ if line.is_exceeded_by(draw) => ui.label("✗ OVER", style: tone_style(:bad))
     else => ui.label(bar(line, draw), style: tone_style(:good))
   }

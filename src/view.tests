@@ -150,3 +150,11 @@ test "the checklists scroll from the first generator to what has no power" {
   expect desk.press("1o3").contains("[ ] 1. Fridge")
   expect desk.press(end).contains("Freezer (ESSENTIAL)")
 }
+
+test "a narrow screen keeps the names, the loads and the warnings" {
+  var desk = Desk.new(kitchen())
+  _ = desk.press("")
+  desk.session.resize((44, 24))
+  expect desk.press("").contains("├ Orange cord        1,200/1,800 W ✗ OVER")
+  expect desk.press(end).contains("It isn't connected")
+}
