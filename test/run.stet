@@ -1,6 +1,6 @@
 // Types into the built program, PROGRAM, on a terminal of its own, and checks what it draws.
 //
-// Keep this to starting, a key or two and quitting. Test whole screens with a ui.Session.
+// Keep this to one short session. Test whole screens with a ui.Session.
 import exec
 import net
 import settings
@@ -30,6 +30,13 @@ fn main() {
   terminal = Exec.stream(child, :input) else panic("it has no terminal")
   var screen = tui.Pane.new(80, 24, 0)
   wait_for(terminal, edit screen, "Field Kitchen Power Plan")
+  terminal.add("gHonda\r2000\r\r2\r".bytes)
+  terminal.add("aUrn\r1000\r\r\rp\r".bytes)
+  terminal.add("aFridge\r200\r1200\r \rp\r".bytes)
+  wait_for(terminal, edit screen, "Honda needs a better order")
+  terminal.add("o3w".bytes)
+  wait_for(terminal, edit screen, "[ ] 1. Fridge")
+  wait_for(terminal, edit screen, "Wrote power-checklists.txt")
   terminal.add("q".bytes)
 
   // Read to the end, since it can't end while the terminal's buffer is full.
