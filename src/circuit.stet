@@ -43,6 +43,10 @@ pub fn Circuit.of(plan: Plan, generator: Size) -> Circuit {
   claim every load in result.order { is_load_for(load, plan.rows[load.row].item.kind) }
   claim every line in result.lines { is_line_for(line, plan.rows[line.row].item.kind) }
 
+  claim every step in 1..result.order.size {
+    plan.rows[result.order[step - 1].row].turn <= plan.rows[result.order[step].row].turn
+  }
+
   // A load counts against every line above it, and no other.
   claim every line in result.lines {
     every load in result.order { line.feeds(load) == plan.is_above(line.row, load.row) }

@@ -14,6 +14,9 @@ pub type Tone = good | bad | advice | caution
 pub data Finding { tone: Tone, text: Text }
 
 pub fn Review.of(plan: Plan, generator: Size) -> Review {
+  claim result.circuit == Circuit.of(plan, generator)
+  claim result.offer == startup.better_order(result.circuit)
+  claim if result.verdict is :overloaded(proposal) { proposal == shedding.propose(result.circuit) }
   claim (result.verdict is :passes)
     == every line in result.circuit.lines { line.is_safe(result.circuit.order) }
 
