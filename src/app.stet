@@ -109,6 +109,8 @@ pub fn App.choose_outlet(edit self) {
 pub fn App.plug_into_chosen(edit self) {
   :plug(choice) = replace(edit @dialog, :closed) else panic("an outlet is being chosen")
   at = @selected
+
+  // allow(slow-guard): It runs once for each key.
   @change_plan((edit plan) => plan.plug(at, choice.targets[choice.chosen]))
 }
 

@@ -50,6 +50,8 @@ fn target_cell(plan: Plan, target: Size, column: Size) {
 // Tries the plug on a copy of the plan.
 fn preview(plan: Plan, at: Size, target: Size) -> Finding {
   var trial = copy plan
+
+  // allow(slow-guard): It costs less than the copy.
   place = trial.plug(at, target)
   generator = trial.generator_of(place)
     else return Finding { tone: :caution, text: "It won't have power there yet." }

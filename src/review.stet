@@ -82,7 +82,10 @@ pub fn Review.findings(self, plan: Plan) -> List<Finding> {
     }
     :wrong_order => {
       offer = @offer else panic("a wrong order comes with an offer")
-      findings.push(Finding { tone: :advice, text: "This order passes: {names(plan, offer)}." })
+      findings.push(Finding {
+        tone: :advice,
+        text: "A better order would pass: {names(plan, offer)}.",
+      })
     }
     :overloaded(proposal) => findings.push(Finding { tone: :advice, text: cuts(plan, proposal) })
   }

@@ -8,7 +8,7 @@ fn said(plan: Plan) -> List<Text> {
 test "a wrong order comes with the right one, and then with a caution about restarts" {
   var plan = kitchen()
   expect said(plan) == [
-    "This order passes: Fridge, Urn, Lights.",
+    "A better order would pass: Fridge, Urn, Lights.",
     "Orange cord reaches 2,400 W as Fridge starts, and is rated for 1,800 W.",
   ]
   Review.of(plan, 0).apply(edit plan)
