@@ -13,3 +13,16 @@
 5. A checklist never has me switch things on in an order that fails.
 6. Nothing has more plugs in it than it has outlets.
 7. What I've entered isn't lost: not by replugging, by a crash, or by a second copy of the program.
+
+## Other rules
+- Names have to differ by more than case, so that a checklist can't be misread.
+- A new item isn't plugged in. What has no power isn't checked, and its appliances are listed on a last sheet after the checklists.
+- An appliance that's new to a generator starts last. One that moves to another cord of the same generator keeps its turn.
+- A cord that's moved or unplugged takes along all that's plugged into it. Deleting an item leaves those things in the plan, unplugged.
+- A load may equal a rating. No safety margin is taken off.
+- Amps times volts is rounded up for an appliance, and down for a cord or a generator.
+- A better order is offered whenever it lowers some line's peak, even if the present one passes. The lead's order and wiring only change at a key.
+- Among the optional appliances, and among the essential ones, those with the smallest draw at starting (running plus surge) are kept first.
+- Undo goes back as far as the start of this run.
+- If a save fails, or something else has changed the file, the screen says NOT SAVED and the save is tried again every 3 seconds. If it still fails on leaving, the plan's JSON is printed and the exit code is 1.
+- A file that isn't a valid plan is reported and left alone.
