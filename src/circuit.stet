@@ -55,6 +55,8 @@ pub fn Circuit.of(plan: Plan, generator: Size) -> Circuit {
   var lines = List<Line>(), loads = List<Load>()
   for row in generator..plan.branch_end(generator) {
     invariant every load in loads { generator <= load.row < row }
+
+    // Each row so far has become a load or a line.
     invariant every at in generator..row {
       if plan.rows[at].item.kind is :appliance(_) {
         loads.count(load => load.row == at) == 1

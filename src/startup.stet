@@ -41,8 +41,6 @@ pub fn better_order(circuit: Circuit) -> List<Load>? {
     }
   }
 
-  prove every line in circuit.lines { line.total(best) == line.total(circuit.order) }
-
   helps = circuit.lines.any(line => line.draw(best).peak < line.draw(circuit.order).peak)
   if helps { best } else { none }
 }
@@ -80,7 +78,7 @@ proof fn some_surge_comes_last(line: Line, order: [Load], surge: Int, limit: Int
 
   last = order.size - 1
   if line.feeds(order[last]) and order[last].surge >= surge {
-    prove total_from_surge(line, order[..last], surge) <= line.total(order[..last])
+    // The last load is the one.
     prove line.starting_total(order, last) <= limit
   } else {
     some_surge_comes_last(line, order[..last], surge, limit)
@@ -98,11 +96,9 @@ proof fn largest_first_is_lowest(line: Line, best: [Load], other: [Load], limit:
   } by {
     if line.feeds(best[step]) {
       surge = best[step].surge
-      prove other.has(best[step])
       some_surge_comes_last(line, other, surge, limit)
       prove total_from_surge(line, best, surge) == total_from_surge(line, other, surge)
       prove line.total(best[..step + 1]) == total_from_surge(line, best[..step + 1], surge)
-      prove total_from_surge(line, best[..step + 1], surge) <= total_from_surge(line, best, surge)
     }
   }
 }

@@ -93,9 +93,6 @@ proof fn what_is_left_is_safe(
       load => if load.is_essential { essential_alone.has(load) } else { with_optional.has(load) },
       load => essential_alone.has(load),
     )
-  } else {
-    prove every load in left_on(order, with_optional, essential_alone) { not line.feeds(load) }
-    prove line.total(left_on(order, with_optional, essential_alone)) == 0
   }
 }
 
@@ -118,8 +115,6 @@ proof fn fewer_loads_are_safe(
     fewer_loads_are_safe(line, rest, fewer, more)
     one_more_is_safe(line, rest.filter(fewer), last)
     one_more_is_safe(line, rest.filter(more), last)
-    prove order.filter(fewer)
-      == if fewer(last) { rest.filter(fewer) + [last] } else { rest.filter(fewer) }
     prove order.filter(more)
       == if more(last) { rest.filter(more) + [last] } else { rest.filter(more) }
   }
@@ -132,7 +127,4 @@ proof fn one_more_is_safe(line: Line, order: [Load], next: Load) {
       and if line.feeds(next) {
         total <= line.rating and total + next.surge <= line.surge_rating
       })
-
-  prove every step in 0..order.size { (order + [next])[..step] == order[..step] }
-  prove (order + [next])[..order.size] == order
 }
