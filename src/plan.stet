@@ -1,6 +1,8 @@
 // What's plugged into what, as an outline. An item is plugged into the nearest row before it that's
 // less deep, so a loop of cords can't be written down. A cord or an appliance at depth 0 isn't
 // plugged into anything.
+part proofs/plan
+
 import unicode
 import ./item { Item }
 
@@ -8,6 +10,46 @@ import ./item { Item }
 pub data Row { item: Item, depth: Size, turn: Size }
 
 pub type Plan { pub readonly rows: List<Row> }
+  claim is_outline(@rows)
+  claim has_enough_outlets(@rows)
+  claim has_distinct_names(@rows)
+
+// No row skips a level, and no generator is plugged in.
+pub spec fn is_outline(rows: [Row]) -> Bool {
+  every at, row in rows {
+    row.depth == 0
+      or (at > 0 and row.depth <= rows[at - 1].depth + 1 and row.item.kind is not :generator(_))
+  }
+}
+
+// Whether `upper` is the nearest row before `lower` that's less deep.
+pub spec fn is_plugged_into(rows: [Row], lower: Int, upper: Int) -> Bool {
+  0 <= upper < lower < rows.size
+    and rows[upper].depth < rows[lower].depth
+    and every between in upper + 1..lower { rows[between].depth >= rows[lower].depth }
+}
+
+pub spec fn plugs_in(rows: [Row], at: Int) -> Int {
+  range_list(0, rows.size).count(lower => is_plugged_into(rows, lower, at))
+}
+
+pub spec fn has_enough_outlets(rows: [Row]) -> Bool {
+  every at, row in rows {
+    plugs_in(rows, at) <= match row.item.kind {
+      :generator(entered) => entered.outlets
+      :cord(entered) => entered.outlets
+      :appliance(_) => 0
+    }
+  }
+}
+
+pub spec fn has_distinct_names(rows: [Row]) -> Bool {
+  every later, row in rows {
+    every earlier in 0..later {
+      unicode.name_key(rows[earlier].item.name) != unicode.name_key(row.item.name)
+    }
+  }
+}
 
 // Why some rows aren't a plan. Each case has the name of the item that's at fault.
 pub type Problem =
@@ -30,22 +72,21 @@ pub fn Plan.empty() -> Plan { Plan { rows: [] } }
 // Every edit makes its new plan here, so none can skip these checks.
 pub fn Plan.of(take rows: List<Row>) -> Plan {
   claim if succeeds { result.rows == old rows }
-  claim if succeeds {
-    every at, row in result.rows { result.plug_count(at) <= row.item.outlets() }
-  }
+  claim succeeds
+    == (is_outline(old rows) and has_enough_outlets(old rows) and has_distinct_names(old rows))
 
-  plan = Plan { rows }
   var names = Set<Text>()
-  for at, row in plan.rows {
+  for at, row in rows {
     name = row.item.name
-    max_depth = if at == 0 { 0 } else { plan.rows[at - 1].depth + 1 }
+    max_depth = if at == 0 { 0 } else { rows[at - 1].depth + 1 }
     if not names.add(unicode.name_key(name)) { fail Problem.name_taken(name) }
     if row.depth > max_depth { fail Problem.too_deep(name) }
     if row.depth > 0 and row.item.kind is :generator(_) { fail Problem.generator_plugged_in(name) }
-    if plan.plug_count(at) > row.item.outlets() { fail Problem.too_few_outlets(name) }
+    if count_plugs(rows, at) > row.item.outlets() { fail Problem.too_few_outlets(name) }
   }
 
-  plan
+  prove every at in 0..rows.size { count_plugs(rows, at) == plugs_in(rows, at) }
+  Plan { rows }
 }
 
 pub fn Plan.name(self, at: Size) -> Str { @rows[at].item.name }
@@ -56,38 +97,98 @@ pub spec fn Plan.is_above(self, upper: Int, lower: Int) -> Bool {
     and every between in upper + 1..=lower { @rows[between].depth > @rows[upper].depth }
 }
 
+// Power follows the plugs: what's above an item is the thing it's plugged into, and what's above
+// that.
+pub proof fn power_follows_the_plugs(plan: Plan, upper: Int, lower: Int) {
+  claim plan.is_above(upper, lower) == any middle in 0..plan.rows.size {
+    is_plugged_into(plan.rows, lower, middle) and (middle == upper or plan.is_above(upper, middle))
+  }
+
+  if plan.is_above(upper, lower) {
+    prove plan.rows[..lower][upper].depth < plan.rows[lower].depth
+    if plan.rows[..lower].find_last_where(row => row.depth < plan.rows[lower].depth)
+        is some(middle) {
+      prove is_plugged_into(plan.rows, lower, middle)
+    }
+  }
+}
+
 // Returns the row after this one's branch, which is the item and all that's plugged in below it.
 pub fn Plan.branch_end(self, at: Size) -> Size {
   require at < @rows.size
   claim at < result <= @rows.size
   claim every lower in 0..@rows.size { @is_above(at, lower) == (at < lower < result) }
 
+  end_of_branch(@rows, at)
+}
+
+fn end_of_branch(rows: [Row], at: Size) -> Size {
+  require at < rows.size
+  claim at < result <= rows.size
+  claim every lower in at + 1..result { rows[lower].depth > rows[at].depth }
+  claim result == rows.size or rows[result].depth <= rows[at].depth
+
   var end = at + 1
-  while end < @rows.size and @rows[end].depth > @rows[at].depth { end += 1 }
+  while end < rows.size and rows[end].depth > rows[at].depth { end += 1 }
   end
 }
 
 // Returns how many of this item's outlets are in use.
 pub fn Plan.plug_count(self, at: Size) -> Size {
-  @rows[at + 1..@branch_end(at)].count(row => row.depth == @rows[at].depth + 1)
+  claim result == plugs_in(@rows, at)
+
+  count_plugs(@rows, at)
+}
+
+fn count_plugs(rows: [Row], at: Size) -> Size {
+  require at < rows.size
+  claim if is_outline(rows) { result == plugs_in(rows, at) }
+
+  end = end_of_branch(rows, at)
+  proof if is_outline(rows) { plugs_are_one_level_down(rows, at, end, rows.size) }
+  rows[at + 1..end].count(row => row.depth == rows[at].depth + 1)
 }
 
 // Returns the row of the item that this one is plugged into.
 pub fn Plan.parent(self, at: Size) -> Size? {
+  claim every upper in 0..@rows.size { (result == upper) == is_plugged_into(@rows, at, upper) }
+
   @rows[..at].find_last_where(row => row.depth < @rows[at].depth)
 }
 
 // Returns the row of the generator that powers this item. A generator's is its own.
 pub fn Plan.generator_of(self, at: Size) -> Size? {
+  claim every upper, row in @rows {
+    (result == upper) == (row.item.kind is :generator(_) and (upper == at or @is_above(upper, at)))
+  }
+
   top = try @rows[..at + 1].find_last_where(row => row.depth == 0)
   if @rows[top].item.kind is :generator(_) { top } else { none }
 }
 
+// Whether this item is a generator, or is below one.
+pub spec fn Plan.has_power(self, at: Int) -> Bool {
+  any upper, row in @rows {
+    row.item.kind is :generator(_) and (upper == at or @is_above(upper, at))
+  }
+}
+
 // Returns the rows of the appliances that no generator reaches.
 pub fn Plan.unpowered_appliances(self) -> List<Size> {
+  claim every at, row in @rows {
+    result.has(at) == (row.item.kind is :appliance(_) and not @has_power(at))
+  }
+
   var found = List<Size>(), has_power = false
   for at, row in @rows {
+    invariant at == 0 or has_power == @has_power(at - 1)
+    invariant every done in found { done < at }
+    invariant every done in 0..at {
+      found.has(done) == (@rows[done].item.kind is :appliance(_) and not @has_power(done))
+    }
+
     if row.depth == 0 { has_power = row.item.kind is :generator(_) }
+    prove has_power == @has_power(at)
     if not has_power and row.item.kind is :appliance(_) { found.push(at) }
   }
 
