@@ -195,25 +195,81 @@ pub fn Plan.unpowered_appliances(self) -> List<Size> {
   found
 }
 
+// Whether these are rows of a plan of this size, with none listed twice.
+pub spec fn is_selection(chosen: [Size], size: Int) -> Bool {
+  every later, at in chosen {
+    at < size and every earlier in 0..later { chosen[earlier] != at }
+  }
+}
+
+// Whether two outlines differ only in their turns.
+pub spec fn has_same_wiring(rows: [Row], others: [Row]) -> Bool {
+  rows.size == others.size and every at, row in rows {
+    row.item == others[at].item and row.depth == others[at].depth
+  }
+}
+
+// Whether the rows in `order` have their turns in that order.
+pub spec fn takes_turns(rows: [Row], order: [Size]) -> Bool {
+  every later, at in order {
+    at < rows.size and every earlier in 0..later {
+      order[earlier] < rows.size and rows[order[earlier]].turn < rows[at].turn
+    }
+  }
+}
+
 // Returns the rows, in the order of their turns.
 fn turn_order(rows: [Row]) -> List<Size> {
+  claim is_selection(result, rows.size) and every at in 0..rows.size { result.has(at) }
+  claim every later in 0..result.size {
+    every earlier in 0..later { rows[result[earlier]].turn <= rows[result[later]].turn }
+  }
+
   List.filled_by(rows.size, at => Size(at)).sorted_by(at => rows[at].turn)
 }
 
 // Gives these rows the last turns, in this order, and keeps the order of the others.
 fn give_last_turns(edit rows: List<Row>, last: [Size]) {
+  claim has_same_wiring(rows, old rows)
+  claim every item: Item { copies(rows, item) == copies(old rows, item) }
+  claim if is_selection(last, rows.size) { takes_turns(rows, last) }
+
   moved = Set.of(last)
   order = turn_order(rows).filter(at => not moved.has(at)) + last
-  for turn, at in order { rows[at].turn = turn }
+  for turn, at in order {
+    invariant has_same_wiring(rows, old rows)
+    invariant if is_selection(last, rows.size) {
+      every step in 0..last.size {
+        if order.size - last.size + step < turn {
+          rows[last[step]].turn == order.size - last.size + step
+        }
+      }
+    }
+
+    rows[at].turn = turn
+  }
 }
+
+// How many rows have this item, with its name and ratings as they are.
+pub spec fn copies(rows: [Row], item: Item) -> Int { rows.count(row => row.item == item) }
 
 // Returns a copy of a branch, shifted so that its top is at `depth`.
 fn at_depth(branch: [Row], depth: Size) -> List<Row> {
+  claim every item: Item { copies(result, item) == copies(branch, item) }
+
   branch.map(row => Row { ..row, depth: row.depth - branch[0].depth + depth })
 }
 
 // Adds an item that isn't plugged in, and returns its row. Generators go before the loose items.
 pub fn Plan.add(edit self, take item: Item) -> Size {
+  claim if fails { self == old self }
+  claim if succeeds {
+    result < @rows.size
+      and @rows[result].item == old item
+      and @rows[result].depth == 0
+      and has_same_wiring(@rows.without(result), old @rows)
+  }
+
   first_loose = @rows.find_where(row => row.depth == 0 and row.item.kind is not :generator(_))
   at = if item.kind is :generator(_) { first_loose else @rows.size } else { @rows.size }
   var rows = copy @rows
@@ -224,6 +280,11 @@ pub fn Plan.add(edit self, take item: Item) -> Size {
 }
 
 pub fn Plan.replace(edit self, at: Size, take item: Item) {
+  claim if fails { self == old self }
+  claim if succeeds {
+    @rows == (old @rows).with_item_at(at, Row { ..(old @rows)[at], item: old item })
+  }
+
   var rows = copy @rows
   rows[at].item = item
   self = Plan.of(rows)
@@ -231,6 +292,10 @@ pub fn Plan.replace(edit self, at: Size, take item: Item) {
 
 // Removes one item. What was plugged into it stays in the plan, unplugged.
 pub fn Plan.remove(edit self, at: Size) {
+  claim every item: Item {
+    copies(@rows, item) == copies(old @rows, item) - Int(item == (old @rows)[at].item)
+  }
+
   end = @branch_end(at)
   freed = @rows[at + 1..end].map(row => Row { ..row, depth: row.depth - @rows[at].depth - 1 })
   self = Plan.of(@rows[..at] + @rows[end..] + freed) catch _ {
@@ -238,11 +303,45 @@ pub fn Plan.remove(edit self, at: Size) {
   }
 }
 
+// The outline with just these appliances unplugged. The other rows stay as they are, and in order.
+pub spec fn unplugged(rows: [Row], appliances: [Size]) -> [Row] {
+  every_row = range_list(0, rows.size)
+  every_row.filter(at => not appliances.any(cut => cut == at)).map(at => rows[at])
+    + every_row
+      .filter(at => appliances.any(cut => cut == at))
+      .map(at => Row { ..rows[at], depth: 0 })
+}
+
 // Unplugs these items, and moves them to the end of the outline. Each keeps its whole branch.
 pub fn Plan.unplug(edit self, items: [Size]) {
+  spec are_appliances = every at in items {
+    at < (old @rows).size and (old @rows)[at].item.kind is :appliance(_)
+  }
+
+  claim if are_appliances { @rows == unplugged(old @rows, items) }
+  claim every item: Item { copies(@rows, item) == copies(old @rows, item) }
+
   var kept = List<Row>(), loose = List<Row>(), at = 0
   while at < @rows.size {
+    invariant at <= @rows.size
+    invariant every item: Item {
+      copies(kept, item) + copies(loose, item) == copies(@rows[..at], item)
+    }
+
+    invariant if are_appliances {
+      kept == range_list(0, at)
+        .filter(done => not items.any(cut => cut == done))
+        .map(done => @rows[done])
+    }
+
+    invariant if are_appliances {
+      loose == range_list(0, at)
+        .filter(done => items.any(cut => cut == done))
+        .map(done => Row { ..@rows[done], depth: 0 })
+    }
+
     if items.has(at) {
+      proof if are_appliances { nothing_is_below_an_appliance(self, at) }
       loose.append(at_depth(@rows[at..@branch_end(at)], 0))
       at = @branch_end(at)
     } else {
@@ -266,6 +365,11 @@ pub fn Plan.can_plug(self, at: Size, target: Size) -> Bool {
 // starts after what was already on it.
 pub fn Plan.plug(edit self, at: Size, target: Size) -> Size {
   require @can_plug(at, target)
+  claim every item: Item { copies(@rows, item) == copies(old @rows, item) }
+  claim result < @rows.size and @rows[result].item == (old @rows)[at].item
+  claim any outlet, row in @rows {
+    row.item == (old @rows)[target].item and is_plugged_into(@rows, result, outlet)
+  }
 
   end = @branch_end(at)
   var rows = copy @rows
@@ -274,15 +378,32 @@ pub fn Plan.plug(edit self, at: Size, target: Size) -> Size {
   }
 
   branch = at_depth(rows[at..end], @rows[target].depth + 1)
+  spec whole = rows
   rows.remove_range(at, end)
+  prove rows == whole[..at] + whole[end..]
+  prove every item: Item {
+    copies(rows, item) + copies(branch, item) == copies(whole, item)
+  }
+
   target_end = @branch_end(target)
   place = if target_end >= end { target_end - branch.size } else { target_end }
+  spec upper = if target < at { target } else { target - branch.size }
+  prove 0 <= upper < place <= rows.size
+  prove rows[upper].item == @rows[target].item and rows[upper].depth == @rows[target].depth
+  prove every between in upper + 1..place { rows[between].depth > rows[upper].depth }
+  prove branch[0].depth == rows[upper].depth + 1
+  prove is_plugged_into(rows[..place] + branch + rows[place..], place, upper)
+  proof inserting_keeps_items(rows, place, branch)
   self = Plan.of(rows[..place] + branch + rows[place..]) catch _ { panic("the outlet was free") }
+  prove @rows[upper].item == (old @rows)[target].item and is_plugged_into(@rows, place, upper)
   place
 }
 
 // Makes the appliances in these rows start in this order.
 pub fn Plan.set_order(edit self, order: [Size]) {
+  claim has_same_wiring(@rows, old @rows)
+  claim if is_selection(order, @rows.size) { takes_turns(@rows, order) }
+
   var rows = copy @rows
   give_last_turns(edit rows, order)
   self = Plan.of(rows) catch _ { panic("any turns are valid") }
