@@ -31,6 +31,7 @@ pub type App {
   pub wants_checklists: Bool = false,
   earlier: List<Version> = [],
 }
+  claim review.are_current(@reviews.value, @plan.value)
 
 pub fn App.new(take plan: Plan) -> App {
   App { reviews: Frozen.of(review.all(plan)), plan: Frozen.of(plan) }
@@ -40,6 +41,11 @@ pub fn App.has_items(self) -> Bool { not @plan.rows.is_empty() }
 
 // Returns the review of the generator that powers this row.
 pub fn App.review_at(self, at: Size) -> read Review? {
+  claim (result is not none) == @plan.value.has_power(at)
+  claim if result is some(reviewed) {
+    reviewed.is_of(@plan.value) and @plan.generator_of(at) == reviewed.generator()
+  }
+
   generator = try @plan.generator_of(at)
   @reviews.value.first_where(reviewed => reviewed.generator() == generator)
 }

@@ -39,6 +39,10 @@ pub fn Circuit.of(plan: Plan, generator: Size) -> Circuit {
     }
   }
 
+  claim if plan.rows[generator].item.kind is :generator(_) {
+    result.lines.size > 0 and result.lines[0].row == generator
+  }
+
   claim every load in result.order { plan.is_above(generator, load.row) or load.row == generator }
   claim every load in result.order { is_load_for(load, plan.rows[load.row].item.kind) }
   claim every line in result.lines { is_line_for(line, plan.rows[line.row].item.kind) }

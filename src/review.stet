@@ -15,6 +15,11 @@ pub data Finding { tone: Tone, text: Text }
 
 pub fn Review.of(plan: Plan, generator: Size) -> Review {
   claim result.circuit == Circuit.of(plan, generator)
+  claim result.draws.size == result.circuit.lines.size
+  claim every at, line in result.circuit.lines {
+    result.draws[at] == line.draw(result.circuit.order)
+  }
+
   claim result.offer == startup.better_order(result.circuit)
   claim if result.verdict is :overloaded(proposal) { proposal == shedding.propose(result.circuit) }
   claim (result.verdict is :passes)
@@ -44,10 +49,34 @@ pub fn Review.of(plan: Plan, generator: Size) -> Review {
   Review { circuit, draws, verdict, offer }
 }
 
+// Whether this is the review of one of the plan's generators, as the plan now stands.
+pub spec fn Review.is_of(self, plan: Plan) -> Bool {
+  @circuit.lines.size > 0
+    and @circuit.lines[0].row < plan.rows.size
+    and plan.rows[@circuit.lines[0].row].item.kind is :generator(_)
+    and self == Review.of(plan, @circuit.lines[0].row)
+}
+
+// Whether each generator has one review, and none is out of date.
+pub spec fn are_current(reviews: [Review], plan: Plan) -> Bool {
+  (every reviewed in reviews { reviewed.is_of(plan) }) and every at, row in plan.rows {
+    if row.item.kind is :generator(_) { reviews.count(reviewed => reviewed.generator() == at) == 1 }
+  }
+}
+
 // Reviews each generator, from the top of the outline down.
 pub fn all(plan: Plan) -> List<Review> {
+  claim are_current(result, plan)
+
   var reviews = List<Review>()
   for at, row in plan.rows {
+    invariant every reviewed in reviews { reviewed.is_of(plan) and reviewed.generator() < at }
+    invariant every done in 0..at {
+      if plan.rows[done].item.kind is :generator(_) {
+        reviews.count(reviewed => reviewed.generator() == done) == 1
+      }
+    }
+
     if row.item.kind is :generator(_) { reviews.push(Review.of(plan, at)) }
   }
 
