@@ -156,6 +156,9 @@ pub fn App.move_in_order(edit self, direction: Int) {
 
 // Takes the better order, or the proposal to unplug, for the selected item's generator.
 pub fn App.follow_advice(edit self) {
+  claim (old self).review_at(old @selected) is some(shown)
+    and shown.is_carried_out((old @plan).value, @plan.value)
+
   reviewed = copy (@review_at(@selected) else panic("only what has power gets advice"))
   name = copy @plan.name(@selected)
   @change_plan((edit plan) => {

@@ -1,5 +1,6 @@
 // Random kitchens, and a slow, plain reading of the spec to judge the program by. The judging calls
 // none of the program's code.
+import ./item { Appliance, Item }
 import ./plan { Plan, Row }
 import ./samples { cord, essential, generator, optional }
 
@@ -35,6 +36,64 @@ pub fn Kitchen.plan(self) -> Plan {
   }
 
   Plan.of(rows)
+}
+
+// Several kitchens side by side, starting in any order. If `ends_loose`, the last one hangs from a
+// cord and not a generator. `extra` is added to each running draw, so that some miss by one watt.
+pub data Camp { first: Kitchen, others: Kitchens, ends_loose: Bool, turns: List<u8>, extra: Extra }
+type Kitchens = List<Kitchen> where it.size <= 2
+type Extra = Int where 0 <= it <= 1
+
+pub fn Camp.plan(self) -> Plan {
+  var rows = List<Row>()
+  for number, kitchen in [@first] + @others {
+    for row in kitchen.plan().rows {
+      name = "{row.item.name}-{number}"
+      item = match row.item.kind {
+        :generator(_) if @ends_loose and number == @others.size => cord(name, 1000, 8)
+        :appliance(entered) => Item {
+          name,
+          kind: :appliance(Appliance { ..entered, running: entered.running + @extra }),
+        }
+        else => Item { ..row.item, name }
+      }
+
+      rows.push(Row { item, depth: row.depth, turn: @turns.get(rows.size) else 0 })
+    }
+  }
+
+  Plan.of(rows)
+}
+
+pub fn generator_rows(plan: Plan) -> List<Size> {
+  all_rows(plan).filter(at => plan.rows[at].item.kind is :generator(_))
+}
+
+fn all_rows(plan: Plan) -> List<Size> { List.filled_by(plan.rows.size, at => Size(at)) }
+
+// Returns the rows of the appliances below this row, as they're switched on.
+pub fn order_below(plan: Plan, top: Size) -> List<Size> {
+  all_rows(plan)
+    .filter(at => plan.rows[at].item.kind is :appliance(_) and rows_above(plan, at).has(top))
+    .sorted_by(at => plan.rows[at].turn)
+}
+
+// Returns each item's name, and the name of what it's plugged into.
+pub fn wiring(plan: Plan) -> Map<Text, Text?> {
+  var plugs = Map<Text, Text?>()
+  for at, row in plan.rows {
+    plugs[row.item.name] = rows_above(plan, at).first().map(above => plan.rows[above].item.name)
+  }
+
+  plugs
+}
+
+// Returns each generator's name, and those of its appliances as they're switched on.
+pub fn orders(plan: Plan) -> Map<Text, List<Text>> {
+  Map.of(
+    generator_rows(plan),
+    top => (plan.rows[top].item.name, order_below(plan, top).map(at => plan.rows[at].item.name)),
+  )
 }
 
 // Returns the rows of the cords and the generator above this row.

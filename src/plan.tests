@@ -1,3 +1,4 @@
+import ./model { wiring }
 import ./samples { cord, essential, generator, kitchen, optional, outline }
 
 test "an item is plugged into the nearest row before it that's less deep" {
@@ -79,18 +80,8 @@ test "an appliance keeps its turn on the same generator, and goes last on anothe
 type Pick = Int where 0 <= it < 10
 type Change = plug(Pick, Pick) | unplug(Pick) | remove(Pick)
 
-// Returns each item's name, and the name of what it's plugged into.
-fn Plan.wiring(self) -> Map<Text, Text?> {
-  var wiring = Map<Text, Text?>()
-  for at, row in @rows {
-    wiring[row.item.name] = @parent(at).map(above => @rows[above].item.name)
-  }
-
-  wiring
-}
-
 test "each edit changes just the plugs that it names, and loses no item" (changes: List<Change>) {
-  var plan = kitchen(), expected = kitchen().wiring()
+  var plan = kitchen(), expected = wiring(kitchen())
   for change in changes {
     match change {
       :plug(at, target) => if max(at, target) < plan.rows.size and plan.can_plug(at, target) {
@@ -113,7 +104,7 @@ test "each edit changes just the plugs that it names, and loses no item" (change
       }
     }
 
-    expect plan.wiring() == expected
+    expect wiring(plan) == expected
     expect plan.rows.all(row => kitchen().rows.any(first => first.item == row.item))
   }
 }

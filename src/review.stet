@@ -1,7 +1,9 @@
 // The verdict on one generator's circuit, and how it's put to the lead.
+part proofs/review
+
 import ./circuit { Circuit }
 import ./line { Draw, Line, Load }
-import ./plan { Plan }
+import ./plan { Plan, Row, has_same_wiring, is_selection, takes_turns, unplugged }
 import ./shedding { Proposal }
 import ./startup
 
@@ -54,6 +56,7 @@ pub spec fn Review.is_of(self, plan: Plan) -> Bool {
   @circuit.lines.size > 0
     and @circuit.lines[0].row < plan.rows.size
     and plan.rows[@circuit.lines[0].row].item.kind is :generator(_)
+    and Review.of(plan, @circuit.lines[0].row) returns _
     and self == Review.of(plan, @circuit.lines[0].row)
 }
 
@@ -85,12 +88,55 @@ pub fn all(plan: Plan) -> List<Review> {
 
 pub fn Review.generator(self) -> Size { @circuit.lines[0].row }
 
+// The rows of the appliances that the lead is told to unplug.
+pub spec fn Review.proposed_rows(self) -> [Size] {
+  :overloaded(proposal) = @verdict else return []
+  (proposal.optional + proposal.essential).map(load => load.row)
+}
+
+// Whether `after` is `before` with just what's proposed unplugged, and the best order taken.
+pub spec fn Review.is_carried_out(self, before: Plan, after: Plan) -> Bool {
+  has_same_wiring(after.rows, unplugged(before.rows, @proposed_rows()))
+    and starts_in_order(after, before, @best_rows())
+}
+
+pub spec fn Review.best_rows(self) -> [Size] {
+  startup.best_order(@circuit.order).map(load => load.row)
+}
+
+// Whether the items in these rows of `before` start in this order in `after`, wherever they now
+// are.
+pub spec fn starts_in_order(after: Plan, before: Plan, order: [Size]) -> Bool {
+  every later in 0..order.size {
+    every earlier in 0..later {
+      every first in after.rows {
+        every second in after.rows {
+          if before.rows.get(order[earlier])?.item == first.item
+              and before.rows.get(order[later])?.item == second.item {
+            first.turn < second.turn
+          }
+        }
+      }
+    }
+  }
+}
+
 // Unplugs what's proposed, if anything is, and puts the rest in the best order.
 pub fn Review.apply(self, edit plan: Plan) {
+  proved require @is_of(plan)
+  claim @is_carried_out(old plan, plan)
+
+  spec before = plan
+  proof advice_names_appliances(self, before)
   plan.set_order(startup.best_order(@circuit.order).map(load => load.row))
+  spec reordered = plan
   if @verdict is :overloaded(proposal) {
     plan.unplug((proposal.optional + proposal.essential).map(load => load.row))
   }
+
+  proof unplugging_nothing(reordered.rows)
+  proof unplugging_ignores_turns(reordered.rows, before.rows, @proposed_rows())
+  proof unplugging_keeps_order(before, reordered, plan, @proposed_rows(), @best_rows())
 }
 
 pub fn watts(amount: Int) -> Text { "{amount.with_commas()} W" }

@@ -15,7 +15,8 @@ spec fn is_on_overloaded_line(lines: [Line], order: [Load], load: Load) -> Bool 
 // The proposal is empty if the best order passes.
 pub fn propose(circuit: Circuit) -> Proposal {
   spec best = best_order(circuit.order)
-  claim every load in result.optional { not load.is_essential }
+  claim every load in result.optional { not load.is_essential and best.has(load) }
+  claim every load in result.essential { load.is_essential and best.has(load) }
 
   // Once the optional ones are unplugged, no line that's still overloaded has an optional one left.
   claim every line in circuit.lines {

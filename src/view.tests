@@ -1,12 +1,13 @@
 // A Session runs the view with no terminal.
-import ./model { tripped }
+import ./model { Camp, can_start, generator_rows, order_below, orders, tripped, wiring }
 import ./plan { Plan }
-import ./samples { cord, essential, generator, kitchen }
+import ./samples { cord, essential, generator, kitchen, outline }
 
 const down = "\x1b[B"
 const escape = "\x1b"
 const clear_field = "\x15"
 const end = "\x1b[F"
+const punctuation = ascii_set(",.")
 
 type Desk { app: App, session: ui.Session }
 
@@ -18,6 +19,11 @@ fn Desk.new(plan: Plan) -> Desk {
 fn Desk.press(edit self, keys: Str) -> Text {
   @session.send_keys(keys)
   @session.render((edit provider) => with ui.View = edit provider { show(edit @app) }).text()
+}
+
+// A screen with room for all of a random camp, so that nothing wraps or scrolls.
+fn Desk.large(plan: Plan) -> Desk {
+  Desk { app: App.new(plan), session: ui.Session.new((180, 42)) }
 }
 
 test "the outline shows the load on every cord" {
@@ -121,6 +127,45 @@ test "shedding unplugs just what was proposed" {
   expect desk.press("s").contains("Honda passes")
   expect desk.app.plan.unpowered_appliances().map(at => copy desk.app.plan.name(at))
     == ["Radio", "Freezer", "Kettle"]
+}
+
+test "shedding one essential appliance leaves the others plugged in" {
+  var desk = Desk.new(outline([
+    (0, generator("G", 5000, 5000)),
+    (1, cord("Thin", 1000)),
+    (2, essential("Sterilizer", 1500)),
+    (2, essential("Lamp", 10)),
+    (1, essential("Fridge", 200, surge: 1200)),
+  ]))
+  expect desk.press("").contains("so unplug Sterilizer")
+  expect desk.press("s").contains("G passes")
+  expect orders(desk.app.plan.value)["G"] == ["Fridge", "Lamp"]
+}
+
+test "taking the advice unplugs what the screen names, and the rest can start" (random: Camp) {
+  before = random.plan()
+  for top in generator_rows(before) {
+    var desk = Desk.large(before)
+    screen = desk.press(down.repeat(top))
+    (_, advice) = screen.cut_text("No order is enough.")
+    expect (advice is none) == can_start(before, order_below(before, top))
+
+    named = (advice else "").cut('\n').0.words().map(word => word.trim_chars(punctuation))
+    var expected = wiring(before)
+    for name, edit above in expected {
+      if named.has(name) { above = none }
+    }
+
+    _ = desk.press(if advice is none { "o" } else { "s" })
+    after = desk.app.plan.value
+    expect wiring(after) == expected
+    expect tripped(after, order_below(after, top)).is_empty()
+    expect orders(before)
+      .all((name, order) => name == before.name(top) or orders(after)[name] == order)
+
+    _ = desk.press("z")
+    expect desk.app.plan.value == before
+  }
 }
 
 test "after any keys at any size, the verdicts are those of the plan" (

@@ -1,0 +1,64 @@
+// Lemmas for `Review.apply`.
+part of review
+
+proof fn advice_names_appliances(reviewed: Review, plan: Plan) {
+  require reviewed.is_of(plan)
+  claim every at in reviewed.proposed_rows() {
+    at < plan.rows.size and plan.rows[at].item.kind is :appliance(_)
+  }
+
+  claim is_selection(reviewed.best_rows(), plan.rows.size)
+
+  order = reviewed.circuit.order
+  best = startup.best_order(order)
+  prove every load in order {
+    load.row < plan.rows.size and plan.rows[load.row].item.kind is :appliance(_)
+  }
+
+  prove every load in order { order.count(other => other.row == load.row) == 1 }
+  prove every load in best { order.has(load) }
+  prove every load in best { best.count(other => other.row == load.row) == 1 }
+  prove every later in 0..best.size {
+    every earlier in 0..later { best[earlier].row != best[later].row }
+  } by {
+    counted_once(best, earlier, later)
+  }
+}
+
+proof fn counted_once(loads: [Load], earlier: Int, later: Int) {
+  require 0 <= earlier < later < loads.size
+  require loads.count(other => other.row == loads[later].row) == 1
+  claim loads[earlier].row != loads[later].row
+
+  prove loads[later..].count(other => other.row == loads[later].row) >= 1
+  prove loads[..later].count(other => other.row == loads[later].row) == 0
+}
+
+proof fn unplugging_keeps_order(
+  before: Plan,
+  reordered: Plan,
+  after: Plan,
+  appliances: [Size],
+  order: [Size],
+) {
+  require has_same_wiring(reordered.rows, before.rows), takes_turns(reordered.rows, order)
+  require after.rows == unplugged(reordered.rows, appliances)
+  claim starts_in_order(after, before, order)
+
+  prove every row in after.rows {
+    any source in reordered.rows { source.item == row.item and source.turn == row.turn }
+  }
+
+  prove every row in reordered.rows {
+    every other in reordered.rows {
+      if other.item == row.item { other.turn == row.turn }
+    }
+  }
+}
+
+proof fn unplugging_ignores_turns(rows: [Row], others: [Row], appliances: [Size]) {
+  require has_same_wiring(rows, others)
+  claim has_same_wiring(unplugged(rows, appliances), unplugged(others, appliances))
+}
+
+proof fn unplugging_nothing(rows: [Row]) { claim unplugged(rows, []) == rows }
