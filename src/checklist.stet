@@ -12,6 +12,8 @@ pub fn document(plan: Plan) -> Text { pages(plan, review.all(plan)).join("\x0c")
 
 // Returns a page for each generator, and then one for what has no power, if anything hasn't.
 pub fn pages(plan: Plan, reviews: [Review]) -> List<Text> {
+  proved require review.are_current(reviews, plan)
+
   var pages = reviews.map(reviewed => page(plan, reviewed))
   if loose_page(plan) is some(text) { pages.push(text) }
   pages
@@ -27,6 +29,8 @@ fn approved_order(reviewed: Review) -> List<Load>? {
 }
 
 fn page(plan: Plan, reviewed: Review) -> Text {
+  proved require reviewed.is_of(plan)
+
   var text = heading("Checklist for {plan.name(reviewed.generator())}")
   findings = reviewed.findings(plan)
   if approved_order(reviewed) is some(order) {

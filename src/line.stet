@@ -27,6 +27,13 @@ pub spec fn Line.is_safe(self, order: [Load]) -> Bool {
   }
 }
 
+// Whether each surge would still fit if it came with everything else running.
+pub spec fn Line.survives_restarts(self, loads: [Load]) -> Bool {
+  every load in loads {
+    if @feeds(load) { @total(loads) + load.surge <= @surge_rating }
+  }
+}
+
 // `peak` is the most that passes through a line during startup, which is when `peak_load` starts.
 pub data Draw { running: Int, peak: Int, peak_load: Load? }
 

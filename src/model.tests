@@ -135,3 +135,13 @@ pub fn can_start(plan: Plan, waiting: [Size], started: [Size] = []) -> Bool {
   waiting.is_empty()
     or waiting.any(next => can_start(plan, waiting.filter(at => at != next), started + [next]))
 }
+
+// Returns the rows of the lines that go past a rating if, with all of these on, one starts again.
+pub fn tripped_by_restart(plan: Plan, appliances: [Size]) -> Set<Size> {
+  var over = Set<Size>()
+  for again in appliances {
+    over.add_all(tripped(plan, appliances.filter(at => at != again) + [again]))
+  }
+
+  over
+}

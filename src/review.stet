@@ -147,6 +147,20 @@ fn names(plan: Plan, loads: [Load]) -> Text {
 
 // What to do comes first, since a small screen may cut off the rest.
 pub fn Review.findings(self, plan: Plan) -> List<Finding> {
+  proved require @is_of(plan)
+
+  // Each overloaded line is reported.
+  claim result.count(finding => finding.tone is :bad)
+    == @circuit.lines.count(line => not line.is_safe(@circuit.order))
+
+  // In a plan that passes, so is each line that a restart would take past its rating.
+  claim result.count(finding => finding.tone is :caution)
+    == if @verdict is :passes {
+      @circuit.lines.count(line => not line.survives_restarts(@circuit.order))
+    } else {
+      0
+    }
+
   var findings = List<Finding>()
   match @verdict {
     :passes => {
@@ -166,6 +180,15 @@ pub fn Review.findings(self, plan: Plan) -> List<Finding> {
   }
 
   for at, line in @circuit.lines {
+    invariant findings.count(finding => finding.tone is :bad)
+      == @circuit.lines[..at].count(done => not done.is_safe(@circuit.order))
+    invariant findings.count(finding => finding.tone is :caution)
+      == if @verdict is :passes {
+        @circuit.lines[..at].count(done => not done.survives_restarts(@circuit.order))
+      } else {
+        0
+      }
+
     if overload(plan, line, @draws[at]) is some(text) {
       findings.push(Finding { tone: :bad, text })
     }
@@ -212,6 +235,10 @@ fn Review.gain(self, plan: Plan, offer: [Load]) -> Text {
 
 // A thermostat starts its motor again later, on top of everything, whatever the order was.
 fn Review.restart_risk(self, plan: Plan, line: Line, draw: Draw) -> Text? {
+  claim if draw.running == line.total(@circuit.order) {
+    (result is none) == line.survives_restarts(@circuit.order)
+  }
+
   motor = try @circuit.order.filter(load => line.feeds(load)).max_by(load => load.surge)
   peak = draw.running + motor.surge
   if peak <= line.surge_rating { return none }

@@ -1,4 +1,4 @@
-import ./model { Kitchen, tripped }
+import ./model { Camp, Kitchen, generator_rows, order_below, tripped, tripped_by_restart }
 import ./samples { cord, essential, generator, kitchen, optional, outline }
 
 fn said(plan: Plan) -> List<Text> {
@@ -52,4 +52,51 @@ test "following the advice always gives a plan that trips nothing" (random: Kitc
   expect after.verdict is :passes and after.offer is none
   expect tripped(plan, after.circuit.order.map(load => load.row)).is_empty()
   expect plan.rows.size == random.plan().rows.size
+}
+
+test "a restart gets a caution from one watt over the rating" {
+  over = each(0, 1)
+  (supply, cord_rating, line) = each((1500, 5000, "G"), (5000, 1500, "C"))
+  plan = outline([
+    (0, generator("G", 1200, supply)),
+    (1, cord("C", cord_rating)),
+    (2, essential("Fridge", 200, surge: 800 + over)),
+    (2, optional("Mixer", 500, surge: 100)),
+  ])
+  caution =
+    "If Fridge restarts with everything on, {line} reaches 1,501 W, and is rated for 1,500 W."
+  expect said(plan)[1..] == if over == 1 { [caution] } else { [] }
+}
+
+test "a surge is reported from one watt over, and a full line isn't blamed for its running load" {
+  plan = outline([(0, generator("G", 1000, 1500)), (1, essential("Pump", 1000, surge: 501))])
+  expect said(plan) == [
+    "No order is enough. The essentials alone are too much, so unplug Pump and find another outlet.",
+    "G reaches 1,501 W as Pump starts, and is rated for 1,500 W.",
+  ]
+}
+
+// Returns the rows of the lines that the findings of this tone name.
+fn lines_named(plan: Plan, top: Size, tone: Tone) -> Set<Size> {
+  Set.of(
+    Review.of(plan, top)
+      .findings(plan)
+      .filter(finding => finding.tone == tone)
+      .filter_map(finding => {
+        plan.rows.find_where(
+          row => row.item.kind is not :appliance(_) and finding.text.words().has(row.item.name)
+        )
+      })
+  )
+}
+
+test "the findings name just the lines that trip, or that a restart would" (random: Camp) {
+  plan = random.plan()
+  for top in generator_rows(plan) {
+    order = order_below(plan, top)
+    over = tripped(plan, order)
+    expect lines_named(plan, top, :bad) == over
+    expect lines_named(plan, top, :caution)
+      == if over.is_empty() { tripped_by_restart(plan, order) } else { Set() }
+  }
 }
