@@ -107,6 +107,13 @@ pub fn Circuit.passes(self) -> Bool {
 // Returns the line with the least room as the load at `step` starts, and that room in watts, which
 // is negative if the load doesn't fit.
 pub fn Circuit.tightest_line(self, step: Size) -> (Line, Int) {
+  claim @lines.has(result.0)
+    and result.0.feeds(@order[step])
+    and result.1 == result.0.room(@order, step)
+  claim every line in @lines {
+    if line.feeds(@order[step]) { result.1 <= line.room(@order, step) }
+  }
+
   load = @order[step]
   rooms = @lines.filter(line => line.feeds(load)).map(line => {
     running = line.draw(@order[..step + 1]).running

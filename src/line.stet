@@ -27,6 +27,25 @@ pub spec fn Line.is_safe(self, order: [Load]) -> Bool {
   }
 }
 
+// The watts to spare as the load at `step` starts, or once it has settled if that's less.
+pub spec fn Line.room(self, order: [Load], step: Int) -> Int {
+  min(@surge_rating - @starting_total(order, step), @rating - @total(order[..step + 1]))
+}
+
+// An order is safe exactly when no step is short of room, so the steps' marks agree with the
+// verdict.
+pub proof fn Line.is_safe_if_each_step_has_room(self, order: [Load]) {
+  claim @is_safe(order) == every step in 0..order.size {
+    if @feeds(order[step]) { @room(order, step) >= 0 }
+  }
+
+  if order.find_last_where(load => @feeds(load)) is some(last) {
+    prove @total(order[last + 1..]) == 0
+    prove @total(order) == @total(order[..last + 1])
+    prove if @room(order, last) >= 0 { @total(order) <= @rating }
+  }
+}
+
 // Whether each surge would still fit if it came with everything else running.
 pub spec fn Line.survives_restarts(self, loads: [Load]) -> Bool {
   every load in loads {

@@ -113,14 +113,9 @@ pub fn rows_above(plan: Plan, at: Size) -> List<Size> {
 pub fn tripped(plan: Plan, order: [Size]) -> Set<Size> {
   var flowing = List.filled(plan.rows.size, 0), over = Set<Size>()
   for at in order {
-    :appliance(appliance) = plan.rows[at].item.kind else panic("only appliances are switched on")
+    appliance = appliance_at(plan, at)
     for above in rows_above(plan, at) {
-      (steady, brief) = match plan.rows[above].item.kind {
-        :generator(supply) => (supply.rating, supply.surge_rating)
-        :cord(supply) => (supply.rating, supply.rating)
-        :appliance(_) => panic("an appliance has no outlets")
-      }
-
+      (steady, brief) = ratings(plan, above)
       flowing[above] += appliance.running
       if flowing[above] > steady or flowing[above] + appliance.surge > brief { over.add(above) }
     }
@@ -144,4 +139,38 @@ pub fn tripped_by_restart(plan: Plan, appliances: [Size]) -> Set<Size> {
   }
 
   over
+}
+
+// What the screens should show of one cord or generator, with these rows switched on in order.
+pub data Reading { running: Int, rating: Int, peak: Int, surge_rating: Int }
+
+pub fn reading(plan: Plan, line: Size, order: [Size]) -> Reading {
+  (rating, surge_rating) = ratings(plan, line)
+  var running = 0, peak = 0
+  for at in order.filter(row => rows_above(plan, row).has(line)) {
+    running += appliance_at(plan, at).running
+    peak = max(peak, running + appliance_at(plan, at).surge)
+  }
+
+  Reading { running, rating, peak, surge_rating }
+}
+
+// Returns the watts to spare on a line as the last of these rows starts.
+pub fn room(plan: Plan, line: Size, started: [Size]) -> Int {
+  now = reading(plan, line, started)
+  surge = appliance_at(plan, started[started.size - 1]).surge
+  min(now.rating - now.running, now.surge_rating - now.running - surge)
+}
+
+pub fn appliance_at(plan: Plan, at: Size) -> Appliance {
+  :appliance(appliance) = plan.rows[at].item.kind else panic("only appliances are switched on")
+  appliance
+}
+
+fn ratings(plan: Plan, line: Size) -> (Int, Int) {
+  match plan.rows[line].item.kind {
+    :generator(supply) => (supply.rating, supply.surge_rating)
+    :cord(supply) => (supply.rating, supply.rating)
+    :appliance(_) => panic("an appliance has no outlets")
+  }
 }

@@ -201,6 +201,24 @@ pub fn Review.findings(self, plan: Plan) -> List<Finding> {
   findings
 }
 
+// Says how much room there is at this step of the order. An exact fit is good.
+pub fn Review.step_finding(self, plan: Plan, step: Size) -> Finding {
+  spec order = @circuit.order
+  spec fits = every line in @circuit.lines {
+    if line.feeds(order[step]) { line.room(order, step) >= 0 }
+  }
+
+  claim result.tone == if fits { :good } else { :bad }
+
+  (line, room) = @circuit.tightest_line(step)
+  name = plan.name(line.row)
+  if room < 0 {
+    Finding { tone: :bad, text: "{watts(-room)} over {name}" }
+  } else {
+    Finding { tone: :good, text: "{watts(room)} on {name}" }
+  }
+}
+
 fn cuts(plan: Plan, proposal: Proposal) -> Text {
   var text = "No order is enough."
   if not proposal.optional.is_empty() { text.add(" Unplug {names(plan, proposal.optional)}.") }

@@ -3,7 +3,7 @@ import extra/term_ui as ui
 import extra/tui { Style }
 import ./app { App }
 import ./review { Review, watts }
-import ./widgets { tone_style }
+import ./widgets { tone_mark, tone_style }
 
 const columns = [
   ui.TableColumn { title: "Generator", width: :at_most(14) },
@@ -66,13 +66,8 @@ fn cell(app: App, step: Step, column: Size) {
     3 => ui.label(watts(load.running), align: :right)
     4 => ui.label(if load.surge > 0 { "+{watts(load.surge)}" } else { "" }, align: :right)
     else => {
-      (line, room) = reviewed.circuit.tightest_line(step.index)
-      name = app.plan.name(line.row)
-      if room < 0 {
-        ui.label("✗ {watts(-room)} over {name}", style: tone_style(:bad))
-      } else {
-        ui.label("✓ {watts(room)} on {name}", style: tone_style(:good))
-      }
+      finding = reviewed.step_finding(app.plan.value, step.index)
+      ui.label("{tone_mark(finding.tone)} {finding.text}", style: tone_style(finding.tone))
     }
   }
 }

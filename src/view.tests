@@ -1,5 +1,7 @@
 // A Session runs the view with no terminal.
-import ./model { Camp, can_start, generator_rows, order_below, orders, tripped, wiring }
+import ./model {
+  Camp, can_start, generator_rows, order_below, orders, reading, room, rows_above, tripped, wiring,
+}
 import ./plan { Plan }
 import ./samples { cord, essential, generator, kitchen, outline }
 
@@ -111,6 +113,81 @@ test "the startup screen shows the step that fails, and steps can be moved" {
   screen = desk.press("+")
   expect screen.contains("Honda passes") and screen.contains("✓ 100 W on Strip")
   expect desk.app.plan.name(desk.app.selected) == "Urn"
+}
+
+test "an exact fit is ticked on every screen, and one watt more is crossed" {
+  (running, surge) = each((1000, 0), (200, 1300))
+  over = each(0, 1)
+  var desk = Desk.new(outline([
+    (0, generator("G", 1000, 1500)),
+    (1, essential("Pump", running + over, surge)),
+  ]))
+  expect desk.press("").contains("✗ OVER") == (over == 1)
+  screen = desk.press("2")
+  expect screen.contains(if over == 1 { "✗ 1 W over G" } else { "✓ 0 W on G" })
+  expect screen.contains("✗") == (over == 1)
+  expect desk.press("3").contains("DO NOT START") == (over == 1)
+}
+
+// Returns the rows of the table that's under the tabs, with one space between their words.
+fn table_rows(screen: Str, count: Size) -> List<Text> {
+  screen.lines()[3..3 + count].map(row => row.words().list().join(" "))
+}
+
+test "the startup screen has every step, with the least room on the lines above it" (random: Camp) {
+  plan = random.plan()
+  var desk = Desk.large(plan)
+  var shown = table_rows(desk.press("2"), orders(plan).values().sum(order => order.size))
+  for top in generator_rows(plan) {
+    order = order_below(plan, top)
+    for step, at in order {
+      rooms =
+        rows_above(plan, at).reversed().map(line => (line, room(plan, line, order[..step + 1])))
+      (line, least) = rooms.min_by(((_, watts)) => watts) else panic("it's below a generator")
+      mark = if least >= 0 {
+        "✓ {least.with_commas()} W on"
+      } else {
+        "✗ {(-least).with_commas()} W over"
+      }
+
+      row = shown.remove(0)
+      expect row.starts_with("{plan.name(top)} {step + 1} {plan.name(at)} ")
+      expect row.ends_with("{mark} {plan.name(line)}")
+    }
+  }
+}
+
+test "the outline has the load on every line, and marks just those that trip" (random: Camp) {
+  plan = random.plan()
+  var desk = Desk.large(plan)
+  screen = desk.press("")
+  var failing = Set<Size>(), stranded = 0
+  for at, row in table_rows(screen, plan.rows.size) {
+    top = rows_above(plan, at).last() else at
+    has_power = generator_rows(plan).has(top)
+    expect row.words().has(plan.name(at)) and row.ends_with("no power") == not has_power
+    if plan.rows[at].item.kind is :appliance(_) {
+      if not has_power { stranded += 1 }
+    } else if has_power {
+      order = order_below(plan, top)
+      now = reading(plan, at, order)
+      expect row.contains(
+        " {now.running.with_commas()}/{now.rating.with_commas()} W {now.peak.with_commas()}/{now.surge_rating.with_commas()} W "
+      )
+      expect row.ends_with("✗ OVER") == tripped(plan, order).has(at)
+      if row.ends_with("✗ OVER") { failing.add(top) }
+    }
+  }
+
+  summary = screen.lines()[0]
+  expect if failing.is_empty() {
+    not summary.contains("✗")
+  } else {
+    summary.contains("✗ {failing.size} generator")
+  }
+
+  expect summary.contains("✓") == (failing.is_empty() and not generator_rows(plan).is_empty())
+  expect summary.ends_with("! {stranded} without power") == (stranded > 0)
 }
 
 test "the better order is only taken when the lead says so" {
