@@ -63,8 +63,40 @@ pub fn Form.typed(self, field: Field) -> edit Text {
   }
 }
 
+// A rating is never more than what was typed, and is less by under a watt.
+spec fn is_rounded_down(watts: Int, milliwatts: i128?) -> Bool {
+  milliwatts is some(exact) and watts * 1000 <= exact < (watts + 1) * 1000
+}
+
+// A draw is never less than what was typed, and is more by under a watt.
+spec fn is_rounded_up(watts: Int, milliwatts: i128?) -> Bool {
+  milliwatts is some(exact) and (watts - 1) * 1000 < exact <= watts * 1000
+}
+
 // Fractions of a watt go the cautious way: down for a rating, and up for a draw.
 pub fn Form.item(self) -> Item {
+  claim if succeeds {
+    match result.kind {
+      :generator(entered) => @subject is :generator
+        and is_rounded_down(entered.rating, read_milliwatts(@running))
+        and if @surge.is_blank() {
+          entered.surge_rating == entered.rating
+        } else {
+          is_rounded_down(entered.surge_rating, read_milliwatts(@surge))
+        }
+      :cord(entered) =>
+        @subject is :cord and is_rounded_down(entered.rating, read_milliwatts(@running))
+      :appliance(entered) => @subject is :appliance
+        and entered.is_essential == @is_essential
+        and is_rounded_up(entered.running, read_milliwatts(@running))
+        and if @surge.is_blank() {
+          entered.surge == 0
+        } else {
+          is_rounded_up(entered.surge, read_milliwatts(@surge))
+        }
+    }
+  }
+
   name = unicode.trim(@name)
   if not is_name(name) {
     fail Mistake { field: :name, message: "Give it a name, in plain text." }
@@ -103,14 +135,27 @@ type Rounding = floor | ceil
 type Amps = Decimal(3)
 
 fn read_watts(typed: Str, field: Field, rounding: Rounding) -> Watts {
-  text = typed.trim().lower_ascii()
-  amount = if text.contains("a") { amps_times_volts(text, rounding) } else { whole_watts(text) }
-  number = amount else fail Mistake {
+  milliwatts = read_milliwatts(typed) else fail Mistake {
     field,
     message: "Enter whole watts, like 1800, or amps and volts, like 6.5A 120V.",
   }
 
-  Watts.of(number) else fail Mistake { field, message: "The most is {max_watts.with_commas()} W." }
+  rounded = match rounding {
+    :floor => milliwatts / 1000
+    :ceil => (milliwatts + 999) / 1000
+  }
+
+  Watts.of(rounded) else fail Mistake { field, message: "The most is {max_watts.with_commas()} W." }
+}
+
+// Returns the exact amount, before any rounding.
+fn read_milliwatts(typed: Str) -> i128? {
+  text = typed.trim().lower_ascii()
+  if text.contains("a") {
+    i128(try amps_times_volts(text))
+  } else {
+    i128(try whole_watts(text)) * 1000
+  }
 }
 
 // A comma has to mark thousands, since "1,5" is one and a half in much of the world.
@@ -120,14 +165,11 @@ fn whole_watts(text: Str) -> Int? {
   if digits.contains(",") and digits != number.with_commas() { none } else { number }
 }
 
-fn amps_times_volts(text: Str, rounding: Rounding) -> Int? {
+// Returns milliwatts.
+fn amps_times_volts(text: Str) -> Int? {
   (before, after) = text.cut('a')
   amps = try Amps.read(before.trim())
   volts = try Int.of(try (try (try after).strip_suffix("v")).trim().parse_digits(10))
   if amps.units < 0 { return none }
-  milliwatts = try amps.units.checked_mul(volts)
-  match rounding {
-    :floor => milliwatts / 1000
-    :ceil => milliwatts.ceil_div(1000)
-  }
+  amps.units.checked_mul(volts)
 }

@@ -37,6 +37,34 @@ test "a draw is rounded up, and a rating down" {
     == cord("C", 149)
 }
 
+test "every field rounds the cautious way, however small or large the fraction" {
+  (typed, below, above) = each(
+    ("1.3A 115V", 149, 150),
+    ("0.001A 1V", 0, 1),
+    ("0.999A 1V", 0, 1),
+    ("12.5A 120V", 1500, 1500),
+    ("9999998.999A 1V", max_watts - 1, max_watts),
+  )
+  form = Form { subject: :generator, name: "X", running: typed, surge: typed, outlets: "4" }
+  expect form.item() == generator("X", below, below)
+  expect Form { ..form, surge: "" }.item() == generator("X", below, below)
+  expect Form { ..form, subject: :cord }.item() == cord("X", below, outlets: 4)
+  expect Form { ..form, subject: :appliance }.item() == optional("X", above, surge: above)
+}
+
+type Milliamps = Int where 0 <= it <= 99_999
+type Volts = Int where 1 <= it <= 600
+
+test "amps and volts are multiplied exactly" (milliamps: Milliamps, volts: Volts) {
+  expect read_milliwatts("{milliamps / 1000}.{(milliamps % 1000).zero_pad(3)}A {volts}V")
+    == milliamps * volts
+}
+
+test "lowering a generator's running watts leaves no allowance for surges that wasn't entered" {
+  expect Form { ..Form.of(generator("G", 2000, 2000), 0), running: "1500" }.item()
+    == generator("G", 1500, 1500)
+}
+
 test "a generator with no starting rating gets no extra for surges" {
   form = Form { subject: :generator, name: "G", running: "2000", outlets: "4" }
   expect form.item() == generator("G", 2000, 2000)
