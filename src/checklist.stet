@@ -30,6 +30,12 @@ fn approved_order(reviewed: Review) -> List<Load>? {
 
 fn page(plan: Plan, reviewed: Review) -> Text {
   proved require reviewed.is_of(plan)
+  spec passes = every line in reviewed.circuit.lines { line.is_safe(reviewed.circuit.order) }
+
+  // The crew is told to start only if the order passes, and then always, and in that order.
+  claim before wiring_steps(_, generator) { passes and generator == reviewed.generator() }
+  claim before startup_steps(_, order) { passes and order == reviewed.circuit.order }
+  claim if passes { startup_steps called }
 
   var text = heading("Checklist for {plan.name(reviewed.generator())}")
   findings = reviewed.findings(plan)

@@ -1,4 +1,6 @@
-import ./model { Kitchen, tripped }
+import ./model {
+  Camp, Kitchen, generator_rows, order_below, reading, rows_above, tripped, tripped_by_restart,
+}
 import ./samples { kitchen }
 
 test "a generator that passes gets its steps" {
@@ -61,4 +63,59 @@ test "a page either forbids starting, or has every appliance in a safe order" (r
     expect tripped(plan, order).is_empty()
     expect Set.of(order).size == plan.rows.count(row => row.item.kind is :appliance(_))
   }
+}
+
+test "each generator's sheet has its own plugs, order and loads" (random: Camp) {
+  plan = random.plan()
+  sheets = document(plan).split('\x0c').list()
+  for number, top in generator_rows(plan) {
+    sheet = sheets[number]
+    order = order_below(plan, top)
+    passes = tripped(plan, order).is_empty()
+    expect sheet.starts_with("Checklist for {plan.name(top)}\n")
+    expect sheet.contains("DO NOT START") == not passes and sheet.contains("[ ]") == passes
+    expect printed_order(plan, sheet) == if passes { order } else { [] }
+    expect sheet.count("Caution:") == if passes { tripped_by_restart(plan, order).size } else { 0 }
+
+    rows = sheet.lines().map(printed => printed.words().list().join(" "))
+    for at, row in plan.rows {
+      above = rows_above(plan, at)
+      if above.first() is some(parent) {
+        expect rows.has("[ ] Plug {row.item.name} into {plan.name(parent)}.")
+          == (passes and above.has(top))
+      }
+
+      if (at == top or above.has(top)) and row.item.kind is not :appliance(_) {
+        now = reading(plan, at, order)
+        amounts = [now.running, now.rating, now.peak, now.surge_rating].map(
+          amount => "{amount.with_commas()} W"
+        )
+        expect rows.has("{row.item.name} {amounts.join(" ")}")
+      }
+    }
+  }
+}
+
+test "the last sheet lists just the appliances that no generator reaches" (random: Camp) {
+  plan = random.plan()
+  generators = generator_rows(plan)
+  var listed = ""
+  for at, row in plan.rows {
+    if row.item.kind is :appliance(appliance)
+        and not rows_above(plan, at).any(top => generators.has(top)) {
+      listed.add("  - {row.item.name}{if appliance.is_essential { " (ESSENTIAL)" } else { "" }}\n")
+    }
+  }
+
+  (_, sheet) = document(plan).cut_text("Appliances with no power\n{"=".repeat(24)}\n\n")
+  expect sheet == if listed.is_empty() { none } else { listed }
+}
+
+test "a sheet that forbids starting says why, and what to do" {
+  expect document(kitchen()).contains("""
+    DO NOT START. Change the plan, and print this again.
+
+      - A better order would pass: Fridge, Urn, Lights.
+      - Orange cord reaches 2,400 W as Fridge starts, and is rated for 1,800 W.
+    """)
 }
