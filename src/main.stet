@@ -22,6 +22,9 @@ data Options {
 
 Options is cli.Cli { file as "FILE" }
 
+// The plan's file is only written by the save that first looks for someone else's changes.
+claim never uses files except [PlanFile.read, PlanFile.save, write_checklists]
+
 // How long the program has to finish after a signal such as SIGTERM.
 const time_to_stop = 5s
 
@@ -44,6 +47,10 @@ fn autosave(path: Path, edit state: State) {
 
 // Returns what to tell the lead.
 fn write_checklists(plan_path: Path, plan: Plan) -> Text {
+  // The checklists never replace the plan.
+  claim before io.save(target, _) { last io.is_same_file(plan_path, target) returned false }
+  claim never uses files except [io.is_same_file, io.save]
+
   {
     if io.is_same_file(plan_path, "power-checklists.txt") {
       return "Not written: that's the plan's own file."
@@ -58,6 +65,8 @@ fn write_checklists(plan_path: Path, plan: Plan) -> Text {
 }
 
 fn print_checklists(path: Path) -> u8 {
+  claim never uses files except [PlanFile.read]
+
   file = PlanFile.read(path) else fail Failure { message: "there's no plan at {path.display()}" }
   io.write_stdout(checklist.document(file.plan)) catch e {
     fail Failure { message: "output was lost: {e}" }

@@ -3,7 +3,8 @@ import sockets { FakeSignals }
 import system { FakeDisk, FakeEnv, FakeLog, FakeStdin, FakeStdout }
 import tasks
 import unix { FakeTerminal }
-import ./samples { kitchen }
+import extra/tui
+import ./samples { cord, kitchen, outline }
 
 with Env = FakeEnv.new(),
   Fs, Disk, FileInfo, FileControl = FakeDisk.new(),
@@ -84,6 +85,110 @@ test "a plan that can't be saved is flagged, and printed at the end" {
   Stdin.after(2s, "q")
   expect main() == 1
   expect Stdout.out.contains("SAVED:") and Stdout.out.contains(`"name": "Blue"`)
+}
+
+test "a save that failed is tried again after 3 seconds, with no key pressed" {
+  run_as_written()
+  Fs.free_bytes = 0
+  Stdin.after(1s, "cBlue\r900\r3\r")
+  Stdin.after(6s, "q")
+  (exit_code, _) = tasks.all(
+    () => main(),
+    () => {
+      _ = tasks.sleep(2s)
+      expect screen_text().contains("NOT SAVED")
+      Fs.free_bytes = 1_000_000
+      _ = tasks.sleep(2100ms)
+      expect saved_names() == ["Blue"] and not screen_text().contains("NOT SAVED")
+    },
+  )
+
+  expect exit_code == 0
+}
+
+// Plays the output so far on a terminal emulator.
+fn screen_text() -> Text {
+  var screen = tui.Pane.new(80, 24, 0)
+  _ = screen.push(Stdout.out)
+  screen.frame(0).text()
+}
+
+test "leaving tries a failed save once more" {
+  run_as_written()
+  Fs.free_bytes = 0
+  Stdin.after(1s, "cBlue\r900\r3\r")
+  Stdin.after(3s, each("q", "\x03"))
+  _ = tasks.all(
+    () => main(),
+    () => {
+      _ = tasks.sleep(2s)
+      Fs.free_bytes = 1_000_000
+    },
+  )
+
+  expect saved_names() == ["Blue"]
+}
+
+test "an unsaved plan is printed after Ctrl-C or a signal too" {
+  run_as_written()
+  Fs.free_bytes = 0
+  Stdin.after(1s, "cBlue\r900\r3\r")
+  if each(true, false) { Stdin.after(2s, "\x03") } else { Signals.after(2s, :term) }
+  expect main() == 1 and Stdout.out.contains(plan_file.encode(outline([(0, cord("Blue", 900))])))
+}
+
+test "what another copy saved meanwhile stays, and this copy's plan is printed" {
+  run_as_written()
+  theirs = plan_file.encode(kitchen()).into_bytes()
+  Stdin.after(1s, each("", "cRed\r900\r3\r"))
+  Stdin.after(3s, "cBlue\r900\r3\r")
+  Stdin.after(10s, "q")
+  (exit_code, _) = tasks.all(
+    () => main(),
+    () => {
+      _ = tasks.sleep(2s)
+      Fs.write_file("power-plan.json", theirs)
+      _ = tasks.sleep(7s)
+      expect screen_text().contains("NOT SAVED: something else has changed the file")
+    },
+  )
+
+  expect exit_code == 1 and Fs.files["power-plan.json"] == theirs
+  expect Stdout.out.contains(`"name": "Blue"`)
+}
+
+test "an undo is saved too" {
+  run_as_written()
+  Fs.files["power-plan.json"] = plan_file.encode(kitchen()).into_bytes()
+  Stdin.after(1s, "x")
+  Stdin.after(2s, "z")
+  Stdin.after(4s, "q")
+  _ = tasks.all(
+    () => main(),
+    () => {
+      _ = tasks.sleep(1500ms)
+      expect not saved_names().has("Honda")
+      _ = tasks.sleep(1s)
+      expect PlanFile.read("power-plan.json")?.plan == kitchen()
+    },
+  )
+}
+
+test "a plan that can't be read isn't taken for a new one" {
+  run_as_written()
+  Fs.files["power-plan.json"] = plan_file.encode(kitchen()).into_bytes()
+  Fs.denied = ["power-plan.json"]
+  Stdin.after(1s, "q")
+  expect main() == 1 and Stdout.out.is_empty()
+}
+
+test "it says so if the checklists can't be written" {
+  run_as_written()
+  Fs.files["power-plan.json"] = plan_file.encode(kitchen()).into_bytes()
+  Fs.free_bytes = 0
+  Stdin.after(1s, "3w")
+  Stdin.after(2s, "q")
+  expect main() == 0 and Stdout.out.contains("written:") and not Stdout.out.contains("Wrote")
 }
 
 test "w writes the checklists to a file" {

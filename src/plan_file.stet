@@ -32,6 +32,8 @@ fn decode(contents: [u8]) -> Plan {
 
 // Returns none if there's no such file.
 pub fn PlanFile.read(path: Path) -> PlanFile? {
+  claim never uses files except [io.read]
+
   contents = io.read(path) catch e {
     if e.reason is :missing { return none }
     fail Failure { message: "{e}" }
@@ -44,6 +46,17 @@ pub fn PlanFile.empty() -> PlanFile { PlanFile { plan: Plan.empty(), own_content
 
 // Saves the plan if it has changed. It never replaces what someone else has saved since.
 pub fn PlanFile.save(edit self, path: Path, plan: Plan) {
+  claim never uses files except [io.update]
+
+  // A plan only counts as saved once it's been written, so a save that fails is never skipped
+  // later.
+  claim if fails { @has_failed_save }
+  claim if succeeds {
+    io.update returned _ or (plan == old @plan and not old @has_failed_save)
+  }
+
+  claim if succeeds { @plan == plan and not @has_failed_save }
+
   if plan == @plan and not @has_failed_save { return }
   contents = encode(plan).into_bytes()
   @own_contents.push_unique(contents)

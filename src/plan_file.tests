@@ -1,7 +1,7 @@
 import sim
 import system { FakeDisk, FakeLog }
 import tasks
-import ./model { Kitchen }
+import ./model { Camp, Kitchen }
 import ./samples { kitchen, optional }
 
 with Fs, Disk, FileInfo, FileControl = FakeDisk.new(), Log = FakeLog.new()
@@ -15,6 +15,10 @@ fn kitchen_with(name: Str) -> Plan {
 }
 
 test "a plan reads back as it was" (random: Kitchen) {
+  expect decode(encode(random.plan()).bytes) == random.plan()
+}
+
+test "so does a camp with several generators, loose items and any turns" (random: Camp) {
   expect decode(encode(random.plan()).bytes) == random.plan()
 }
 
@@ -46,6 +50,45 @@ test "of two copies that save at once, one is told, and the other's work stays" 
 
   expect were_saved.count(was_saved => was_saved) == 1
   expect on_disk() == kitchen_with(if were_saved[0] { "Fan" } else { "Lamp" })
+}
+
+test "however three copies' saves interleave, the file has the work of the one that succeeded" {
+  is_new = each(true, false)
+  if not is_new { Fs.files["plan.json"] = encode(kitchen()).into_bytes() }
+  opened = PlanFile.read("plan.json") else PlanFile.empty()
+  names = ["Fan", "Lamp", "Kettle"]
+  simulate(only: [], () => {
+    saved = tasks
+      .map(names, name => {
+        var file = copy opened
+        file.save("plan.json", kitchen_with(name)) catch _ { return none }
+        some(copy name)
+      })
+      .filter_map(name => name)
+
+    expect saved.size == 1 and on_disk() == kitchen_with(saved[0])
+  })
+}
+
+test "another copy's change is kept even if it goes back to a plan that this one saved earlier" {
+  var first = PlanFile.empty()
+  first.save("plan.json", kitchen())
+  first.save("plan.json", kitchen_with("Fan"))
+  var second = PlanFile.read("plan.json") else panic("it's there")
+  second.save("plan.json", kitchen())
+  expect first.save("plan.json", kitchen_with("Lamp")) fails Failure { .. }
+  expect on_disk() == kitchen()
+}
+
+test "a save that succeeds survives a power cut" {
+  var file = PlanFile.empty(), is_saved = true
+  file.save("plan.json", kitchen())
+  simulate(() => {
+    file.save("plan.json", kitchen_with("Fan")) catch _ { is_saved = false }
+  })
+
+  Disk.restart(Sim.below(9))
+  expect on_disk() == kitchen_with("Fan") or (not is_saved and on_disk() == kitchen())
 }
 
 test "a save that fails leaves a whole plan, and doesn't block the next save" {
