@@ -6,7 +6,8 @@ part proofs/plan
 import unicode
 import ./item { Item }
 
-// Appliances are switched on from the lowest `turn` to the highest.
+// Appliances are switched on from the lowest `turn` to the highest. A file that was written by hand
+// may have equal turns, and those go from the top of the outline down.
 pub data Row { item: Item, depth: Size, turn: Size }
 
 pub type Plan { pub readonly rows: List<Row> }
@@ -373,9 +374,10 @@ pub fn Plan.plug(edit self, at: Size, target: Size) -> Size {
 
   end = @branch_end(at)
   var rows = copy @rows
-  if @generator_of(at) != @generator_of(target) {
-    give_last_turns(edit rows, turn_order(@rows).filter(row => at <= row < end))
-  }
+
+  // Even if nothing goes last, this breaks any ties between turns before the rows move.
+  is_new = @generator_of(at) != @generator_of(target)
+  give_last_turns(edit rows, turn_order(@rows).filter(row => is_new and at <= row < end))
 
   branch = at_depth(rows[at..end], @rows[target].depth + 1)
   spec whole = rows

@@ -1,4 +1,4 @@
-import ./model { wiring }
+import ./model { Camp, orders, order_below, rows_above, wiring }
 import ./samples { cord, essential, generator, kitchen, optional, outline }
 
 test "an item is plugged into the nearest row before it that's less deep" {
@@ -77,6 +77,12 @@ test "an appliance keeps its turn on the same generator, and goes last on anothe
   expect turn_order(plan.rows).last() == moved
 }
 
+test "an appliance keeps its place among equal turns when it moves to another cord" {
+  var plan = Plan.of(kitchen().rows.map(row => Row { ..row, turn: 0 }))
+  _ = plan.plug(2, 0)
+  expect orders(plan)["Honda"] == ["Urn", "Fridge", "Lights"]
+}
+
 type Pick = Int where 0 <= it < 10
 type Change = plug(Pick, Pick) | unplug(Pick) | remove(Pick)
 
@@ -107,4 +113,48 @@ test "each edit changes just the plugs that it names, and loses no item" (change
     expect wiring(plan) == expected
     expect plan.rows.all(row => kitchen().rows.any(first => first.item == row.item))
   }
+}
+
+test "a move keeps each startup order, and what's new to a generator starts last" (
+  random: Camp,
+  picks: List<(u8, u8)>,
+) {
+  var plan = random.plan()
+  for (first, second) in picks.first_items(6) {
+    (at, target) = (first % plan.rows.size, second % plan.rows.size)
+    if not plan.can_plug(at, target) { continue }
+    top = rows_above(plan, target).last() else target
+    var expected = orders(plan), plugs = wiring(plan)
+    plugs[plan.name(at)] = copy plan.name(target)
+    if not rows_above(plan, at).has(top) {
+      branch = if plan.rows[at].item.kind is :appliance(_) { [at] } else { order_below(plan, at) }
+      moved = branch.map(row => plan.rows[row].item.name)
+      for name, edit order in expected {
+        order.retain(appliance => not moved.has(appliance))
+        if name == plan.name(top) { order.extend(moved) }
+      }
+    }
+
+    _ = plan.plug(at, target)
+    expect wiring(plan) == plugs and orders(plan) == expected
+  }
+}
+
+test "a plug can go in just where there's a free outlet that it doesn't feed" {
+  plan = kitchen()
+  expect [0, 1, 2, 3, 4, 5, 6, 7, 8, 9].map(
+    at => [0, 1, 2, 3, 4, 5, 6, 7, 8, 9].filter(target => plan.can_plug(at, target))
+  )
+    == [
+      [],
+      [6, 7],
+      [0, 3, 6, 7],
+      [0, 6, 7],
+      [0, 1, 6, 7],
+      [1, 3, 6, 7],
+      [],
+      [0, 1, 3, 6],
+      [0, 1, 3, 6],
+      [0, 1, 3, 6, 7],
+    ]
 }

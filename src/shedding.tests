@@ -41,6 +41,17 @@ test "the generator keeps room for an essential appliance that its cord can't ca
   expect to_unplug(plan) == ["Urn", "Sterilizer"]
 }
 
+test "the smaller draw at starting is kept, whichever has less running or less surge" {
+  (small, large) = each(((600, 0), (500, 200)), ((500, 100), (700, 0)))
+  is_essential = each(true, false)
+  items = [("Large", large), ("Small", small)].map(((name, (running, surge))) => {
+    if is_essential { essential(name, running, surge) } else { optional(name, running, surge) }
+  })
+
+  expect to_unplug(outline([(0, generator("G", 1000, 1000)), (1, items[0]), (1, items[1])]))
+    == ["Large"]
+}
+
 test "proposals hold up against trying every order" (random: Kitchen) {
   plan = random.plan()
   circuit = Circuit.of(plan, 0)

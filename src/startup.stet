@@ -23,6 +23,11 @@ pub fn better_order(circuit: Circuit) -> List<Load>? {
     }
   }
 
+  // There's one exactly when it lowers some line's peak, even if the present order passes.
+  claim (result is not none) == any line in circuit.lines {
+    line.draw(best_order(circuit.order)).peak < line.draw(circuit.order).peak
+  }
+
   // Without an offer, the best order wouldn't put any line right.
   claim if result is none {
     every line in circuit.lines {

@@ -1,4 +1,6 @@
-import ./model { Kitchen, can_start, tripped }
+import ./model {
+  Camp, Kitchen, appliance_at, can_start, generator_rows, order_below, reading, rows_above, tripped,
+}
 import ./samples { essential, generator, kitchen, optional, outline }
 
 fn rows(order: [Load]) -> List<Size> { order.map(load => load.row) }
@@ -38,4 +40,19 @@ test "the offer works whenever trying every order finds one that does" (random: 
   circuit = Circuit.of(plan, 0)
   offer = better_order(circuit) else circuit.order
   expect tripped(plan, rows(offer)).is_empty() == can_start(plan, rows(circuit.order))
+}
+
+test "an order is offered just when it lowers a peak, and ties keep the lead's order" (
+  random: Camp,
+) {
+  plan = random.plan()
+  for top in generator_rows(plan) {
+    order = order_below(plan, top)
+    best = order.sorted_by(at => -Int(appliance_at(plan, at).surge))
+    helps = order
+      .flat_map(at => rows_above(plan, at))
+      .any(line => reading(plan, line, best).peak < reading(plan, line, order).peak)
+    expect better_order(Circuit.of(plan, top)).map(offer => rows(offer))
+      == if helps { best } else { none }
+  }
 }
