@@ -8,6 +8,7 @@ import ./samples { cord, essential, generator, kitchen, outline }
 const down = "\x1b[B"
 const escape = "\x1b"
 const clear_field = "\x15"
+const home = "\x1b[H"
 const end = "\x1b[F"
 const punctuation = ascii_set(",.")
 
@@ -264,6 +265,82 @@ test "after any keys at any size, the verdicts are those of the plan" (
     order = reviewed.circuit.order.map(load => load.row)
     expect (reviewed.verdict is :passes) == tripped(plan, order).is_empty()
   }
+}
+
+// Keys that are pressed together, with a number that picks a row or an outlet.
+type Action =
+  | select(u8)
+  | screen(u8)
+  | add
+  | plug(u8)
+  | unplug
+  | delete
+  | reorder
+  | shed
+  | earlier
+  | later
+
+type Actions = List<Action> where it.size <= 12
+
+fn Action.keys(self, step: Size) -> Text {
+  match self {
+    :select(row) => home + down.repeat(row % 12)
+    :screen(number) => "{number % 3 + 1}"
+    :add => "1aNew{step}\r400\r300\r\r"
+    :plug(outlet) => "1p" + down.repeat(outlet % 4) + "\r"
+    :unplug => "1u"
+    :delete => "1x"
+    :reorder => "o"
+    :shed => "s"
+    :earlier => "2-"
+    :later => "2+"
+  }
+}
+
+test "each key changes only what it's for, and undo retraces every change" (
+  random: Camp,
+  actions: Actions,
+) {
+  var desk = Desk.new(random.plan()), history = List<Plan>()
+  for step, action in actions {
+    before = copy desk.app.plan.value
+    _ = desk.press(action.keys(step))
+
+    // With nothing to plug in, Enter opens the item's form instead.
+    desk.app.dialog = :closed
+    after = desk.app.plan.value
+    if after != before { history.push(before) }
+
+    lost = before.rows.count(row => not after.rows.any(kept => kept.item == row.item))
+    expect lost == if action is :delete { min(before.rows.size, 1) } else { 0 }
+    expect after.rows.size == before.rows.size - lost + Int(action is :add)
+    if action is :select(_) | :screen(_) { expect after == before }
+    if action is :reorder | :earlier | :later { expect wiring(after) == wiring(before) }
+    if action is :add | :unplug | :delete {
+      for name, order in orders(after) {
+        expect order == orders(before)[name].filter(appliance => order.has(appliance))
+      }
+    }
+  }
+
+  for earlier in history.reversed() {
+    _ = desk.press("z")
+    expect desk.app.plan.value == earlier
+  }
+
+  expect not desk.app.can_undo()
+}
+
+test "a cord can't be given fewer outlets than it has plugs" {
+  var desk = Desk.new(kitchen())
+  expect desk.press(down + "e\r\r" + clear_field + "1\r").contains("more plugs than outlets")
+  expect desk.session.focused_name() == "outlets" and desk.app.plan.value == kitchen()
+}
+
+test "saving an item as it was leaves nothing to undo" {
+  var desk = Desk.new(kitchen())
+  _ = desk.press("e\r\r\r\r")
+  expect desk.app.dialog is :closed and not desk.app.can_undo()
 }
 
 test "the checklists scroll from the first generator to what has no power" {
