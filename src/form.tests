@@ -21,6 +21,8 @@ test "anything that could be misread is refused" {
     "1.8kW",
     "15A",
     "-1A 120V",
+    "-0.001A 120V",
+    "1.0001A 120V",
     "1,5A 230V",
     "1 800",
     "a",

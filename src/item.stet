@@ -41,3 +41,4 @@ pub fn Item.outlets(self) -> Int {
 
 expect is_name("Frigo nº 2") and not is_name("") and not is_name(" \u{a0}")
 expect not is_name("a\nb") and not is_name("a\tb") and not is_name("\x1b[2J")
+expect not is_name("a\x0cb") and not is_name("a\x7f") and not is_name("a\u{9b}2J")

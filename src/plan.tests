@@ -41,6 +41,12 @@ test "a new generator goes before the loose items, and anything else after them"
   expect plan.sketch() == "G, Lamp, C"
 }
 
+test "a new generator comes between no plug and its outlet" {
+  var plan = kitchen(), expected = wiring(kitchen())
+  expected["G"] = none
+  expect plan.add(generator("G", 900, 900)) == 7 and wiring(plan) == expected
+}
+
 test "a cord takes its branch with it" {
   var plan = kitchen()
   expect plan.plug(3, 6) == 5

@@ -80,6 +80,14 @@ test "another copy's change is kept even if it goes back to a plan that this one
   expect on_disk() == kitchen()
 }
 
+test "a copy that changes nothing leaves the file alone" {
+  Fs.files["plan.json"] = encode(kitchen()).into_bytes()
+  var onlooker = PlanFile.read("plan.json") else panic("it's there")
+  Fs.files["plan.json"] = encode(kitchen_with("Fan")).into_bytes()
+  onlooker.save("plan.json", kitchen())
+  expect on_disk() == kitchen_with("Fan")
+}
+
 test "a save that succeeds survives a power cut" {
   var file = PlanFile.empty(), is_saved = true
   file.save("plan.json", kitchen())

@@ -27,6 +27,23 @@ test "an order that passes is still offered more headroom" {
   expect said(plan)[1] == "A better order lowers the peak on G from 2,400 W to 1,400 W."
 }
 
+test "an offer is described by the line that it helps most" {
+  plan = outline([
+    (0, generator("G", 5000, 5000)),
+    (1, cord("C", 3000)),
+    (2, optional("Urn", 1000)),
+    (2, essential("Fridge", 200, surge: 1200)),
+    (1, optional("Oven", 1100)),
+  ])
+  expect said(plan)[1] == "A better order lowers the peak on C from 2,400 W to 1,400 W."
+}
+
+test "a running overload is compared with the running rating" {
+  plan = outline([(0, generator("G", 1000, 1500)), (1, optional("Urn", 1001))])
+  expect said(plan)
+    == ["No order is enough. Unplug Urn.", "G carries 1,001 W, and is rated for 1,000 W."]
+}
+
 test "an overload names what to unplug, and the line" {
   plan = outline([
     (0, generator("G", 5000, 5000)),

@@ -1,6 +1,7 @@
 // A Session runs the view with no terminal.
 import ./model {
-  Camp, can_start, generator_rows, order_below, orders, reading, room, rows_above, tripped, wiring,
+  Camp, appliance_at, can_start, generator_rows, order_below, orders, reading, room, rows_above,
+  tripped, wiring,
 }
 import ./plan { Plan }
 import ./samples { cord, essential, generator, kitchen, outline }
@@ -85,9 +86,9 @@ test "a changed rating is checked at once, and can be undone" {
 
 test "each outlet is previewed before the plug goes in" {
   var desk = Desk.new(kitchen())
-  expect desk.press(end + "p" + down).contains("With it there, Honda needs a better order.")
-  expect desk.press(down).contains("With it there, Honda is overloaded.")
-  expect desk.press(down).contains("With it there, Yamaha passes.")
+  expect desk.press(end + "p" + down).contains("✗ With it there, Honda needs a better order.")
+  expect desk.press(down).contains("✗ With it there, Honda is overloaded.")
+  expect desk.press(down).contains("✓ With it there, Yamaha passes.")
   expect desk.app.plan.value == kitchen()
   expect desk.press("\r").contains("└ Freezer") and desk.app.plan.parent(desk.app.selected) == 6
   _ = desk.press("u")
@@ -98,6 +99,11 @@ test "it says so when the outlets have run out" {
   var desk = Desk.new(Plan.empty())
   expect desk.press("aFan\r50\r\r\rp").contains("There's no free outlet for Fan.")
   expect not desk.press(down).contains("no free outlet")
+}
+
+test "a deletion is announced" {
+  var desk = Desk.new(kitchen())
+  expect desk.press("x").contains("Deleted Honda. Press z to undo.")
 }
 
 test "everything can be deleted, and brought back" {
@@ -116,6 +122,44 @@ test "the startup screen shows the step that fails, and steps can be moved" {
   expect desk.app.plan.name(desk.app.selected) == "Urn"
 }
 
+test "minus and plus move an appliance by one step, and stop at the ends" {
+  var desk = Desk.new(kitchen())
+  _ = desk.press("2" + end)
+  for (key, expected) in [
+    ("+", "Urn Fridge Lights"),
+    ("-", "Urn Lights Fridge"),
+    ("-", "Lights Urn Fridge"),
+    ("-", "Lights Urn Fridge"),
+    ("=", "Urn Lights Fridge"),
+  ] {
+    _ = desk.press(key)
+    expect orders(desk.app.plan.value)["Honda"].join(" ") == expected
+  }
+}
+
+// The next key acts on the selection, so it mustn't stray to another item or generator.
+test "the selection stays with the item that was changed" {
+  (keys, selected) = each(
+    (down + "u", "Orange cord"),
+    (down.repeat(7) + "u", "Spare cord"),
+    (down.repeat(2) + "x", "Strip"),
+    (end + "x", "Radio"),
+    (down.repeat(4) + "o", "Fridge"),
+    (down.repeat(4) + "x" + home + "z", "Fridge"),
+    ("aKettle\r2500\r\r\rp" + down.repeat(3) + "\rs", "Yamaha"),
+    (end + "p" + down.repeat(3) + "\r" + home + down.repeat(6) + "2", "Freezer"),
+  )
+  var desk = Desk.new(kitchen())
+  _ = desk.press(keys)
+  expect desk.app.plan.name(desk.app.selected) == selected
+}
+
+test "a key with nothing to do changes nothing" {
+  var desk = Desk.new(kitchen())
+  _ = desk.press(each(down.repeat(7) + "u", end + "p" + escape, "e\r\r\r\r", "u"))
+  expect desk.app.dialog is :closed and not desk.app.can_undo()
+}
+
 test "an exact fit is ticked on every screen, and one watt more is crossed" {
   (running, surge) = each((1000, 0), (200, 1300))
   over = each(0, 1)
@@ -123,11 +167,24 @@ test "an exact fit is ticked on every screen, and one watt more is crossed" {
     (0, generator("G", 1000, 1500)),
     (1, essential("Pump", running + over, surge)),
   ]))
-  expect desk.press("").contains("✗ OVER") == (over == 1)
+  outline_row = table_rows(desk.press(""), 1)[0]
+  expect outline_row.ends_with(
+    if over == 1 { "✗ OVER" } else if surge == 0 { "████████" } else { "██▒▒▒▒▒▒" }
+  )
   screen = desk.press("2")
   expect screen.contains(if over == 1 { "✗ 1 W over G" } else { "✓ 0 W on G" })
   expect screen.contains("✗") == (over == 1)
   expect desk.press("3").contains("DO NOT START") == (over == 1)
+}
+
+test "a load is red only once it's past its rating" {
+  over = each(0, 1)
+  var desk =
+    Desk.new(outline([(0, generator("G", 1000, 1500)), (1, essential("Pump", 1000 + over))]))
+  frame =
+    desk.session.render((edit provider) => with ui.View = edit provider { show(edit desk.app) })
+  red = frame.runs()[3].filter(run => run.style.color == :red).map(run => copy run.text.trim())
+  expect red == if over == 1 { ["1,001/1,000 W", "✗ OVER"] } else { [] }
 }
 
 // Returns the rows of the table that's under the tabs, with one space between their words.
@@ -152,8 +209,11 @@ test "the startup screen has every step, with the least room on the lines above 
       }
 
       row = shown.remove(0)
-      expect row.starts_with("{plan.name(top)} {step + 1} {plan.name(at)} ")
-      expect row.ends_with("{mark} {plan.name(line)}")
+      appliance = appliance_at(plan, at)
+      star = if appliance.is_essential { " ★" } else { "" }
+      surge = if appliance.surge > 0 { " +{appliance.surge} W" } else { "" }
+      expect row
+        == "{plan.name(top)} {step + 1} {plan.name(at)}{star} {appliance.running} W{surge} {mark} {plan.name(line)}"
     }
   }
 }
@@ -335,12 +395,6 @@ test "a cord can't be given fewer outlets than it has plugs" {
   var desk = Desk.new(kitchen())
   expect desk.press(down + "e\r\r" + clear_field + "1\r").contains("more plugs than outlets")
   expect desk.session.focused_name() == "outlets" and desk.app.plan.value == kitchen()
-}
-
-test "saving an item as it was leaves nothing to undo" {
-  var desk = Desk.new(kitchen())
-  _ = desk.press("e\r\r\r\r")
-  expect desk.app.dialog is :closed and not desk.app.can_undo()
 }
 
 test "the checklists scroll from the first generator to what has no power" {
