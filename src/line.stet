@@ -38,12 +38,6 @@ pub proof fn Line.is_safe_if_each_step_has_room(self, order: [Load]) {
   claim @is_safe(order) == every step in 0..order.size {
     if @feeds(order[step]) { @room(order, step) >= 0 }
   }
-
-  if order.find_last_where(load => @feeds(load)) is some(last) {
-    prove @total(order[last + 1..]) == 0
-    prove @total(order) == @total(order[..last + 1])
-    prove if @room(order, last) >= 0 { @total(order) <= @rating }
-  }
 }
 
 // Whether each surge would still fit if it came with everything else running.

@@ -86,7 +86,6 @@ pub fn Plan.of(take rows: List<Row>) -> Plan {
     if count_plugs(rows, at) > row.item.outlets() { fail Problem.too_few_outlets(name) }
   }
 
-  prove every at in 0..rows.size { count_plugs(rows, at) == plugs_in(rows, at) }
   Plan { rows }
 }
 
@@ -184,12 +183,8 @@ pub fn Plan.unpowered_appliances(self) -> List<Size> {
   for at, row in @rows {
     invariant at == 0 or has_power == @has_power(at - 1)
     invariant every done in found { done < at }
-    invariant every done in 0..at {
-      found.has(done) == (@rows[done].item.kind is :appliance(_) and not @has_power(done))
-    }
 
     if row.depth == 0 { has_power = row.item.kind is :generator(_) }
-    prove has_power == @has_power(at)
     if not has_power and row.item.kind is :appliance(_) { found.push(at) }
   }
 
@@ -238,7 +233,6 @@ fn give_last_turns(edit rows: List<Row>, last: [Size]) {
   moved = Set.of(last)
   order = turn_order(rows).filter(at => not moved.has(at)) + last
   for turn, at in order {
-    invariant has_same_wiring(rows, old rows)
     invariant if is_selection(last, rows.size) {
       every step in 0..last.size {
         if order.size - last.size + step < turn {
@@ -299,6 +293,10 @@ pub fn Plan.remove(edit self, at: Size) {
 
   end = @branch_end(at)
   freed = @rows[at + 1..end].map(row => Row { ..row, depth: row.depth - @rows[at].depth - 1 })
+
+  // The branch is the item and what's freed, so only the item goes.
+  prove every item: Item { copies(freed, item) == copies(@rows[at + 1..end], item) }
+  proof branch_divides_items(@rows, at, end)
   self = Plan.of(@rows[..at] + @rows[end..] + freed) catch _ {
     panic("removing keeps a plan valid")
   }
@@ -382,7 +380,6 @@ pub fn Plan.plug(edit self, at: Size, target: Size) -> Size {
   branch = at_depth(rows[at..end], @rows[target].depth + 1)
   spec whole = rows
   rows.remove_range(at, end)
-  prove rows == whole[..at] + whole[end..]
   prove every item: Item {
     copies(rows, item) + copies(branch, item) == copies(whole, item)
   }
@@ -397,7 +394,6 @@ pub fn Plan.plug(edit self, at: Size, target: Size) -> Size {
   prove is_plugged_into(rows[..place] + branch + rows[place..], place, upper)
   proof inserting_keeps_items(rows, place, branch)
   self = Plan.of(rows[..place] + branch + rows[place..]) catch _ { panic("the outlet was free") }
-  prove @rows[upper].item == (old @rows)[target].item and is_plugged_into(@rows, place, upper)
   place
 }
 

@@ -102,6 +102,8 @@ proof fn largest_first_is_lowest(line: Line, best: [Load], other: [Load], limit:
     if line.feeds(best[step]) {
       surge = best[step].surge
       some_surge_comes_last(line, other, surge, limit)
+
+      // Both orders have the same loads, so that bound carries over to the best one.
       prove total_from_surge(line, best, surge) == total_from_surge(line, other, surge)
       prove line.total(best[..step + 1]) == total_from_surge(line, best[..step + 1], surge)
     }

@@ -11,22 +11,14 @@ proof fn plugs_are_one_level_down(rows: [Row], at: Int, end: Int, done: Int) {
     == rows[at + 1..min(done, end)].count(row => row.depth == rows[at].depth + 1)
 
   last = done - 1
-  if last > at {
-    plugs_are_one_level_down(rows, at, end, last)
-    prove is_plugged_into(rows, last, at) == (last < end and rows[last].depth == rows[at].depth + 1)
-  }
+  if last > at { plugs_are_one_level_down(rows, at, end, last) }
 }
 
 proof fn nothing_is_below_an_appliance(plan: Plan, at: Int) {
   require 0 <= at < plan.rows.size, plan.rows[at].item.kind is :appliance(_)
   claim not plan.is_above(at, at + 1)
 
-  prove plugs_in(plan.rows, at) == 0
-
-  if at + 1 < plan.rows.size {
-    prove range_list(0, plan.rows.size)[at + 1] == at + 1
-    prove not is_plugged_into(plan.rows, at + 1, at)
-  }
+  if at + 1 < plan.rows.size { prove range_list(0, plan.rows.size)[at + 1] == at + 1 }
 }
 
 proof fn inserting_keeps_items(rows: [Row], place: Int, branch: [Row]) {
@@ -35,6 +27,15 @@ proof fn inserting_keeps_items(rows: [Row], place: Int, branch: [Row]) {
     copies(rows[..place] + branch + rows[place..], item)
       == copies(rows, item) + copies(branch, item)
   }
+}
 
-  prove rows == rows[..place] + rows[place..]
+proof fn branch_divides_items(rows: [Row], at: Int, end: Int) {
+  require 0 <= at < end <= rows.size
+  claim every item: Item {
+    copies(rows, item)
+      == copies(rows[..at], item)
+        + Int(item == rows[at].item)
+        + copies(rows[at + 1..end], item)
+        + copies(rows[end..], item)
+  }
 }

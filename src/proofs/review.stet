@@ -17,6 +17,15 @@ proof fn advice_names_appliances(reviewed: Review, plan: Plan) {
 
   prove every load in order { order.count(other => other.row == load.row) == 1 }
   prove every load in best { order.has(load) }
+
+  // What's proposed comes from the circuit's own appliances.
+  if reviewed.verdict is :overloaded(proposal) {
+    prove every load in proposal.optional + proposal.essential { best.has(load) }
+    prove every load in proposal.optional + proposal.essential {
+      load.row < plan.rows.size and plan.rows[load.row].item.kind is :appliance(_)
+    }
+  }
+
   prove every load in best { best.count(other => other.row == load.row) == 1 }
   prove every later in 0..best.size {
     every earlier in 0..later { best[earlier].row != best[later].row }
@@ -29,9 +38,6 @@ proof fn counted_once(loads: [Load], earlier: Int, later: Int) {
   require 0 <= earlier < later < loads.size
   require loads.count(other => other.row == loads[later].row) == 1
   claim loads[earlier].row != loads[later].row
-
-  prove loads[later..].count(other => other.row == loads[later].row) >= 1
-  prove loads[..later].count(other => other.row == loads[later].row) == 0
 }
 
 proof fn unplugging_keeps_order(

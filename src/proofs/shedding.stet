@@ -115,8 +115,6 @@ proof fn fewer_loads_are_safe(
     fewer_loads_are_safe(line, rest, fewer, more)
     one_more_is_safe(line, rest.filter(fewer), last)
     one_more_is_safe(line, rest.filter(more), last)
-    prove order.filter(more)
-      == if more(last) { rest.filter(more) + [last] } else { rest.filter(more) }
   }
 }
 
