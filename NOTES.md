@@ -18,6 +18,7 @@
 - Names have to differ by more than case, so that a checklist can't be misread.
 - A new item isn't plugged in. What has no power isn't checked, and its appliances are listed on a last sheet after the checklists.
 - An appliance that's new to a generator starts last. One that moves to another cord of the same generator keeps its turn.
+- If a file gives appliances the same turn, they start from the top of the outline down.
 - A cord that's moved or unplugged takes along all that's plugged into it. Deleting an item leaves those things in the plan, unplugged.
 - A load may equal a rating. No safety margin is taken off.
 - Amps times volts is rounded up for an appliance, and down for a cord or a generator.

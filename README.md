@@ -34,17 +34,28 @@ In the example, press `o` to put the Honda's order right. Then go down to the Ya
 Type a rating as whole watts (`1800`), up to 9,999,999, or as amps and volts (`15A 120V`). An appliance's surge is the *extra* draw on top of its running watts. A generator's starting watts are its brief *total*, and may be left blank. The program knows only the ratings that you enter. If one socket of a generator has its own breaker, enter that socket as a cord.
 
 ## What's proved
-For every plan:
-- Each appliance's load counts once against every cord and generator above it, and against no other.
-- An order passes exactly when, on each of those, the running load fits and each surge fits on top of everything already running.
-- If any order would pass, then starting the largest surges first does, and that's the order on offer when yours fails. An offer never raises the peak on any cord or generator.
-- Unplugging is only proposed when no order passes, and only on overloaded lines. An essential appliance is only proposed if its line is still overloaded with all of that line's optional appliances gone. What's left can be started.
+These hold for every plan. They're about the decisions, and stop before the words and figures that are drawn or printed. They say nothing about a call that panics.
+
+- **Loads.** Each appliance's load counts once against every cord and generator above it, and against no other. The appliances that are listed as having no power are just those that no generator reaches.
+- **Verdicts.** An order passes exactly when, on each of those lines, the running load fits and each surge fits on top of everything already running. Every generator has a verdict, and it's never out of date. A startup step is judged bad exactly when it's short of room on some line, so an exact fit is good.
+- **Warnings.** There are as many warnings as overloaded lines. When the order passes, there are as many cautions as lines that a restart would take past a rating, even by one watt.
+- **Offers.** If any order would pass, then starting the largest surges first does, and that's the order on offer when yours fails. It's offered whenever it lowers some line's peak, and it never raises one.
+- **Proposals.** Unplugging is only proposed when no order passes, and only on overloaded lines. An essential appliance is only proposed if its line is still overloaded with all of that line's optional appliances gone. What's left can be started.
+- **Taking the advice** unplugs just the proposed appliances, if there are any. It leaves every other plug and every rating as it was, and gives that generator's appliances the best order.
+- **Edits.** Plugging, unplugging and reordering lose no item and change no rating. Adding, changing or deleting an item leaves the other items' names and ratings alone, and an edit that's refused changes nothing. What's plugged in ends up in the item that the edit was given.
+- **Rounding.** In every field, a rating is rounded down and a draw up, by less than a watt, from the amount that was read.
+- **Saving.** Only the save writes the plan's file, and it reports success only if its write succeeded or the plan hadn't changed. The checklists are only written after a check that their file isn't the plan's.
 
 ## What's checked as it runs
-- Every edit, and every file that's opened, is refused if something would have more plugs than outlets.
-- A checklist only gets its steps if the order passes. Otherwise it says DO NOT START, and why.
+- Every edit, and every file that's opened, is refused if something would have more plugs than outlets, or if two names would clash. It's proved that nothing can skip this check, and that it refuses no valid plan.
+- A checklist only gets its steps if the order passes. Otherwise it says DO NOT START, and why. It's proved that this check is exact, and that the steps are made from the order that it passed.
 
 ## What's only tested
-- Reading typed ratings, the edits themselves, carrying out an offer or a proposal, and the text on the screens and checklists. Random kitchens are compared with a slow model that tries every order.
+Random camps, with up to three generators, are compared with a slow model that tries every order.
+
+- The text on the screens and checklists: the figures, the marks, the names in the advice and the warnings, and the plugs and steps. That each key does its own job and no other, on the item or outlet that's selected, and that undo retraces every change.
+- That the verdict after `o` or `s` is a pass, and that the other generators' orders stay as they were.
+- Reading the amount from what's typed.
+- That an edit leaves the other plugs and the startup orders as they should be, and that it never panics.
 - No appliance can be dropped from a proposal, given that essential ones have first call on every line. The proposal may still not be the shortest one.
-- A crash or a failing disk leaves the old plan or the new one, and a second copy of the program doesn't overwrite the first one's work.
+- Each change is saved, and reads back as it was. A crash or a failing disk leaves the old plan or the new one, a failed save is tried again or printed on leaving, and a second copy of the program doesn't overwrite the first one's work.
