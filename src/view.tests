@@ -4,7 +4,7 @@ import ./model {
   tripped, wiring,
 }
 import ./plan { Plan }
-import ./samples { cord, essential, generator, kitchen, outline }
+import ./samples { cord, essential, generator, kitchen, optional, outline }
 
 const down = "\x1b[B"
 const escape = "\x1b"
@@ -410,4 +410,42 @@ test "a narrow screen keeps the names, the loads and the warnings" {
   desk.session.resize((44, 24))
   expect desk.press("").contains("├ Orange cord        1,200/1,800 W ✗ OVER")
   expect desk.press(end).contains("It isn't connected")
+}
+
+// The fridge alone is too much for the cord, so everything has to come off it.
+fn crowded_cord() -> Plan {
+  names = [
+    "Coffee urn",
+    "Soup warmer",
+    "Rice cooker",
+    "Phone chargers",
+    "Dining tent fan",
+    "Microwave oven",
+    "Stand mixer",
+    "Hot holding cabinet",
+    "String lights",
+    "Electric griddle",
+    "Radio",
+    "Food processor",
+  ]
+  outline(
+    [(0, generator("Red Honda", 3000, 3500)), (1, cord("Orange cord", 1800, outlets: 13))]
+      + names.map(name => (Size(2), optional(name, 300)))
+      + [(2, essential("Insulin fridge", 200, surge: 1700))]
+  )
+}
+
+test "a proposal that's too long for its panel doesn't hide the essential appliance" {
+  var desk = Desk.new(crowded_cord())
+  desk.session.resize((40, 24))
+  screen = desk.press("")
+  expect screen.contains("unplug 13 (1 essential)") and screen.contains("m more")
+  expect desk.press("m").contains("unplug Insulin")
+}
+
+test "a narrow screen doesn't cut the names off a checklist" {
+  var desk = Desk.new(crowded_cord())
+  desk.session.resize((40, 24))
+  screen = desk.press("3")
+  expect screen.contains("Insulin") and screen.contains("cabinet")
 }
