@@ -1,4 +1,5 @@
 // A Session runs the view with no terminal.
+import ./checklist
 import ./model {
   Camp, appliance_at, can_start, generator_rows, order_below, orders, reading, room, rows_above,
   tripped, wiring,
@@ -11,6 +12,7 @@ const escape = "\x1b"
 const clear_field = "\x15"
 const home = "\x1b[H"
 const end = "\x1b[F"
+const page_down = "\x1b[6~"
 const punctuation = ascii_set(",.")
 
 type Desk { app: App, session: ui.Session }
@@ -448,4 +450,86 @@ test "a narrow screen doesn't cut the names off a checklist" {
   desk.session.resize((40, 24))
   screen = desk.press("3")
   expect screen.contains("Insulin") and screen.contains("cabinet")
+}
+
+type Columns = Int where 30 <= it <= 100
+type Rows = Int where 14 <= it <= 30
+type NameWords = Int where 0 <= it <= 6
+
+fn with_longer_names(plan: Plan, words: NameWords) -> Plan {
+  tail = [" by", " the", " 冷蔵庫", " north", " dishwashing", " tent"][..words].join("")
+  var rows = copy plan.rows
+  for edit row in rows { row.item.name = row.item.name + tail }
+  Plan.of(rows)
+}
+
+// Leaves out what depends on how text is wrapped and framed.
+fn ink(text: Str) -> Text {
+  var kept = ""
+  for char in text.chars {
+    if char is not ' ' | '\n' | '│' | '┃' { kept.push_char(char) }
+  }
+
+  kept
+}
+
+// Whether pressing `key` goes through all of `whole`, in order and with no gap. `part` picks the
+// part of the screen that shows it.
+fn Desk.can_read(edit self, whole: Str, key: Str, part: fn(Str) -> Text) -> Bool {
+  wanted = ink(whole)
+  var shown = ink(part(@press(""))), read = 0
+  while read < wanted.size {
+    from = max(0, read + 1 - shown.size)
+    start = from + (wanted.bytes[from..].find_bytes(shown) else return false)
+    if start > read { return false }
+    read = start + shown.size
+    shown = ink(part(@press(key)))
+  }
+
+  true
+}
+
+fn between(screen: Str, opening: Str, closing: Str) -> Text {
+  (screen.cut_text(opening).1 else "").cut_text(closing).0
+}
+
+test "every finding can be read to its end, whatever the window and the names" (
+  random: Camp,
+  words: NameWords,
+  size: (Columns, Rows),
+  is_startup: Bool,
+) {
+  plan = with_longer_names(random.plan(), words)
+  var desk = Desk.new(plan)
+  desk.session.resize((size.0, size.1))
+  _ = desk.press(if is_startup { "2" } else { "1" })
+  top = plan.generator_of(desk.app.selected) else return
+  said = Review.of(plan, top).findings(plan).map(found => tone_mark(found.tone) + found.text)
+  expect desk.can_read(said.join(""), "m", screen => between(screen, "╮", "╰"))
+}
+
+test "so can every checklist" (random: Camp, words: NameWords, size: (Columns, Rows)) {
+  plan = with_longer_names(random.plan(), words)
+  var desk = Desk.new(plan)
+  desk.session.resize((size.0, size.1))
+  _ = desk.press("3")
+  printed = checklist.document(plan).replace("\x0c", "")
+  expect desk.can_read(printed, page_down, screen => between(screen, "─\n", "w write"))
+}
+
+test "the first screen says how many s unplugs, and how many of those are essential" (
+  random: Camp,
+  words: NameWords,
+  size: (Columns, Rows),
+) {
+  before = with_longer_names(random.plan(), words)
+  var desk = Desk.new(before)
+  desk.session.resize((size.0, size.1))
+  screen = ink(desk.press(""))
+  _ = desk.press("s")
+  plugs = wiring(desk.app.plan.value)
+  cut = before.rows.filter(row => row.depth > 0 and plugs[row.item.name] is none)
+  essentials = cut.count(row => row.item.is_essential())
+  expect screen.contains(ink("Press s to unplug {cut.size} ({essentials} essential)"))
+    == not cut.is_empty()
 }
