@@ -28,6 +28,7 @@ In the example, press `o` to put the Honda's order right. Then go down to the Ya
 | | `p`, `u` | Plugs in, with a preview of each outlet, and unplugs |
 | Outline and startup | `o` | Takes the better order for the selected item's generator |
 | | `s` | Sheds load: unplugs what's proposed, and takes the best order for the rest |
+| | `m` | Shows more of the findings, if they don't all fit |
 | Startup | `-` `+` | Starts the selected appliance earlier or later |
 | Checklists | `w` | Writes them to power-checklists.txt in the current folder, replacing it |
 

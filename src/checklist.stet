@@ -1,9 +1,9 @@
 // The pages that the crew works from, as plain text. Each generator has its own.
 import unicode
-import extra/tui
 import ./line { Load }
 import ./plan { Plan }
 import ./review { Review, watts }
+import ./wrapping
 
 const page_columns = 76
 
@@ -112,14 +112,6 @@ fn heading(title: Str) -> Text { "{title}\n{"=".repeat(unicode.display_width(tit
 
 fn tick_box(step: Str) -> Text { paragraph("  [ ] ", step) }
 
-// Wraps the text to the page, with its later lines indented past the marker.
 fn paragraph(marker: Str, text: Str) -> Text {
-  var wrapped = ""
-  for at, runs in tui.wrap([tui.Run { text }], page_columns - marker.size) {
-    wrapped.add(if at == 0 { copy marker } else { " ".repeat(marker.size) })
-    wrapped.add(runs.map(run => run.text).join("").trim_end())
-    wrapped.add("\n")
-  }
-
-  wrapped
+  wrapping.rows(marker, text, page_columns).join("\n") + "\n"
 }

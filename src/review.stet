@@ -145,7 +145,7 @@ fn names(plan: Plan, loads: [Load]) -> Text {
   loads.map(load => copy plan.name(load.row)).join(", ")
 }
 
-// What to do comes first, since a small screen may cut off the rest.
+// What to do comes first, since a small screen shows only the first few rows.
 pub fn Review.findings(self, plan: Plan) -> List<Finding> {
   proved require @is_of(plan)
 

@@ -10,6 +10,10 @@ import ./plug_view
 import ./review { Finding, Review, Tone }
 import ./startup_view
 import ./widgets { finding_row, tone_mark, tone_style, verdict_words }
+import ./wrapping
+
+const max_finding_rows = 6
+const scroll_bar_columns = 1
 
 // This runs again after every key or timer, so change the state only inside a handler.
 pub fn show(edit app: App) {
@@ -112,21 +116,52 @@ fn findings(edit app: App) {
 
   (tone, words) = verdict_words(reviewed.verdict)
   title = "{app.plan.name(reviewed.generator())} {words}"
-  ui.panel(title, height: :at_most(8), border_style: tone_style(tone), () => {
-    for finding in reviewed.findings(app.plan.value) { finding_row(finding) }
+  ui.panel(title, height: :fit, border_style: tone_style(tone), () => {
+    paged(reviewed.findings(app.plan.value))
   })
 
   if is_advice_taken(reviewed) { app.follow_advice() }
 }
 
+// Shows the rows that fit. If there are more, m goes through them and then back to the top.
+fn paged(found: [Finding]) {
+  ui.with_size(height: :fit, (width, _) => {
+    rows = found.flat_map(
+      finding => wrapping.rows(
+        "{tone_mark(finding.tone)} ",
+        finding.text,
+        width - scroll_bar_columns,
+      ).map(text => Run { text, style: tone_style(finding.tone) })
+    )
+    height: ui.Length = :at_most(max_finding_rows)
+    ui.scroll_list("findings", rows.size, takes_focus: false, height: height, at => {
+      ui.label(rows[at].text, style: rows[at].style)
+    })
+
+    // New advice is read from its start.
+    if ui.has_changed("advice", found.map(finding => finding.text).join("\n")) {
+      ui.scroll_to("findings", 0)
+    }
+
+    (first, past) = ui.visible_items("findings")
+    if past - first < rows.size and ui.is_pressed(:char('m'), help: "more") {
+      ui.scroll_to("findings", if past < rows.size { past } else { 0 })
+    }
+  })
+}
+
 // Unplugging has a key of its own, so that nobody does it when they meant to change the order.
 fn is_advice_taken(reviewed: Review) -> Bool {
   (key, action) = match reviewed.verdict {
-    :overloaded(_) => ('s', "shed that load: unplug those, and put the rest in the best order")
+    :overloaded(proposal) => {
+      essential = proposal.essential.size
+      total = proposal.optional.size + essential
+      ('s', "unplug {total} ({essential} essential), and put the rest in the best order")
+    }
     :passes | :wrong_order if reviewed.offer is none => return false
     :passes | :wrong_order => ('o', "take the better order")
   }
 
-  ui.label("Press {key} to {action}.", style: tone_style(:advice))
+  ui.text("Press {key} to {action}.", style: tone_style(:advice))
   ui.is_pressed(:char(key))
 }

@@ -445,6 +445,14 @@ test "a proposal that's too long for its panel doesn't hide the essential applia
   expect desk.press("m").contains("unplug Insulin")
 }
 
+test "m is only offered if there's more, and comes back to the top, as new advice does" {
+  var desk = Desk.new(crowded_cord())
+  expect not desk.press("s").contains("m more")
+  desk.session.resize((40, 24))
+  expect not desk.press("zm").contains("No order is enough.")
+  expect desk.press(each("mm", down + down + "x")).contains("No order is enough.")
+}
+
 test "a narrow screen doesn't cut the names off a checklist" {
   var desk = Desk.new(crowded_cord())
   desk.session.resize((40, 24))
