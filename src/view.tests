@@ -541,3 +541,18 @@ test "the first screen says how many s unplugs, and how many of those are essent
   expect screen.contains(ink("Press s to unplug {cut.size} ({essentials} essential)"))
     == not cut.is_empty()
 }
+
+test "a long name doesn't push out the star of an essential appliance" {
+  var desk = Desk.new(outline([
+    (0, generator("Honda", 3000, 3500)),
+    (1, essential("Walk-in refrigerator by the north tent", 200, surge: 1200)),
+  ]))
+  expect table_rows(desk.press(each("1", "2")), 2).any(row => row.contains("★"))
+}
+
+test "a narrow startup screen keeps the names and the room" {
+  var desk = Desk.new(kitchen())
+  desk.session.resize((44, 24))
+  row = table_rows(desk.press("2"), 2)[1]
+  expect row.contains("Fridge ★") and row.contains("✗ 600 W")
+}
