@@ -556,3 +556,31 @@ test "a narrow startup screen keeps the names and the room" {
   row = table_rows(desk.press("2"), 2)[1]
   expect row.contains("Fridge ★") and row.contains("✗ 600 W")
 }
+
+type TableColumns = Int where 44 <= it <= 100
+
+test "names give way to the stars and the figures, in both tables" (
+  random: Camp,
+  words: NameWords,
+  columns: TableColumns,
+) {
+  plan = with_longer_names(random.plan(), words)
+  var desk = Desk.new(plan)
+  desk.session.resize((columns, 48))
+  for at, row in table_rows(desk.press("1"), plan.rows.size) {
+    expect row.contains("★") == plan.rows[at].item.is_essential()
+  }
+
+  var shown = table_rows(desk.press("2"), orders(plan).values().sum(order => order.size))
+  for top in generator_rows(plan) {
+    order = order_below(plan, top)
+    for step, at in order {
+      rooms = rows_above(plan, at).map(line => room(plan, line, order[..step + 1]))
+      least = rooms.min() else panic("it's below a generator")
+      row = shown.remove(0)
+      expect row.contains(" {step + 1} {plan.name(at).cut(' ').0}")
+      expect row.contains("★") == appliance_at(plan, at).is_essential
+      expect row.contains("{if least < 0 { "✗" } else { "✓" }} {least.abs().with_commas()} W")
+    }
+  }
+}
