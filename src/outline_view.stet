@@ -5,12 +5,9 @@ import ./app { App }
 import ./line { Draw, Line }
 import ./plan { Plan }
 import ./review { Review, watts }
-import ./widgets { muted, tone_style }
+import ./widgets { item_label, min_wide_columns, muted, tone_style }
 
 const bar_cells = 8
-
-// On a screen that's narrower than this, the names need the room of two of the columns.
-const min_wide_columns = 72
 
 table Column | title: Str     | width: ui.Length  | align: ui.Align | is_wide_only: Bool {
   item       | "Item"         | :fill             | :left           | false
@@ -44,7 +41,7 @@ fn cell(app: App, at: Size, column: Column) {
   reviewed = app.review_at(at)
   style = Style { bold: item.kind is :generator(_), dim: reviewed is none }
   if column is :item {
-    return ui.label(branch_lines(app.plan.value, at) + widgets.title(item), style: style)
+    return item_label(item, branch_lines(app.plan.value, at), style)
   }
 
   if column is :outlets {

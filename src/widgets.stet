@@ -6,6 +6,9 @@ import ./review { Finding, Tone, Verdict }
 
 pub const muted = Style { dim: true }
 
+// On a screen that's narrower than this, each table gives two of its columns' room to the names.
+pub const min_wide_columns = 72
+
 pub table tone_style(tone: Tone) -> Style {
   :good    => Style { color: :green }
   :bad     => Style { color: :red, bold: true }
@@ -33,7 +36,10 @@ pub fn finding_row(finding: Finding) {
   })
 }
 
-// An essential appliance has a star.
-pub fn title(item: Item) -> Text {
-  if item.is_essential() { "{item.name} ★" } else { item.name }
+// An essential appliance has a star, which stays when a long name is cut short.
+pub fn item_label(item: Item, prefix: Str = "", style: Style = Style {}) {
+  ui.row(() => {
+    ui.label("{prefix}{item.name}", style: style)
+    if item.is_essential() { ui.label(" ★", style: style, width: :fixed(2)) }
+  })
 }
