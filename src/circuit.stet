@@ -34,7 +34,7 @@ pub fn Circuit.of(plan: Plan, generator: Size) -> Circuit {
       if row.item.kind is :appliance(_) {
         result.order.count(load => load.row == at) == 1
       } else {
-        result.lines.any(line => line.row == at)
+        result.lines.count(line => line.row == at) == 1
       }
     }
   }
@@ -44,6 +44,7 @@ pub fn Circuit.of(plan: Plan, generator: Size) -> Circuit {
   }
 
   claim every load in result.order { plan.is_above(generator, load.row) or load.row == generator }
+  claim every line in result.lines { plan.is_above(generator, line.row) or line.row == generator }
   claim every load in result.order { is_load_for(load, plan.rows[load.row].item.kind) }
   claim every line in result.lines { is_line_for(line, plan.rows[line.row].item.kind) }
 
@@ -59,13 +60,14 @@ pub fn Circuit.of(plan: Plan, generator: Size) -> Circuit {
   var lines = List<Line>(), loads = List<Load>()
   for row in generator..plan.branch_end(generator) {
     invariant every load in loads { generator <= load.row < row }
+    invariant every line in lines { generator <= line.row < row }
 
     // Each row so far has become a load or a line.
     invariant every at in generator..row {
       if plan.rows[at].item.kind is :appliance(_) {
         loads.count(load => load.row == at) == 1
       } else {
-        lines.any(line => line.row == at)
+        lines.count(line => line.row == at) == 1
       }
     }
 

@@ -60,6 +60,14 @@ pub fn Line.draw(self, order: [Load]) -> Draw {
     @feeds(order[step]) and @starting_total(order, step) == result.peak
   }
 
+  // The load that's blamed for the peak is one that starts at that moment.
+  claim (result.peak_load is none) == (result.peak == 0)
+  claim if result.peak_load is some(blamed) {
+    any step in 0..order.size {
+      order[step] == blamed and @feeds(blamed) and @starting_total(order, step) == result.peak
+    }
+  }
+
   var running = 0, peak = 0, peak_load: Load? = none
   for load in order {
     if not @feeds(load) { continue }

@@ -33,6 +33,25 @@ pub fn propose(circuit: Circuit) -> Proposal {
   // An optional one only goes if it's on a line that no order can save.
   claim every cut in result.optional { is_on_overloaded_line(circuit.lines, best, cut) }
 
+  // Nothing goes needlessly. An essential one wouldn't fit even with just the essential ones that
+  // stay, and an optional one wouldn't fit with the optional ones that stay and all the essential
+  // ones.
+  claim every cut in result.essential {
+    is_on_overloaded_line(
+      circuit.lines,
+      best.filter(load => (load.is_essential and not result.essential.has(load)) or load == cut),
+      cut,
+    )
+  }
+
+  claim every cut in result.optional {
+    is_on_overloaded_line(
+      circuit.lines,
+      best.filter(load => not result.optional.has(load) or load == cut),
+      cut,
+    )
+  }
+
   // What's left can be started.
   claim every line in circuit.lines {
     line.is_safe(
@@ -103,6 +122,16 @@ pub fn propose(circuit: Circuit) -> Proposal {
   prove order.filter(_ => true) == order
   prove every cut in proposal.optional { is_on_overloaded_line(circuit.lines, order, cut) } by {
     refused_load_is_on_overloaded_line(circuit.lines, order, with_optional, cut, _ => true)
+  }
+
+  prove every cut in proposal.essential {
+    order.filter(load => (load.is_essential and not proposal.essential.has(load)) or load == cut)
+      == order.filter(load => essential_alone.has(load) or load == cut)
+  }
+
+  prove every cut in proposal.optional {
+    order.filter(load => not proposal.optional.has(load) or load == cut)
+      == order.filter(load => with_optional.has(load) or load == cut)
   }
 
   proposal
