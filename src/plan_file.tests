@@ -2,7 +2,7 @@ import sim
 import system { FakeDisk, FakeLog }
 import tasks
 import ./model { Camp, Kitchen }
-import ./samples { kitchen, optional }
+import ./samples { essential, kitchen, optional }
 
 with Fs, Disk, FileInfo, FileControl = FakeDisk.new(), Log = FakeLog.new()
 
@@ -125,4 +125,12 @@ test "a crash while saving leaves the old plan or the new one" {
 
   Disk.restart(Sim.below(9))
   expect on_disk() == kitchen() or on_disk() == kitchen_with("Fan")
+}
+
+const example: [u8] = embed "../examples/camp.json"
+
+test "the example, which was written by hand, is read" {
+  plan = decode(example)
+  expect plan.rows.size == 16 and plan.rows[3].item == essential("Fridge", 200, surge: 1200)
+  expect plan.parent(3) == 1 and decode(encode(plan).bytes) == plan
 }

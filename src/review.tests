@@ -1,4 +1,6 @@
-import ./model { Camp, Kitchen, generator_rows, order_below, tripped, tripped_by_restart }
+import ./model {
+  Camp, Kitchen, appliance_at, generator_rows, order_below, reading, tripped, tripped_by_restart,
+}
 import ./samples { cord, essential, generator, kitchen, optional, outline }
 
 fn said(plan: Plan) -> List<Text> {
@@ -115,5 +117,42 @@ test "the findings name just the lines that trip, or that a restart would" (rand
     expect lines_named(plan, top, :bad) == over
     expect lines_named(plan, top, :caution)
       == if over.is_empty() { tripped_by_restart(plan, order) } else { Set() }
+  }
+}
+
+test "each warning has its line's figures, and blames a motor that reaches them" (random: Camp) {
+  plan = random.plan()
+  for top in generator_rows(plan) {
+    order = order_below(plan, top)
+    texts = Review.of(plan, top).findings(plan).map(finding => finding.text)
+    over = tripped(plan, order)
+    for at in if over.is_empty() { tripped_by_restart(plan, order) } else { copy over } {
+      (name, now) = (plan.name(at), reading(plan, at, order))
+      fed = order_below(plan, at)
+      rated = "and is rated for {now.surge_rating.with_commas()} W."
+      var truths = List<Text>(), running = 0
+      for motor in fed {
+        appliance = appliance_at(plan, motor)
+        running += appliance.running
+        if over.is_empty() {
+          if fed.any(other => appliance_at(plan, other).surge > appliance.surge) { continue }
+          peak = (now.running + appliance.surge).with_commas()
+          truths.push(
+            "If {plan.name(motor)} restarts with everything on, {name} reaches {peak} W, {rated}"
+          )
+        } else if now.running > now.rating {
+          truths.push(
+            "{name} carries {now.running.with_commas()} W, "
+              + "and is rated for {now.rating.with_commas()} W."
+          )
+        } else if running + appliance.surge == now.peak {
+          truths.push(
+            "{name} reaches {now.peak.with_commas()} W as {plan.name(motor)} starts, {rated}"
+          )
+        }
+      }
+
+      expect truths.any(truth => texts.has(truth))
+    }
   }
 }
