@@ -41,11 +41,11 @@ These hold for every plan. They're about the decisions, and stop before the word
 - **Verdicts.** An order passes exactly when, on each of those lines, the running load fits and each surge fits on top of everything already running. Every generator has a verdict, and it's never out of date. A startup step is judged bad exactly when it's short of room on some line, so an exact fit is good.
 - **Warnings.** There are as many warnings as overloaded lines. When the order passes, there are as many cautions as lines that a restart would take past a rating, even by one watt.
 - **Offers.** If any order would pass, then starting the largest surges first does, and that's the order on offer when yours fails. It's offered whenever it lowers some line's peak, and it never raises one.
-- **Proposals.** Unplugging is only proposed when no order passes, and only on overloaded lines. An essential appliance is only proposed if its line is still overloaded with all of that line's optional appliances gone. What's left can be started.
+- **Proposals.** Unplugging is only proposed when no order passes, and only on overloaded lines. An essential appliance is only proposed if its line is still overloaded with all of that line's optional appliances gone. No appliance can be dropped from a proposal, given that essential ones have first call on every line, but it may not be the shortest one. What's left can be started.
 - **Taking the advice** unplugs just the proposed appliances, if there are any. It leaves every other plug and every rating as it was, and gives that generator's appliances the best order.
 - **Edits.** Plugging, unplugging and reordering lose no item and change no rating. Adding, changing or deleting an item leaves the other items' names and ratings alone, and an edit that's refused changes nothing. What's plugged in ends up in the item that the edit was given.
 - **Rounding.** In every field, a rating is rounded down and a draw up, by less than a watt, from the amount that was read.
-- **Saving.** Only the save writes the plan's file, and it reports success only if its write succeeded or the plan hadn't changed. The checklists are only written after a check that their file isn't the plan's.
+- **Saving.** Only the save writes the plan's file, and it reports success only if its write succeeded or the plan hadn't changed. That it writes the right plan to the right file is only tested. The checklists are only written after a check that their file isn't the plan's.
 
 ## What's checked as it runs
 - Every edit, and every file that's opened, is refused if something would have more plugs than outlets, or if two names would clash. It's proved that nothing can skip this check, and that it refuses no valid plan.
@@ -55,8 +55,9 @@ These hold for every plan. They're about the decisions, and stop before the word
 Random camps, with up to three generators, are compared with a slow model that tries every order.
 
 - The text on the screens and checklists: the figures, the marks, the names in the advice and the warnings, and the plugs and steps. That each key does its own job and no other, on the item or outlet that's selected, and that undo retraces every change.
+- That the findings and the checklists can be read in full in a window as small as 30 by 14, and that the tables keep their stars and each step's room from 44 columns.
 - That the verdict after `o` or `s` is a pass, and that the other generators' orders stay as they were.
 - Reading the amount from what's typed.
 - That an edit leaves the other plugs and the startup orders as they should be, and that it never panics.
-- No appliance can be dropped from a proposal, given that essential ones have first call on every line. The proposal may still not be the shortest one.
+- That the smallest draws are the ones kept, and that equal turns start from the top of the outline down.
 - Each change is saved, and reads back as it was. A crash or a failing disk leaves the old plan or the new one, a failed save is tried again or printed on leaving, and a second copy of the program doesn't overwrite the first one's work.
