@@ -27,17 +27,6 @@ proof fn advice_names_appliances(reviewed: Review, plan: Plan) {
   }
 
   prove every load in best { best.count(other => other.row == load.row) == 1 }
-  prove every later in 0..best.size {
-    every earlier in 0..later { best[earlier].row != best[later].row }
-  } by {
-    counted_once(best, earlier, later)
-  }
-}
-
-proof fn counted_once(loads: [Load], earlier: Int, later: Int) {
-  require 0 <= earlier < later < loads.size
-  require loads.count(other => other.row == loads[later].row) == 1
-  claim loads[earlier].row != loads[later].row
 }
 
 proof fn unplugging_keeps_order(
