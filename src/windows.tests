@@ -1,0 +1,110 @@
+// These tests run the real main in several windows at once, each a process that can be killed.
+import extra/tui
+import server/scenarios { HostProcess, read_file, set_disk_fault, start_command, wait, write_file }
+import ./main
+import ./plan_file { PlanFile }
+
+with scenarios
+
+const example: [u8] = embed "../examples/camp.json"
+const add_kettle = "aKettle\r900\r\r\r"
+const add_toaster = "aToaster\r800\r\r\r"
+
+fn with_camp(scene: fn()) {
+  scenarios.run(main.main, autostart: false, files: [("camp.json", example)], scene)
+}
+
+fn open_window(path: Str = "camp.json") -> HostProcess {
+  window = start_command(path, has_terminal: true)
+  wait(100ms)
+  window
+}
+
+// Types the keys, and returns the text on the screen, well before a failed save is tried again.
+fn press(window: HostProcess, keys: Str) -> Text {
+  window.type_text(keys)
+  wait(100ms)
+  var screen = tui.Pane.new(80, 24, 0)
+  _ = screen.push(window.terminal_output().bytes)
+  screen.frame(0).text()
+}
+
+// Opens the camp twice, and changes it in the first window. Returns the second, which can't save.
+fn second_window() -> HostProcess {
+  (first, second) = (open_window(), open_window())
+  expect press(first, "o").contains("Red Honda passes")
+  second
+}
+
+fn saved_names(path: Path) -> List<Text> {
+  file = PlanFile.read(path) else return []
+  file.plan.rows.map(row => row.item.name)
+}
+
+// Returns the names that a file has after the camp's own 16.
+fn added_names(path: Path) -> List<Text> { copy saved_names(path)[16..] }
+
+test "a second copy's work outlasts a kill, in a rescue file" {
+  with_camp(() => {
+    old_names = saved_names("camp.json")
+    window = second_window()
+    reordered = read_file("camp.json")
+    screen = press(window, add_kettle)
+    expect screen.contains("NOT SAVED") and screen.contains("power-plan-rescue-1.json")
+    expect press(window, add_toaster).contains("Toaster")
+    window.signal(:kill)
+
+    expect saved_names("power-plan-rescue-1.json") == old_names + ["Kettle", "Toaster"]
+    expect press(open_window("power-plan-rescue-1.json"), "\x1b[F").contains("Toaster")
+    expect read_file("power-plan-rescue-2.json") is none
+    expect read_file("camp.json") == reordered and saved_names("camp.json") == old_names
+  })
+}
+
+test "a rescue leaves alone a file that was there, or that's been overwritten" {
+  with_camp(() => {
+    write_file("power-plan-rescue-1.json", "keep me")
+    window = second_window()
+    expect press(window, add_kettle).contains("power-plan-rescue-2.json")
+    expect added_names("power-plan-rescue-2.json") == ["Kettle"]
+
+    write_file("power-plan-rescue-2.json", "me too")
+    expect press(window, add_toaster).contains("power-plan-rescue-3.json")
+    expect added_names("power-plan-rescue-3.json") == ["Kettle", "Toaster"]
+    expect read_file("power-plan-rescue-1.json") == "keep me"
+    expect read_file("power-plan-rescue-2.json") == "me too"
+  })
+}
+
+test "the message on leaving names the rescue file" {
+  with_camp(() => {
+    window = second_window()
+    _ = press(window, add_kettle + "q")
+    expect window.wait_for_exit(1s) == 1
+    (_, after_plan) = window.terminal_output().cut_text(`"name": "Kettle"`)
+    expect after_plan is some(message) and message.contains("power-plan-rescue-1.json")
+  })
+}
+
+test "it says so if there's no rescue copy either, and prints the plan" {
+  with_camp(() => {
+    window = open_window()
+    set_disk_fault(:full)
+    screen = press(window, add_kettle)
+    expect screen.contains("NOT SAVED") and screen.contains("no rescue copy")
+    _ = press(window, "q")
+    expect window.wait_for_exit(1s) == 1
+    (_, after_plan) = window.terminal_output().cut_text(`"name": "Kettle"`)
+    expect after_plan is some(message) and message.contains("no rescue copy")
+  })
+}
+
+test "there's no rescue file after saves that succeed, or after --print" {
+  with_camp(() => {
+    window = open_window()
+    _ = press(window, add_kettle + "q")
+    expect window.wait_for_exit(1s) == 0 and added_names("camp.json") == ["Kettle"]
+    expect start_command("--print camp.json").wait_for_exit(1s) == 0
+    expect read_file("power-plan-rescue-1.json") is none
+  })
+}
