@@ -1,6 +1,8 @@
 // These tests run the real main in several windows at once, each a process that can be killed.
 import extra/tui
-import server/scenarios { HostProcess, read_file, set_disk_fault, start_command, wait, write_file }
+import server/scenarios {
+  HostProcess, power_loss, read_file, remove_file, set_disk_fault, start_command, wait, write_file,
+}
 import ./main
 import ./plan_file { PlanFile }
 
@@ -106,5 +108,99 @@ test "there's no rescue file after saves that succeed, or after --print" {
     expect window.wait_for_exit(1s) == 0 and added_names("camp.json") == ["Kettle"]
     expect start_command("--print camp.json").wait_for_exit(1s) == 0
     expect read_file("power-plan-rescue-1.json") is none
+  })
+}
+
+type Window = Int where 0 <= it <= 1
+type Number = Int where 1 <= it <= 3
+
+type Event =
+  | add(Window)
+  | undo(Window)
+  | overwrite_plan
+  | overwrite_rescue(Number)
+  | remove_rescue(Number)
+  | fill_disk
+  | free_disk
+
+type Events = List<Event> where it.size <= 8
+type Ending = killed | closed | quit | power_cut
+
+// Returns the file that the screen says has the work, or none if it says that no file has.
+fn promised_file(screen: Str) -> Path? {
+  if not screen.contains("NOT SAVED") { return "camp.json" }
+  if screen.contains("no rescue copy") { return none }
+  (_, rest) = screen.cut_text("power-plan-rescue-")
+  number = (rest else "").cut('.').0.to_int() else panic("it doesn't say where the work is")
+  "./power-plan-rescue-{number}.json"
+}
+
+test "whatever stops a save, no work is lost and nobody else's file is replaced" (
+  events: Events,
+  ending: Ending,
+) {
+  set_time_limit(120s)
+  with_camp(() => {
+    windows = [open_window(), open_window()]
+    var added: List<List<Text>> = [[], []], theirs = Map<Text, Text>(), is_full = false
+    for step, event in events {
+      match event {
+        :add(at) | :undo(at) => {
+          keys = if event is :add(_) {
+            added[at].push("New{step}")
+            "aNew{step}\r100\r\r\r"
+          } else {
+            _ = added[at].pop() else continue
+            "z"
+          }
+
+          // The work is on the disk as soon as it's on the screen.
+          if promised_file(press(windows[at], keys)) is some(file) {
+            expect added_names(file) == added[at]
+          } else {
+            expect is_full
+          }
+        }
+        :overwrite_plan | :overwrite_rescue(_) if is_full => {}
+        :overwrite_plan => {
+          theirs["camp.json"] = "theirs"
+          write_file("camp.json", "theirs")
+        }
+        :overwrite_rescue(number) => {
+          theirs["power-plan-rescue-{number}.json"] = "theirs"
+          write_file("power-plan-rescue-{number}.json", "theirs")
+        }
+        :remove_rescue(number) => {
+          _ = theirs.swap_remove("power-plan-rescue-{number}.json")
+          remove_file("power-plan-rescue-{number}.json")
+        }
+        :fill_disk | :free_disk => {
+          is_full = event is :fill_disk
+          set_disk_fault(if is_full { :full } else { :ok }, optional: true)
+        }
+      }
+    }
+
+    // With no key pressed, a rescue that failed is made, and one that was spoiled is made again.
+    set_disk_fault(:ok)
+    wait(3s)
+    screens = windows.map(window => press(window, ""))
+    for window in windows {
+      match ending {
+        :killed => window.signal(:kill)
+        :closed => window.signal(:hup)
+        :quit => window.type_text("q")
+        :power_cut => power_loss()
+      }
+    }
+
+    wait(1s)
+    expect theirs.all((name, text) => read_file(name) == text)
+    for at, screen in screens {
+      if screen.contains("NOT SAVED")
+          or (not added[at].is_empty() and not theirs.has("camp.json")) {
+        expect promised_file(screen) is some(file) and added_names(file) == added[at]
+      }
+    }
   })
 }
