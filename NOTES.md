@@ -6,7 +6,6 @@
 - **May a surge exceed a rating for a moment?** Only on a generator for which the lead has entered a higher starting rating. A cord has one rating, and surges have to fit in it.
 - **Should as few essential appliances as possible be unplugged?** We keep the smallest draws at starting, which can unplug more. On a generator of 1,600 W (2,400 W starting), a 1,500 W sterilizer stays and three fridges of 250 W + 1,300 W go, though unplugging just the sterilizer would do. We could search for the fewest, or let the lead rank them.
 - **Should optional appliances go for an essential one that could never run there?** We follow the spec's words, so an essential 5,000 W oven on a 3,000 W generator takes every optional appliance off with it. Unplugging just the oven would do.
-- **Should a plan that can't be saved go to a second file?** It's only printed on leaving, so closing the window while it says NOT SAVED loses those changes, despite rule 7. That includes when a second copy has changed the file. A rescue file would need permission to write more than the plan and the checklists.
 - **Should names that only look alike be refused?** Two may differ by just a doubled or no-break space, or an invisible character, and a name may be wholly invisible. Refusing those would stop a saved plan that has them from opening, unless only the form refused them.
 
 ## Rules that must always hold
@@ -16,7 +15,8 @@
 4. I'm never told to unplug an essential appliance while optional ones on the overloaded line remain. If I unplug what I'm told to, the rest can be started.
 5. A checklist never has me switch things on in an order that fails.
 6. Nothing has more plugs in it than it has outlets.
-7. What I've entered isn't lost: not by replugging, by a crash, or by a second copy of the program.
+7. What I've entered isn't lost: not by replugging, by a crash, or by a second copy of the program. If the plan's file or a rescue file can be written, closing the window or a crash loses nothing that I've entered.
+8. A rescue never writes to the plan's own file, and never replaces anything that this run didn't write.
 
 ## Other rules
 - Names have to differ by more than case, so that a checklist can't be misread.
@@ -31,5 +31,7 @@
 - The offer of `s` says how many appliances it unplugs, and how many of those are essential. It works whether or not the lead has paged through their names.
 - Below 72 columns, the outline leaves out the outlets and the peaks, and the startup screen each appliance's watts. A name that's cut short keeps its ★.
 - Undo goes back as far as the start of this run.
-- If a save fails, or something else has changed the file, the screen says NOT SAVED and the save is tried again every 3 seconds. If it still fails on leaving, the plan's JSON is printed and the exit code is 1, or the signal's if a signal stopped it.
+- If a save fails, or something else has changed the file, the screen says NOT SAVED and the save is tried again every 3 seconds. If it still fails on leaving, the plan's JSON is printed and the exit code is 1, or the signal's if a signal stopped it, whether or not it was rescued.
+- A run takes the lowest free number again if its rescue file has been changed, removed, locked or made read-only. That's checked at each change, at each retry and on leaving. A full or failing disk doesn't move it on.
+- A rescue file is only named while it has the latest change. While there's no rescue copy, each change also tries the save, without waiting for the 3 seconds.
 - A file that isn't a valid plan is reported and left alone.

@@ -18,6 +18,8 @@
 
 In the example, press `o` to put the Honda's order right. Then go down to the Yamaha, and press `s` to unplug the coffee urn. Each change is saved at once. With no file, the plan is kept in power-plan.json.
 
+If a save fails, or something else has changed the file, the screen says NOT SAVED, and your work goes at once to power-plan-rescue-N.json in the current folder, with the lowest free N from 1. The notice names that file, or says that there's no rescue copy, and so does the message on leaving. It's an ordinary plan, which you can open, and it follows every change until a save succeeds. A run keeps to one rescue file unless something else changes it, and the program never deletes one.
+
 | Where | Key | What it does |
 |-|-|-|
 | Any screen | `1` `2` `3`, or ← → | Shows the outline, the startup orders or the checklists |
@@ -45,7 +47,7 @@ These hold for every plan. They're about the decisions, and stop before the word
 - **Taking the advice** unplugs just the proposed appliances, if there are any. It leaves every other plug and every rating as it was, and gives that generator's appliances the best order.
 - **Edits.** Plugging, unplugging and reordering lose no item and change no rating. Adding, changing or deleting an item leaves the other items' names and ratings alone, and an edit that's refused changes nothing. What's plugged in ends up in the item that the edit was given.
 - **Rounding.** In every field, a rating is rounded down and a draw up, by less than a watt, from the amount that was read.
-- **Saving.** Only the save writes the plan's file, and it reports success only if its write succeeded or the plan hadn't changed. That it writes the right plan to the right file is only tested. The checklists are only written after a check that their file isn't the plan's.
+- **Saving.** Files are only written by the save, the rescue and the checklists. The save reports success only if its write succeeded or the plan hadn't changed. That it writes the right plan to the right file is only tested. A save that fails is followed by an attempt at a rescue. The checklists and a rescue are only written after a check that their file isn't the plan's. That the rescue's check is right is only tested.
 
 ## What's checked as it runs
 - Every edit, and every file that's opened, is refused if something would have more plugs than outlets, or if two names would clash. It's proved that nothing can skip this check, and that it refuses no valid plan.
@@ -61,3 +63,4 @@ Random camps, with up to three generators, are compared with a slow model that t
 - That an edit leaves the other plugs and the startup orders as they should be, and that it never panics.
 - That the smallest draws are the ones kept, and that equal turns start from the top of the outline down.
 - Each change is saved, and reads back as it was. A crash or a failing disk leaves the old plan or the new one, a failed save is tried again or printed on leaving, and a second copy of the program doesn't overwrite the first one's work.
+- After a failed save, the work is in the rescue file that's named, through a kill, a closed window or a power cut. A rescue leaves alone the plan's file, and any whose contents aren't what this run last wrote there.

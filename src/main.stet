@@ -11,6 +11,7 @@ import ./app { App }
 import ./checklist
 import ./plan { Plan }
 import ./plan_file { Failure, PlanFile }
+import ./rescue { Rescue }
 import ./view
 import ./widgets
 
@@ -23,25 +24,51 @@ data Options {
 Options is cli.Cli { file as "FILE" }
 
 // The plan's file is only written by the save that first looks for someone else's changes.
-claim never uses files except [PlanFile.read, PlanFile.save, write_checklists]
+claim never uses files except [PlanFile.read, PlanFile.save, Rescue.write, write_checklists]
 
 // How long the program has to finish after a signal such as SIGTERM.
 const time_to_stop = 5s
 
 const save_retry_interval = 3s
 
-// `save_failure` says why the latest save failed, if it did.
-type State { app: App, file: PlanFile, save_failure: Text? = none }
+// `unsaved` is set for as long as the latest save has failed.
+type State { app: App, file: PlanFile, rescue: Rescue = Rescue.new(), unsaved: Unsaved? = none }
 
-// Saves each change at once. After a failure the work goes on, and a timer tries again.
+// `rescue_name` is the file that `plan` went to instead, if one could be written.
+data Unsaved { reason: Text, plan: Frozen<Plan>, rescue_name: Text? }
+
+fn Unsaved.whereabouts(self) -> Text {
+  name = @rescue_name else return "There's no rescue copy either."
+  "Your work is in {name}"
+}
+
+fn State.save(edit self, path: Path) {
+  // A save that fails, for any reason, is followed by a rescue.
+  claim after PlanFile.save failed _ { Rescue.write called }
+
+  @unsaved = none
+  @file.save(path, @app.plan.value) catch e {
+    rescue_name = @rescue.write(path, @app.plan.value)
+    @unsaved = Unsaved { reason: e.message, plan: @app.plan, rescue_name }
+  }
+}
+
+// Saves each change at once. After a failure the work goes on in the rescue file, and a timer tries
+// the save again.
 fn autosave(path: Path, edit state: State) {
-  if state.save_failure is none or ui.every("save", save_retry_interval) {
-    state.save_failure = none
-    state.file.save(path, state.app.plan.value) catch e { state.save_failure = e.message }
+  if state.unsaved is none or ui.every("save", save_retry_interval) {
+    state.save(path)
+  } else if edit state.unsaved is some(unsaved) and unsaved.plan != state.app.plan {
+    unsaved.plan = state.app.plan
+    unsaved.rescue_name = state.rescue.write(path, state.app.plan.value)
+
+    // With no rescue copy, a change can't wait for the timer.
+    if unsaved.rescue_name is none { state.save(path) }
   }
 
-  if state.save_failure is some(reason) {
-    ui.text("NOT SAVED: {reason}", style: widgets.tone_style(:bad))
+  if state.unsaved is some(unsaved) {
+    ui.text("NOT SAVED: {unsaved.reason}", style: widgets.tone_style(:bad))
+    ui.text(unsaved.whereabouts(), style: widgets.tone_style(:bad))
   }
 }
 
@@ -93,9 +120,12 @@ fn edit_on_screen(path: Path) -> u8 {
   // If a signal stopped the program, it exits by that signal once main has returned.
   if received is some(signal) { Signals.exit_with_signal(signal) }
 
-  state.file.save(path, state.app.plan.value) catch e {
+  state.save(path)
+  if state.unsaved is some(unsaved) {
     Console.print(plan_file.encode(state.app.plan.value))
-    fail Failure { message: "can't save the plan, so it's printed above: {e.message}" }
+    fail Failure {
+      message: "can't save the plan, so it's printed above: {unsaved.reason}. {unsaved.whereabouts()}",
+    }
   }
 
   match ending {

@@ -113,6 +113,25 @@ fn screen_text() -> Text {
   screen.frame(0).text()
 }
 
+test "with no rescue copy, a change is saved as soon as the plan's file can be written" {
+  run_as_written()
+  Fs.free_bytes = 0
+  Fs.denied = ["power-plan-rescue-1.json"]
+  Stdin.after(1s, "cBlue\r900\r3\r")
+  Stdin.after(2s, "cRed\r900\r3\r")
+  Stdin.after(3s, "q")
+  _ = tasks.all(
+    () => main(),
+    () => {
+      _ = tasks.sleep(1500ms)
+      expect screen_text().contains("no rescue copy")
+      Fs.free_bytes = 1_000_000
+      _ = tasks.sleep(1s)
+      expect saved_names() == ["Blue", "Red"]
+    },
+  )
+}
+
 test "leaving tries a failed save once more" {
   run_as_written()
   Fs.free_bytes = 0

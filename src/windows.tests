@@ -111,6 +111,35 @@ test "there's no rescue file after saves that succeed, or after --print" {
   })
 }
 
+test "a rescue file stops following once a save succeeds, and is used again if one fails" {
+  with_camp(() => {
+    window = open_window()
+    write_file("camp.json", "theirs")
+    _ = press(window, add_kettle)
+    write_file("camp.json", example)
+    wait(3s)
+    screen = press(window, add_toaster)
+    expect not screen.contains("NOT SAVED") and not screen.contains("rescue")
+    expect added_names("camp.json") == ["Kettle", "Toaster"]
+    expect added_names("power-plan-rescue-1.json") == ["Kettle"]
+
+    write_file("camp.json", "theirs")
+    expect press(window, "zz").contains("power-plan-rescue-1.json")
+    expect added_names("power-plan-rescue-1.json").is_empty()
+  })
+}
+
+test "a rescue file that's overwritten just before the window closes is made again" {
+  with_camp(() => {
+    window = second_window()
+    _ = press(window, add_kettle)
+    write_file("power-plan-rescue-1.json", "theirs")
+    window.signal(:hup)
+    _ = window.wait_for_exit(1s)
+    expect added_names("power-plan-rescue-2.json") == ["Kettle"]
+  })
+}
+
 type Window = Int where 0 <= it <= 1
 type Number = Int where 1 <= it <= 3
 
