@@ -9,6 +9,7 @@ test "watts can be typed as they are on a label" {
   expect draw_of(each("1800", " 1,800 W", "1800w", "15A 120V", "7.5 a 240 v"))
     == optional("Fan", 1800)
   expect draw_of("9999999") == optional("Fan", max_watts)
+  expect draw_of("6.501A 120V") == optional("Fan", 781) and draw_of("0") == optional("Fan", 0)
 }
 
 test "anything that could be misread is refused" {

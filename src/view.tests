@@ -80,6 +80,20 @@ test "a mistake keeps the form open, on the field to correct" {
   expect not desk.press(escape).contains("New cord") and desk.app.plan.value == kitchen()
 }
 
+test "0 volts, or amps with an exponent, keep the form open on any rating's field" {
+  typed = each("15A 0V", "1e1A 120V")
+  (keys, field) = each(
+    ("aX\r{typed}\r\r\r", "running"),
+    ("aX\r100\r{typed}\r\r", "surge"),
+    ("cX\r{typed}\r3\r", "running"),
+    ("gX\r{typed}\r\r3\r", "running"),
+    ("gX\r0\r{typed}\r3\r", "surge"),
+  )
+  var desk = Desk.new(kitchen())
+  expect desk.press(keys).contains("Enter whole watts")
+  expect desk.session.focused_name() == field and desk.app.plan.value == kitchen()
+}
+
 test "a changed rating is checked at once, and can be undone" {
   var desk = Desk.new(kitchen())
   expect desk.press(down + "e\r" + clear_field + "2400\r\r").contains("Honda passes")
