@@ -63,6 +63,36 @@ test "amps and volts are multiplied exactly" (milliamps: Milliamps, volts: Volts
     == milliamps * volts
 }
 
+// Returns every text of at most this many of these keys.
+fn spellings(keys: Str, most: Int) -> List<Text> {
+  if most == 0 { return [""] }
+  shorter = spellings(keys, most - 1)
+  [""] + keys.char_list().flat_map(key => shorter.map(rest => "{key}{rest}"))
+}
+
+// Reads digits with at most one point as a person would, in thousandths.
+fn plain_thousandths(typed: Str) -> Int? {
+  (whole, fraction) = typed.cut('.')
+  if typed is "" | "." { return none }
+  digits = whole + (fraction else "").pad_end(3, '0')
+  if digits.bytes.all(key => key.is_digit()) { digits.to_int() } else { none }
+}
+
+test "amps and volts are read just when they're a plain number and a whole one from 1 up" {
+  for amps in spellings("019.eE,x", 4) {
+    for volts in spellings("02.e-", 2) {
+      is_whole = volts.bytes.all(key => key.is_digit())
+      expected: i128? = match (plain_thousandths(amps), volts.to_int()) {
+        (some(milliamps), some(number)) if is_whole and number >= 1 => i128(milliamps * number)
+        else => none
+      }
+
+      typed = "{amps}A {volts}V"
+      expect (typed, read_milliwatts(typed)) == (typed, expected)
+    }
+  }
+}
+
 test "lowering a generator's running watts leaves no allowance for surges that wasn't entered" {
   expect Form { ..Form.of(generator("G", 2000, 2000), 0), running: "1500" }.item()
     == generator("G", 1500, 1500)
