@@ -34,7 +34,7 @@ If a save fails, or something else has changed the file, the screen says NOT SAV
 | Startup | `-` `+` | Starts the selected appliance earlier or later |
 | Checklists | `w` | Writes them to power-checklists.txt in the current folder, replacing it |
 
-Type a rating as whole watts (`1800`), up to 9,999,999, or as amps and volts (`15A 120V`). An appliance's surge is the *extra* draw on top of its running watts. A generator's starting watts are its brief *total*, and may be left blank. The program knows only the ratings that you enter. If one socket of a generator has its own breaker, enter that socket as a cord.
+Type a rating as whole watts (`1800`), up to 9,999,999, or as amps and volts (`15A 120V`). 0 volts, and amps with an exponent, are refused. An appliance's surge is the *extra* draw on top of its running watts. A generator's starting watts are its brief *total*, and may be left blank. The program knows only the ratings that you enter. If one socket of a generator has its own breaker, enter that socket as a cord.
 
 ## What's proved
 These hold for every plan. They're about the decisions, and stop before the words and figures that are drawn or printed. They say nothing about a call that panics.

@@ -165,11 +165,12 @@ fn whole_watts(text: Str) -> Int? {
   if digits.contains(",") and digits != number.with_commas() { none } else { number }
 }
 
-// Returns milliwatts.
+// Returns milliwatts. No label has 0 volts or an exponent, so each is a slip. Amps.read would take
+// an exponent.
 fn amps_times_volts(text: Str) -> Int? {
   (before, after) = text.cut('a')
   amps = try Amps.read(before.trim())
   volts = try Int.of(try (try (try after).strip_suffix("v")).trim().parse_digits(10))
-  if amps.units < 0 { return none }
+  if amps.units < 0 or before.contains("e") or volts == 0 { return none }
   amps.units.checked_mul(volts)
 }
