@@ -38,6 +38,11 @@ test "a file with impossible numbers or wiring is refused" {
   expect decode(encode(kitchen()).replace(good, bad).bytes) fails Failure { .. }
 }
 
+test "a file whose names look alike, or like nothing, is read as it is" {
+  name = each("Orange  cord", "Orange\u{a0}cord", "U\u{200b}rn", "\u{200b}")
+  expect decode(encode(kitchen()).replace("Radio", name).bytes).name(8) == name
+}
+
 test "of two copies that save at once, one is told, and the other's work stays" {
   Fs.files["plan.json"] = encode(kitchen()).into_bytes()
   opened = PlanFile.read("plan.json") else panic("it's there")

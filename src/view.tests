@@ -94,6 +94,51 @@ test "0 volts, or amps with an exponent, keep the form open on any rating's fiel
   expect desk.session.focused_name() == field and desk.app.plan.value == kitchen()
 }
 
+fn two_appliances(first: Str, second: Str) -> Plan {
+  outline([(0, optional(first, 200)), (0, optional(second, 200))])
+}
+
+// The keys that give this name to a new appliance, or to the last one.
+fn naming(name: Str, is_new: Bool) -> Text {
+  if is_new { "a{name}\r200\r\r\r" } else { end + "e" + clear_field + "{name}\r\r\r\r" }
+}
+
+test "the form refuses a name that looks like another, or like nothing" {
+  (name, complaint) = each(
+    ("fridge  1", "already called"),
+    ("Fridge\u{a0}1", "already called"),
+    ("Fri\u{200b}dge 1", "already called"),
+    ("\u{200b}", "Give it a name"),
+  )
+  plan = two_appliances("Fridge 1", "Fan")
+  var desk = Desk.new(plan)
+  expect desk.press(naming(name, is_new: each(true, false))).contains(complaint)
+  expect desk.session.focused_name() == "name" and desk.app.plan.value == plan
+}
+
+test "it takes names that can be told apart, and those that differ by alphabet" {
+  name = each("Fridge1", "Fridge 11", "Fridg\u{435} 1", "Big\u{a0} fri\u{200b}dge")
+  var desk = Desk.new(two_appliances("Fridge 1", "Fan"))
+  _ = desk.press(naming(name, is_new: each(true, false)))
+  expect desk.app.dialog is :closed and desk.app.plan.name(desk.app.selected) == name
+}
+
+test "an item's new name may look like its old one" {
+  var desk = Desk.new(two_appliances("Fan", "Fridge 1"))
+  _ = desk.press(naming("FRIDGE 1", is_new: false))
+  expect desk.app.plan.value == two_appliances("Fan", "FRIDGE 1")
+}
+
+test "a saved plan with such names opens, prints, and can be edited with no renaming" {
+  name = each("Fridge  1", "Fri\u{200b}dge 1", "\u{200b}", " Fridge  1 ")
+  plan = two_appliances("Fridge 1", name)
+  expect checklist.document(plan).contains("  - Fridge 1\n  - {name.trim_end()}\n")
+  var desk = Desk.new(plan)
+  _ = desk.press(end + "e\r" + clear_field + "250\r\r\r" + "aKettle\r900\r\r\r")
+  expect desk.app.plan.rows.map(row => row.item)
+    == [optional("Fridge 1", 200), optional(name.trim(), 250), optional("Kettle", 900)]
+}
+
 test "a changed rating is checked at once, and can be undone" {
   var desk = Desk.new(kitchen())
   expect desk.press(down + "e\r" + clear_field + "2400\r\r").contains("Honda passes")
