@@ -1,4 +1,5 @@
 // A Session runs the view with no terminal.
+import unicode
 import ./checklist
 import ./model {
   Camp, appliance_at, can_start, generator_rows, order_below, orders, reading, room, rows_above,
@@ -137,6 +138,48 @@ test "a saved plan with such names opens, prints, and can be edited with no rena
   _ = desk.press(end + "e\r" + clear_field + "250\r\r\r" + "aKettle\r900\r\r\r")
   expect desk.app.plan.rows.map(row => row.item)
     == [optional("Fridge 1", 200), optional(name.trim(), 250), optional("Kettle", 900)]
+}
+
+// The ways to type each Sign.
+const ways_to_type: List<List<Text>> = [
+  ["f", "F"],
+  ["é", "É", "e\u{301}", "e\u{34f}\u{301}"],
+  [" ", "\u{a0}", "\u{2003}", "\u{202f}", "\u{3000}", "\u{2800}"],
+  ["\u{200b}", "\u{200d}", "\u{ad}", "\u{2060}", "\u{fe0f}", "\u{feff}", "\u{3164}", "\u{fff9}"],
+]
+
+type Sign = letter | accented | space | invisible
+type Spelling = List<(Sign, u8)> where it.size <= 5
+
+fn typed(spelling: Spelling) -> Text {
+  spelling
+    .map(((sign, way)) => copy ways_to_type[Int(sign)][way % ways_to_type[Int(sign)].size])
+    .join("")
+}
+
+// What the crew would read out. It comes from the signs, and not from any table of Unicode's.
+fn read_out(spelling: Spelling) -> Text {
+  spelling.map(((sign, _)) => copy ["f", "e", " ", ""][Int(sign)]).join("").words().list().join(" ")
+}
+
+test "the form takes a name just if it can be seen, and reads unlike each of the others" (
+  spellings: List<(Spelling, Bool)>,
+) {
+  var desk = Desk.new(Plan.empty()), heard = List<Text>()
+  for (spelling, wants_new) in spellings.first_items(12) {
+    is_new = wants_new or heard.is_empty()
+    others = if is_new { copy heard } else { copy heard[..heard.size - 1] }
+    before = copy desk.app.plan.value
+    _ = desk.press(naming(typed(spelling), is_new))
+    if read_out(spelling).is_empty() or others.has(read_out(spelling)) {
+      expect desk.app.plan.value == before and desk.session.focused_name() == "name"
+      _ = desk.press(escape)
+    } else {
+      expect desk.app.dialog is :closed
+      expect desk.app.plan.name(others.size) == unicode.trim(typed(spelling))
+      heard = others + [read_out(spelling)]
+    }
+  }
 }
 
 test "a changed rating is checked at once, and can be undone" {
