@@ -6,7 +6,6 @@
 - **May a surge exceed a rating for a moment?** Only on a generator for which the lead has entered a higher starting rating. A cord has one rating, and surges have to fit in it.
 - **Should as few essential appliances as possible be unplugged?** We keep the smallest draws at starting, which can unplug more. On a generator of 1,600 W (2,400 W starting), a 1,500 W sterilizer stays and three fridges of 250 W + 1,300 W go, though unplugging just the sterilizer would do. We could search for the fewest, or let the lead rank them.
 - **Should optional appliances go for an essential one that could never run there?** We follow the spec's words, so an essential 5,000 W oven on a 3,000 W generator takes every optional appliance off with it. Unplugging just the oven would do.
-- **Should names that only look alike be refused?** Two may differ by just a doubled or no-break space, or an invisible character, and a name may be wholly invisible. Refusing those would stop a saved plan that has them from opening, unless only the form refused them.
 
 ## Rules that must always hold
 1. Each appliance's load counts against every cord and generator above it, and against nothing else.
@@ -17,9 +16,11 @@
 6. Nothing has more plugs in it than it has outlets.
 7. What I've entered isn't lost: not by replugging, by a crash, or by a second copy of the program. If the plan's file or a rescue file can be written, closing the window or a crash loses nothing that I've entered.
 8. A rescue never writes to the plan's own file, and never replaces anything that this run didn't write.
+9. Every plan that opened before still opens, with the same verdicts.
 
 ## Other rules
-- Names have to differ by more than case, so that a checklist can't be misread.
+- In a file, names only have to differ by more than case and the spaces at their ends. An item whose name the form would refuse may keep it, but any other name that it's given is checked, even one that only changes the case.
+- The invisible characters are Unicode's default ignorable and format characters. A blank Braille cell counts as a space. An accent with no letter isn't a visible name.
 - A new item isn't plugged in. What has no power isn't checked, and its appliances are listed on a last sheet after the checklists.
 - An appliance that's new to a generator starts last. One that moves to another cord of the same generator keeps its turn.
 - If a file gives appliances the same turn, they start from the top of the outline down.

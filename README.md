@@ -36,6 +36,8 @@ If a save fails, or something else has changed the file, the screen says NOT SAV
 
 Type a rating as whole watts (`1800`), up to 9,999,999, or as amps and volts (`15A 120V`). 0 volts, and amps with an exponent, are refused. An appliance's surge is the *extra* draw on top of its running watts. A generator's starting watts are its brief *total*, and may be left blank. The program knows only the ratings that you enter. If one socket of a generator has its own breaker, enter that socket as a cord.
 
+The form refuses a name with nothing visible, or one that matches another item's, ignoring case, invisible characters and spaces at the ends, and counting any run of spaces, of any kind, as one. Names are stored as typed, less the spaces at their ends. A saved plan that has such names still opens, and its items can be edited without renaming them. Letters that merely look alike, such as Latin A and Cyrillic А, aren't caught.
+
 ## What's proved
 These hold for every plan. They're about the decisions, and stop before the words and figures that are drawn or printed. They say nothing about a call that panics.
 
@@ -50,7 +52,7 @@ These hold for every plan. They're about the decisions, and stop before the word
 - **Saving.** Files are only written by the save, the rescue and the checklists. The save reports success only if its write succeeded or the plan hadn't changed. That it writes the right plan to the right file is only tested. A save that fails is followed by an attempt at a rescue. The checklists and a rescue are only written after a check that their file isn't the plan's. That the rescue's check is right is only tested.
 
 ## What's checked as it runs
-- Every edit, and every file that's opened, is refused if something would have more plugs than outlets, or if two names would clash. It's proved that nothing can skip this check, and that it refuses no valid plan.
+- Every edit, and every file that's opened, is refused if something would have more plugs than outlets, or if two names would differ only in case. It's proved that nothing can skip this check, and that it refuses no valid plan.
 - A checklist only gets its steps if the order passes. Otherwise it says DO NOT START, and why. It's proved that this check is exact, and that the steps are made from the order that it passed.
 
 ## What's only tested
@@ -60,6 +62,7 @@ Random camps, with up to three generators, are compared with a slow model that t
 - That the findings and the checklists can be read in full in a window as small as 30 by 14, and that the tables keep their stars and each step's room from 44 columns.
 - That the verdict after `o` or `s` is a pass, and that the other generators' orders stay as they were.
 - Reading the amount from what's typed.
+- That the form refuses a name that can't be seen or told from another, and takes any other.
 - That an edit leaves the other plugs and the startup orders as they should be, and that it never panics.
 - That the smallest draws are the ones kept, and that equal turns start from the top of the outline down.
 - Each change is saved, and reads back as it was. A crash or a failing disk leaves the old plan or the new one, a failed save is tried again or printed on leaving, and a second copy of the program doesn't overwrite the first one's work.

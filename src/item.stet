@@ -29,6 +29,20 @@ pub fn is_name(text: Str) -> Bool {
     and text.chars.all(char => char >= ' ' and not char.is_unsafe_to_print())
 }
 
+// Unicode counts this as a symbol, but it prints as a space.
+const braille_blank = '\u{2800}'
+
+// Returns what a reader sees of a name: no case, nothing invisible, and one space between words.
+pub fn appearance(name: Str) -> Text {
+  var visible = ""
+  for char in name.chars {
+    if unicode.is_default_ignorable(char) or unicode.category(char) is :format { continue }
+    visible.push_char(if char == braille_blank { ' ' } else { char })
+  }
+
+  unicode.name_key(unicode.words(visible).join(" "))
+}
+
 pub fn Item.is_essential(self) -> Bool { @kind is :appliance(appliance) and appliance.is_essential }
 
 pub fn Item.outlets(self) -> Int {

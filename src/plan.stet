@@ -4,7 +4,7 @@
 part proofs/plan
 
 import unicode
-import ./item { Item }
+import ./item { Item, appearance }
 
 // Appliances are switched on from the lowest `turn` to the highest. A file that was written by hand
 // may have equal turns, and those go from the top of the outline down.
@@ -55,6 +55,7 @@ pub spec fn has_distinct_names(rows: [Row]) -> Bool {
 // Why some rows aren't a plan. Each case has the name of the item that's at fault.
 pub type Problem =
   | name_taken(Text)
+  | name_invisible(Text)
   | too_deep(Text)
   | generator_plugged_in(Text)
   | too_few_outlets(Text)
@@ -62,6 +63,7 @@ pub type Problem =
 pub fn Problem.message(self) -> Text {
   match self {
     :name_taken(name) => "Something else is already called {name}."
+    :name_invisible(_) => "Give it a name that can be seen."
     :too_deep(name) => "{name} is too deep for the row before it."
     :generator_plugged_in(name) => "{name} is a generator, so it can't be plugged in."
     :too_few_outlets(name) => "{name} would have more plugs than outlets."
@@ -255,6 +257,16 @@ fn at_depth(branch: [Row], depth: Size) -> List<Row> {
   branch.map(row => Row { ..row, depth: row.depth - branch[0].depth + depth })
 }
 
+// Refuses a name that the crew couldn't see, or couldn't tell from that of any row but `own`. It's
+// only for new names, since a plan that was saved with such names still has to open.
+fn Plan.check_new_name(self, name: Str, own: Size? = none) {
+  seen = appearance(name)
+  if unicode.display_width(seen) == 0 { fail Problem.name_invisible(name) }
+  for at, row in @rows {
+    if at != own and appearance(row.item.name) == seen { fail Problem.name_taken(name) }
+  }
+}
+
 // Adds an item that isn't plugged in, and returns its row. Generators go before the loose items.
 pub fn Plan.add(edit self, take item: Item) -> Size {
   claim if fails { self == old self }
@@ -265,6 +277,7 @@ pub fn Plan.add(edit self, take item: Item) -> Size {
       and has_same_wiring(@rows.without(result), old @rows)
   }
 
+  @check_new_name(item.name)
   first_loose = @rows.find_where(row => row.depth == 0 and row.item.kind is not :generator(_))
   at = if item.kind is :generator(_) { first_loose else @rows.size } else { @rows.size }
   var rows = copy @rows
@@ -280,6 +293,8 @@ pub fn Plan.replace(edit self, at: Size, take item: Item) {
     @rows == (old @rows).with_item_at(at, Row { ..(old @rows)[at], item: old item })
   }
 
+  // The form trims a name, so a saved one with spaces at its ends comes back without them.
+  if unicode.trim(item.name) != unicode.trim(@name(at)) { @check_new_name(item.name, at) }
   var rows = copy @rows
   rows[at].item = item
   self = Plan.of(rows)

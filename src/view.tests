@@ -110,6 +110,7 @@ test "the form refuses a name that looks like another, or like nothing" {
     ("Fridge\u{a0}1", "already called"),
     ("Fri\u{200b}dge 1", "already called"),
     ("\u{200b}", "Give it a name"),
+    ("\u{301}", "Give it a name"),
   )
   plan = two_appliances("Fridge 1", "Fan")
   var desk = Desk.new(plan)
