@@ -1,7 +1,9 @@
+import system { FakeDisk }
 import ./model {
   Camp, Kitchen, generator_rows, order_below, reading, rows_above, tripped, tripped_by_restart,
 }
-import ./samples { kitchen }
+import ./plan_file { PlanFile }
+import ./samples { cord, essential, generator, kitchen, outline }
 
 test "a generator that passes gets its steps" {
   var plan = kitchen()
@@ -118,4 +120,42 @@ test "a sheet that forbids starting says why, and what to do" {
       - A better order would pass: Fridge, Urn, Lights.
       - Orange cord reaches 2,400 W as Fridge starts, and is rated for 1,800 W.
     """)
+}
+
+fn fridge_on(generator_name: Str, cord_name: Str) -> Plan {
+  outline([
+    (0, generator(generator_name, 3000, 3500)),
+    (1, cord(cord_name, 1800)),
+    (2, essential("Fridge", 200, surge: 1200)),
+  ])
+}
+
+fn fits(text: Str) -> Bool {
+  text.lines().all(printed => unicode.display_width(printed) <= 76)
+}
+
+test "a long name wraps in its own column, with its figures on its first line" {
+  text = document(fridge_on("Honda", "Orange 50 ft cord from the Honda to the wash tent"))
+  expect fits(text) and text.ends_with("""
+    Load on                              Running    Rated  Startup peak    Rated
+    Honda                                  200 W  3,000 W       1,400 W  3,500 W
+    Orange 50 ft cord from the Honda to    200 W  1,800 W       1,400 W  1,800 W
+    the wash tent
+
+    """)
+}
+
+test "a name with no spaces is broken, in the heading too" {
+  text = document(fridge_on("G".repeat(100), "Cord"))
+  expect fits(text)
+  expect text.starts_with("Checklist for\n{"G".repeat(76)}\n{"G".repeat(24)}\n{"=".repeat(76)}\n\n")
+}
+
+const example: [u8] = embed "../examples/camp.json"
+const example_sheets: [u8] = embed "golden/camp.txt"
+
+test "the example's sheets are as they've always been"
+    with Fs, Disk, FileInfo, FileControl = FakeDisk.new() {
+  Fs.files["camp.json"] = copy example
+  expect PlanFile.read("camp.json") is some(file) and document(file.plan).bytes == example_sheets
 }
