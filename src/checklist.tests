@@ -1,4 +1,5 @@
 import system { FakeDisk }
+import ./item { max_watts }
 import ./model {
   Camp, Kitchen, generator_rows, order_below, reading, rows_above, tripped, tripped_by_restart,
 }
@@ -149,6 +150,92 @@ test "a name with no spaces is broken, in the heading too" {
   text = document(fridge_on("G".repeat(100), "Cord"))
   expect fits(text)
   expect text.starts_with("Checklist for\n{"G".repeat(76)}\n{"G".repeat(24)}\n{"=".repeat(76)}\n\n")
+}
+
+// Words, a word that's longer than a line, wide letters and spaces, emoji, and what Unicode counts
+// as one character though it's wider than a line.
+const name_parts: List<Text> = [
+  " by the",
+  " dishwashing-tent",
+  "x",
+  "x".repeat(80),
+  "冷蔵庫".repeat(5),
+  " ".repeat(30),
+  "\u{3000}".repeat(20),
+  "\u{a0}".repeat(20),
+  "❤\u{fe0f}".repeat(9),
+  "e\u{301}\u{200b}",
+  "क" + "\u{93e}".repeat(80),
+]
+
+type Tail = List<u8> where it.size <= 4
+
+// Gives the items these endings to their names, in rotation. If `is_huge`, every appliance draws
+// the most that it can, which widens the figures.
+fn with_tails(plan: Plan, tails: [Tail], is_huge: Bool) -> Plan {
+  var rows = copy plan.rows
+  for at, edit row in rows {
+    tail = tails.get(at % max(tails.size, 1)) else []
+    ending = tail.map(part => copy name_parts[part % name_parts.size]).join("")
+    row.item.name = row.item.name + ending
+    if is_huge and edit row.item.kind is :appliance(appliance) { appliance.running = max_watts }
+  }
+
+  Plan.of(rows)
+}
+
+fn ink(text: Str) -> Text { unicode.words(text).join("") }
+
+test "no line passes 76 columns, and nothing is cut, whatever the names" (
+  random: Camp,
+  tails: List<Tail>,
+  is_huge: Bool,
+) {
+  plan = with_tails(random.plan(), tails, is_huge)
+  sheets = document(plan).split('\x0c').list()
+  expect sheets.all(sheet => fits(sheet))
+  for number, top in generator_rows(plan) {
+    expect ink(sheets[number]).starts_with(ink("Checklist for {plan.name(top)}="))
+    printed = (sheets[number].cut_text("\nLoad on").1 else panic("it has a table")).lines()
+    table_columns = "Load on".size + printed[0].size
+    name_columns = table_columns - printed[0].trim_start().size
+
+    // Each row starts with a line that has its figures, flush with the headings.
+    var rows = List<(Text, Text)>()
+    for text in printed[1..] {
+      if text.ends_with(" W") {
+        expect unicode.display_width(text) == table_columns
+        words = text.words().list()
+        rows.push((ink(words[..words.size - 8].join("")), words.last_items(8).join(" ")))
+      } else {
+        expect unicode.display_width(text) < name_columns
+        rows[rows.size - 1].0.add(ink(text))
+      }
+    }
+
+    for at, row in plan.rows {
+      if (at == top or rows_above(plan, at).has(top)) and row.item.kind is not :appliance(_) {
+        now = reading(plan, at, order_below(plan, top))
+        amounts = [now.running, now.rating, now.peak, now.surge_rating].map(
+          amount => "{amount.with_commas()} W"
+        )
+        expect rows.remove(0) == (ink(row.item.name), amounts.join(" "))
+      }
+    }
+
+    expect rows.is_empty()
+  }
+}
+
+test "a heading or a row that fits is left whole, even with a space at its end" {
+  name = "G" + "x".repeat(each(0..70)) + " y" + each("", " ")
+  text = document(fridge_on(name, "Cord"))
+  title = "Checklist for {name}"
+  expect fits(text)
+  expect text.starts_with("{title}\n{"=".repeat(title.size)}\n\n") == (title.size <= 76)
+  if name.size <= 35 {
+    expect text.contains("\n{name.pad_end(7)}    200 W  3,000 W       1,400 W  3,500 W\nCord ")
+  }
 }
 
 const example: [u8] = embed "../examples/camp.json"
