@@ -16,6 +16,8 @@
     tmp/main tmp/camp.json            # opens the plan, or starts one if the file is missing
     tmp/main --print tmp/camp.json    # prints the checklists, a sheet each, to pipe to a printer
 
+No line of a checklist passes 76 columns. A long name wraps, and in the load table its figures stay on its first line.
+
 In the example, press `o` to put the Honda's order right. Then go down to the Yamaha, and press `s` to unplug the coffee urn. Each change is saved at once. With no file, the plan is kept in power-plan.json.
 
 If a save fails, or something else has changed the file, the screen says NOT SAVED, and your work goes at once to power-plan-rescue-N.json in the current folder, with the lowest free N from 1. The notice names that file, or says that there's no rescue copy, and so does the message on leaving. It's an ordinary plan, which you can open, and it follows every change until a save succeeds. A run keeps to one rescue file unless something else changes it, and the program never deletes one.
@@ -60,6 +62,7 @@ Random camps, with up to three generators, are compared with a slow model that t
 
 - The text on the screens and checklists: the figures, the marks, the names in the advice and the warnings, and the plugs and steps. That each key does its own job and no other, on the item or outlet that's selected, and that undo retraces every change.
 - That the findings and the checklists can be read in full in a window as small as 30 by 14, and that the tables keep their stars and each step's room from 44 columns.
+- That no printed line passes 76 columns, with nothing cut from a heading or the load table.
 - That the verdict after `o` or `s` is a pass, and that the other generators' orders stay as they were.
 - Reading the amount from what's typed.
 - That the form refuses a name that can't be seen or told from another, and takes any other.

@@ -7,6 +7,9 @@ import ./wrapping
 
 const page_columns = 76
 
+// What format_table puts between columns.
+const column_gap = 2
+
 // A form feed makes a printer start a new sheet.
 pub fn document(plan: Plan) -> Text { pages(plan, review.all(plan)).join("\x0c") }
 
@@ -82,12 +85,14 @@ fn startup_steps(plan: Plan, order: [Load]) -> Text {
   text
 }
 
+// The names get the room that the figures leave, and a long one goes on below its figures.
 fn load_table(plan: Plan, reviewed: Review) -> Text {
-  var rows: List<List<Text>> = [["Load on", "Running", "Rated", "Startup peak", "Rated"]]
+  var names: List<Text> = ["Load on"]
+  var figures: List<List<Text>> = [["Running", "Rated", "Startup peak", "Rated"]]
   for at, line in reviewed.circuit.lines {
     draw = reviewed.draws[at]
-    rows.push([
-      plan.name(line.row),
+    names.push(plan.name(line.row))
+    figures.push([
       watts(draw.running),
       watts(line.rating),
       watts(draw.peak),
@@ -95,7 +100,15 @@ fn load_table(plan: Plan, reviewed: Review) -> Text {
     ])
   }
 
-  unicode.format_table(rows, [:left, :right, :right, :right, :right])
+  aligned = unicode.format_table(figures, [:right, :right, :right, :right])
+  var rows = List<List<Text>>()
+  for at, amounts in aligned.lines() {
+    for number, piece in fitted(names[at], page_columns - column_gap - amounts.size) {
+      rows.push(if number == 0 { [piece, amounts] } else { [piece] })
+    }
+  }
+
+  unicode.format_table(rows, [:left, :left])
 }
 
 fn loose_page(plan: Plan) -> Text? {
@@ -108,7 +121,16 @@ fn loose_page(plan: Plan) -> Text? {
   if text.is_empty() { none } else { heading("Appliances with no power") + text }
 }
 
-fn heading(title: Str) -> Text { "{title}\n{"=".repeat(unicode.display_width(title))}\n\n" }
+fn heading(title: Str) -> Text {
+  rows = fitted(title, page_columns)
+  width = rows.map(row => unicode.display_width(row)).max() else panic("a title has a row")
+  "{rows.join("\n")}\n{"=".repeat(width)}\n\n"
+}
+
+// Wraps the text only if it's too wide, since wrapping drops any spaces at its end.
+fn fitted(text: Str, columns: Int) -> List<Text> {
+  if unicode.display_width(text) <= columns { [text] } else { wrapping.rows("", text, columns) }
+}
 
 fn tick_box(step: Str) -> Text { paragraph("  [ ] ", step) }
 

@@ -149,7 +149,7 @@ test "a long name wraps in its own column, with its figures on its first line" {
 test "a name with no spaces is broken, in the heading too" {
   text = document(fridge_on("G".repeat(100), "Cord"))
   expect fits(text)
-  expect text.starts_with("Checklist for\n{"G".repeat(76)}\n{"G".repeat(24)}\n{"=".repeat(76)}\n\n")
+  expect text.starts_with("Checklist for {"G".repeat(62)}\n{"G".repeat(38)}\n{"=".repeat(76)}\n\n")
 }
 
 // Words, a word that's longer than a line, wide letters and spaces, emoji, and what Unicode counts
