@@ -60,7 +60,7 @@ These hold for every plan. They're about the decisions, and stop before the word
 ## What's only tested
 Random camps, with up to three generators, are compared with a slow model that tries every order.
 
-- The text on the screens and checklists: the figures, the marks, the names in the advice and the warnings, and the plugs and steps. That each key does its own job and no other, on the item or outlet that's selected, and that undo retraces every change.
+- The text on the screens and checklists: the figures, the marks, each outlet's row in the plug dialog, the names in the advice and the warnings, and the plugs and steps. That each key does its own job and no other, on the item or outlet that's selected, and that undo retraces every change.
 - That the findings and the checklists can be read in full in a window as small as 30 by 14, and that the tables keep their stars and each step's room from 44 columns.
 - That no printed line passes 76 columns, with nothing cut from a heading or the load table.
 - That the verdict after `o` or `s` is a pass, and that the other generators' orders stay as they were.

@@ -1,4 +1,5 @@
 // A Session runs the view with no terminal.
+import system { FakeDisk }
 import unicode
 import ./checklist
 import ./model {
@@ -6,6 +7,7 @@ import ./model {
   tripped, wiring,
 }
 import ./plan { Plan }
+import ./plan_file { PlanFile }
 import ./samples { cord, essential, generator, kitchen, optional, outline }
 
 const down = "\x1b[B"
@@ -198,6 +200,48 @@ test "each outlet is previewed before the plug goes in" {
   expect desk.press("\r").contains("└ Freezer") and desk.app.plan.parent(desk.app.selected) == 6
   _ = desk.press("u")
   expect desk.app.selected == 9 and desk.app.plan.name(9) == "Freezer"
+}
+
+// Returns the first rows of the plug dialog's table, with one space between their words.
+fn outlet_rows(screen: Str, count: Size) -> List<Text> {
+  lines = screen.lines()
+  heading = lines.find_where(line => line.contains("Outlet on")) else panic("the dialog isn't open")
+  left = lines[heading].cut_text("Outlet on").0.char_count()
+  lines[heading + 1..heading + 1 + count].map(line => {
+    inside = line.char_list()[left..].map(char => "{char}").join("").cut_text("│").0
+    inside.replace("┃", "").words().list().join(" ")
+  })
+}
+
+const example: [u8] = embed "../examples/camp.json"
+
+test "the plug dialog gives each target's free outlets, and the generator that powers it"
+    with Fs, Disk, FileInfo, FileControl = FakeDisk.new() {
+  Fs.files["camp.json"] = copy example
+  var desk = Desk.new(PlanFile.read("camp.json")?.plan else panic("it's there"))
+  expect outlet_rows(desk.press(end + "p"), 5) == [
+    "Orange cord 1 Red Honda",
+    "Blue Yamaha 1 Blue Yamaha",
+    "Black cord 2 Old Champion",
+    "Spare cord 3 no power",
+    "",
+  ]
+}
+
+test "so it does in any camp" (random: Camp) {
+  var plan = random.plan(), expected = List<Text>()
+  _ = plan.add(cord("Spare", 900, outlets: 8))
+  for at, row in plan.rows {
+    if row.item.kind is :appliance(_) { continue }
+    free = 8 - wiring(plan).count((_, above) => above == row.item.name)
+    top = rows_above(plan, at).last() else at
+    source = if generator_rows(plan).has(top) { plan.name(top) } else { "no power" }
+    if free > 0 { expected.push("{row.item.name} {free} {source}") }
+  }
+
+  var desk = Desk.large(plan)
+  screen = desk.press("aFan\r50\r\r\rp")
+  expect outlet_rows(screen, min(expected.size, 10)) == expected.first_items(10)
 }
 
 test "it says so when the outlets have run out" {
