@@ -1,11 +1,7 @@
 # Notes
 
 ## Open questions about the spec
-- **Motors restart by themselves.** A refrigerator's thermostat starts its motor again later, when everything else is running, and no startup order protects against that. The spec only asks about the startup order, so such a plan passes, with a caution on the screen and the checklist. Should it fail instead?
-- **Which is "the overloaded line" when a cord and its generator are both overloaded?** We take the strict reading, that both are. Optional appliances only get the room that's left with every essential one running, even one that has to be unplugged from its own cord. That keeps room to plug it in somewhere else.
-- **May a surge exceed a rating for a moment?** Only on a generator for which the lead has entered a higher starting rating. A cord has one rating, and surges have to fit in it.
-- **Should as few essential appliances as possible be unplugged?** We keep the smallest draws at starting, which can unplug more. On a generator of 1,600 W (2,400 W starting), a 1,500 W sterilizer stays and three fridges of 250 W + 1,300 W go, though unplugging just the sterilizer would do. We could search for the fewest, or let the lead rank them.
-- **Should optional appliances go for an essential one that could never run there?** We follow the spec's words, so an essential 5,000 W oven on a 3,000 W generator takes every optional appliance off with it. Unplugging just the oven would do.
+None.
 
 ## Rules that must always hold
 1. Each appliance's load counts against every cord and generator above it, and against nothing else.
@@ -26,13 +22,18 @@
 - If a file gives appliances the same turn, they start from the top of the outline down.
 - A cord that's moved or unplugged takes along all that's plugged into it. Deleting an item leaves those things in the plan, unplugged.
 - A load may equal a rating. No safety margin is taken off.
+- A cord has one rating, and surges have to fit in it. Only a generator may have a higher one for starting.
+- A plan that a motor's restart would overload passes, with a caution on the screen and the checklist.
+- When a cord and its generator are both overloaded, both count. Optional appliances only get the room that's left with every essential one running, even one that has to be unplugged from its own cord.
+- Optional appliances go before an essential one, even one that could never run there. An essential 5,000 W oven on a 3,000 W generator takes every optional appliance off with it.
 - Amps times volts is rounded up for an appliance, and down for a cord or a generator.
 - A better order is offered whenever it lowers some line's peak, even if the present one passes. The lead's order and wiring only change at a key.
-- Among the optional appliances, and among the essential ones, those with the smallest draw at starting (running plus surge) are kept first.
+- Among the optional appliances, and among the essential ones, those with the smallest draw at starting (running plus surge) are kept first, even where that unplugs more appliances.
 - The offer of `s` says how many appliances it unplugs, and how many of those are essential. It works whether or not the lead has paged through their names.
 - Below 72 columns, the outline leaves out the outlets and the peaks, and the startup screen each appliance's watts. A name that's cut short keeps its ★.
 - Undo goes back as far as the start of this run.
 - If a save fails, or something else has changed the file, the screen says NOT SAVED and the save is tried again every 3 seconds. If it still fails on leaving, the plan's JSON is printed and the exit code is 1, or the signal's if a signal stopped it, whether or not it was rescued.
 - A run takes the lowest free number again if its rescue file has been changed, removed, locked or made read-only. That's checked at each change, at each retry and on leaving. A full or failing disk doesn't move it on.
+- A rescue passes over the plan's own name, even if that file doesn't exist yet. If the plan is a link to nothing, that's the name in the link, and no further link is followed.
 - A rescue file is only named while it has the latest change. While there's no rescue copy, each change also tries the save, without waiting for the 3 seconds.
 - A file that isn't a valid plan is reported and left alone.

@@ -52,6 +52,24 @@ test "the smaller draw at starting is kept, whichever has less running or less s
     == ["Large"]
 }
 
+test "the smallest draws are kept even where that unplugs more appliances" {
+  fridges: List<Text> = ["Fridge 1", "Fridge 2", "Fridge 3"]
+  plan = outline(
+    [(0, generator("G", 1600, 2400)), (1, essential("Sterilizer", 1500))]
+      + fridges.map(name => (Size(1), essential(name, 250, surge: 1300)))
+  )
+  expect to_unplug(plan) == fridges
+}
+
+test "optional appliances go even for an essential one that could never run there" {
+  plan = outline([
+    (0, generator("G", 3000, 3000)),
+    (1, essential("Oven", 5000)),
+    (1, optional("Radio", 20)),
+  ])
+  expect to_unplug(plan) == ["Radio", "Oven"]
+}
+
 test "proposals hold up against trying every order" (random: Kitchen) {
   plan = random.plan()
   circuit = Circuit.of(plan, 0)
