@@ -82,7 +82,7 @@ fn is_plan_file(plan_path: Path, path: Path) -> Bool {
       return file_details.link_target(plan_path).ends_with(name.bytes)
     }
 
-    io.is_within(path, plan_path)
+    io.is_within(plan_path, path)
   } catch _ {
     plan_path.name() == name
   }

@@ -63,6 +63,12 @@ test "a plan that's out of reach, or has a rescue's name in another folder, take
   expect rescue.write(plan_path, kitchen()) == first
 }
 
+test "a plan that has become a link to the current folder doesn't rule out every name in it" {
+  file_details.make_symlink(".", "plan.json")
+  var rescue = Rescue.new()
+  expect rescue.write("plan.json", kitchen()) == first
+}
+
 test "a rescue file that's been made read-only is left for the next" {
   var rescue = Rescue.new()
   _ = rescue.write("plan.json", kitchen())
