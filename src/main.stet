@@ -23,8 +23,9 @@ data Options {
 
 Options is cli.Cli { file as "FILE" }
 
-// The plan's file is only written by the save that first looks for someone else's changes.
-claim never uses files except [PlanFile.read, PlanFile.save, Rescue.write, write_checklists]
+// The plan's file is only written by the save that first looks for someone else's changes, and
+// that has a rescue to fall back on.
+claim never uses files except [PlanFile.read, State.save, Rescue.write, write_checklists]
 
 // How long the program has to finish after a signal such as SIGTERM.
 const time_to_stop = 5s
@@ -45,6 +46,7 @@ fn Unsaved.whereabouts(self) -> Text {
 fn State.save(edit self, path: Path) {
   // A save that fails, for any reason, is followed by a rescue.
   claim after PlanFile.save failed _ { Rescue.write called }
+  claim never uses files except [PlanFile.save, Rescue.write]
 
   @unsaved = none
   @file.save(path, @app.plan.value) catch e {
