@@ -1,7 +1,8 @@
 # Notes
 
 ## Open questions about the spec
-None.
+- With no generator in the plan, `r` calls every appliance "too big", since no powered line could start it. Should that have a reason of its own?
+- If all of a generator's outlets hold cords, and an appliance is too much for those cords but not for the generator, `r` says "no free outlet" and not "too big". Cords never move, so only the lead can free that outlet. Is that the reason that's wanted?
 
 ## Rules that must always hold
 1. Each appliance's load counts against every cord and generator above it, and against nothing else.
@@ -13,23 +14,30 @@ None.
 7. What I've entered isn't lost: not by replugging, by a crash, or by a second copy of the program. If the plan's file or a rescue file can be written, closing the window or a crash loses nothing that I've entered.
 8. A rescue never writes to the plan's own file, and never replaces anything that this run didn't write.
 9. Every plan that opened before still opens, with the same verdicts.
+10. Rewiring never takes power from an essential appliance, and once I take it, every generator passes.
+11. Enter makes just the changes that the rewiring listed. No item is lost, and no rating or cord's plug changes.
 
 ## Other rules
 - In a file, names only have to differ by more than case and the spaces at their ends. An item whose name the form would refuse may keep it, but any other name that it's given is checked, even one that only changes the case.
 - The invisible characters are Unicode's default ignorable and format characters. A blank Braille cell counts as a space. An accent with no letter isn't a visible name.
 - A new item isn't plugged in. What has no power isn't checked, and its appliances are listed on a last sheet after the checklists.
-- An appliance that's new to a generator starts last. One that moves to another cord of the same generator keeps its turn.
+- With `p`, an appliance that's new to a generator starts last. One that moves to another cord of the same generator keeps its turn.
 - If a file gives appliances the same turn, they start from the top of the outline down.
 - A cord that's moved or unplugged takes along all that's plugged into it. Deleting an item leaves those things in the plan, unplugged.
 - A load may equal a rating. No safety margin is taken off.
 - A cord has one rating, and surges have to fit in it. Only a generator may have a higher one for starting.
 - A plan that a motor's restart would overload passes, with a caution on the screen and the checklist.
 - When a cord and its generator are both overloaded, both count. Optional appliances only get the room that's left with every essential one running, even one that has to be unplugged from its own cord.
-- Optional appliances go before an essential one, even one that could never run there. An essential 5,000 W oven on a 3,000 W generator takes every optional appliance off with it.
+- With `s`, optional appliances go before an essential one, even one that could never run there. An essential 5,000 W oven on a 3,000 W generator takes every optional appliance off with it.
 - Amps times volts is rounded up for an appliance, and down for a cord or a generator.
 - A better order is offered whenever it lowers some line's peak, even if the present one passes. The lead's order and wiring only change at a key.
-- Among the optional appliances, and among the essential ones, those with the smallest draw at starting (running plus surge) are kept first, even where that unplugs more appliances.
+- With `s`, among the optional appliances, and among the essential ones, those with the smallest draw at starting (running plus surge) are kept first, even where that unplugs more appliances.
 - The offer of `s` says how many appliances it unplugs, and how many of those are essential. It works whether or not the lead has paged through their names.
+- For `r`, an appliance has power if a generator reaches it, even an overloaded one. Moving an essential appliance to another outlet isn't unplugging it, so rule 4 allows that.
+- An outlet would carry an appliance if every line above it passes with the largest surges first, whatever the order is now.
+- An appliance that `r` moves goes last in its new branch of the outline, and one that it unplugs goes to the end. The selection stays with its item.
+- An appliance that `r` moves to another cord of the same generator counts as a changed plug, and as that generator's own among equal surges.
+- Enter takes a rewiring whether or not the lead has scrolled through it. Its first lines say how many plugs change, and how many of those are unplugged.
 - Below 72 columns, the outline leaves out the outlets and the peaks, and the startup screen each appliance's watts. A name that's cut short keeps its ★.
 - Undo goes back as far as the start of this run.
 - If a save fails, or something else has changed the file, the screen says NOT SAVED and the save is tried again every 3 seconds. If it still fails on leaving, the plan's JSON is printed and the exit code is 1, or the signal's if a signal stopped it, whether or not it was rescued.
