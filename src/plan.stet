@@ -412,6 +412,33 @@ pub fn Plan.plug(edit self, at: Size, target: Size) -> Size {
   place
 }
 
+// An appliance's row, and that of the item that it goes into, or none if it's to be unplugged.
+pub data Move { appliance: Size, to: Size? }
+
+// Moves these appliances all at once, so two can swap though no outlet is free. Each goes last in
+// its new branch, or in the outline if it's unplugged. Returns each old row's new one.
+pub fn Plan.replug(edit self, moves: [Move]) -> List<Size> {
+  // A row stays where it is, unless it's given another to go before.
+  var rows = copy @rows, before = List.filled_by(@rows.size, at => (Size(at), 0))
+  for move in moves {
+    if move.to is some(target) {
+      rows[move.appliance].depth = @rows[target].depth + 1
+
+      // If several branches end together, the deepest has to be finished first.
+      before[move.appliance] = (@branch_end(target), -rows[move.appliance].depth)
+    } else {
+      rows[move.appliance].depth = 0
+      before[move.appliance] = (rows.size, 0)
+    }
+  }
+
+  sources = List.filled_by(rows.size, at => Size(at)).sorted_by(at => before[at])
+  self = Plan.of(sources.map(at => rows[at]))
+  var places = List.filled(rows.size, Size(0))
+  for place, at in sources { places[at] = place }
+  places
+}
+
 // Makes the appliances in these rows start in this order.
 pub fn Plan.set_order(edit self, order: [Size]) {
   claim has_same_wiring(@rows, old @rows)

@@ -164,3 +164,45 @@ test "a plug can go in just where there's a free outlet that it doesn't feed" {
       [0, 1, 3, 6, 7],
     ]
 }
+
+test "two appliances swap, though no outlet is free" {
+  big = generator("Big", 3000, 3500, outlets: 1)
+  small = generator("Small", 1000, 1200, outlets: 1)
+  var plan =
+    outline([(0, big), (1, optional("Radio", 20)), (0, small), (1, essential("Pump", 750))])
+  expect plan.replug([Move { appliance: 1, to: 2 }, Move { appliance: 3, to: 0 }]) == [0, 3, 2, 1]
+  expect plan.rows.map(row => (row.depth, row.item.name[..]))
+    == [(0, "Big"), (1, "Pump"), (0, "Small"), (1, "Radio")]
+}
+
+test "moves that would overfill an outlet are refused" {
+  var plan = kitchen()
+  expect plan.replug([
+    Move { appliance: 2, to: 6 },
+    Move { appliance: 9, to: 6 },
+  ]) fails :too_few_outlets("Yamaha")
+  expect plan == kitchen()
+}
+
+test "moving several appliances changes just their plugs" (random: Camp, picks: List<(u8, u8)>) {
+  before = random.plan()
+  var plan = copy before, expected = wiring(before), moves = List<Move>()
+  for (first, second) in picks.first_items(8) {
+    (at, target) = (first % before.rows.size, second % before.rows.size)
+    if before.rows[at].item.kind is not :appliance(_) or moves.any(move => move.appliance == at) {
+      continue
+    }
+
+    to: Size? = if before.rows[target].item.kind is :appliance(_) { none } else { target }
+    moves.push(Move { appliance: at, to })
+    expected[before.name(at)] = to.map(line => copy before.name(line))
+  }
+
+  if before.rows.any(row => expected.count((_, above) => above == row.item.name) > 8) { return }
+
+  places = plan.replug(moves)
+  expect wiring(plan) == expected and plan.rows.size == before.rows.size
+  for at, row in before.rows {
+    expect plan.rows[places[at]].item == row.item and plan.rows[places[at]].turn == row.turn
+  }
+}
