@@ -167,7 +167,7 @@ pub fn appliance_at(plan: Plan, at: Size) -> Appliance {
   appliance
 }
 
-fn ratings(plan: Plan, line: Size) -> (Int, Int) {
+pub fn ratings(plan: Plan, line: Size) -> (Int, Int) {
   match plan.rows[line].item.kind {
     :generator(supply) => (supply.rating, supply.surge_rating)
     :cord(supply) => (supply.rating, supply.rating)
