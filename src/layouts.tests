@@ -5,6 +5,7 @@ import ./item { Item }
 import ./model { appliance_at, ratings, rows_above }
 import ./plan { Plan, Row }
 import ./samples { cord, essential, generator, optional }
+import ./site { Site, Wiring }
 
 // Makes a plan with this many lines and appliances, some with no power. Its watts are hundreds, or
 // one more, so that ties, exact fits and near misses are all common.
@@ -117,4 +118,51 @@ pub fn keeping(layout: Layout, is_kept: fn(Size) -> Bool) -> Layout {
   }
 
   kept
+}
+
+pub fn passes(plan: Plan, layout: Layout) -> Bool {
+  powered_lines(plan).all(
+    line => free_outlets(plan, layout, line) >= 0 and not strain(plan, layout, line).is_overloaded
+  )
+}
+
+// The lowest is best. The first number counts the essential appliances that lose power, which no
+// proposal may have. The others are the ticket's five, in its order.
+pub fn rank(plan: Plan, layout: Layout) -> List<Int> {
+  before = present_layout(plan)
+  essential = before.keys().filter(at => plan.rows[at].item.is_essential())
+  optional = before.keys().filter(at => not essential.has(at))
+  [
+    essential.count(at => before[at] is not none and layout[at] is none),
+    -essential.count(at => layout[at] is not none),
+    optional.count(at => before[at] is not none and layout[at] is none),
+    -optional.count(at => layout[at] is not none),
+    powered_lines(plan).count(line => strain(plan, layout, line).has_caution),
+    before.count((at, plug) => layout[at] != plug),
+  ]
+}
+
+// Tries every place for each of `waiting`, which have no power in a layout that passes.
+pub fn best_rank(plan: Plan, layout: Layout, waiting: [Size]) -> List<Int> {
+  at = waiting.first() else return rank(plan, layout)
+  var best = best_rank(plan, layout, waiting[1..])
+  for line in powered_lines(plan) {
+    if free_outlets(plan, layout, line) == 0 or not would_carry(plan, layout, at, line) { continue }
+    var trial = copy layout
+    trial[at] = line
+    found = best_rank(plan, trial, waiting[1..])
+    if found < best { best = found }
+  }
+
+  best
+}
+
+// Reads a wiring that the program found.
+pub fn layout_of(site: Site, wiring: Wiring) -> Layout {
+  var layout = Layout()
+  for at, load in site.loads {
+    layout[load.row] = wiring[at].map(line => site.supplies[line].row)
+  }
+
+  layout
 }
