@@ -1,0 +1,88 @@
+import ./layouts {
+  Layout, free_outlets, keeping, layout_of, passes, powered_lines, present_layout, random_plan,
+  rank, would_carry,
+}
+import ./model { generator_rows }
+import ./plan { Plan }
+import ./review
+import ./samples { essential, generator, optional, outline }
+
+type Lines = Int where 0 <= it <= 8
+type Appliances = Int where 0 <= it <= 20
+type Rounds = Int where 0 <= it <= 4
+
+// Searches as for a large plan, whatever this one's size.
+fn searched(plan: Plan, rounds: Size) -> Layout {
+  site = Site.of(plan)
+  layout_of(site, improve(site, after_shedding(site, review.all(plan)), rounds))
+}
+
+fn has_place_for(plan: Plan, layout: Layout, at: Size) -> Bool {
+  powered_lines(plan)
+    .any(line => free_outlets(plan, layout, line) > 0 and would_carry(plan, layout, at, line))
+}
+
+test "however short the search, it passes and leaves out nothing that has a place" (
+  seed: Int,
+  lines: Lines,
+  appliances: Appliances,
+  rounds: Rounds,
+) {
+  set_time_limit(120s)
+  plan = random_plan(seed, lines, appliances)
+  found = searched(plan, rounds)
+  expect passes(plan, found)
+  essentials_alone = keeping(found, at => plan.rows[at].item.is_essential())
+  for at, plug in found {
+    if plug is not none { continue }
+    expect not has_place_for(plan, found, at)
+    if plan.rows[at].item.is_essential() { expect not has_place_for(plan, essentials_alone, at) }
+  }
+}
+
+test "it ranks at least as high as taking every generator's advice" (
+  seed: Int,
+  lines: Lines,
+  appliances: Appliances,
+  rounds: Rounds,
+) {
+  set_time_limit(120s)
+  plan = random_plan(seed, lines, appliances)
+  var advised = copy plan
+  for number in 0..generator_rows(plan).size {
+    reviewed = review.all(advised)[number]
+    reviewed.apply(edit advised)
+  }
+
+  dark = advised.unpowered_appliances().map(at => copy advised.name(at))
+  shed = keeping(present_layout(plan), at => not dark.has(plan.name(at)))
+  expect rank(plan, searched(plan, rounds)) <= rank(plan, shed)
+}
+
+test "on a plan that's small enough to check, a longer search finds the best wiring" {
+  set_time_limit(120s)
+  plan = random_plan(each(0..12), 5, 11)
+  site = Site.of(plan)
+  expect is_exact(site)
+  best = layout_of(site, find(site, review.all(plan)))
+  expect rank(plan, searched(plan, 500)) == rank(plan, best)
+}
+
+test "in a large plan with no free outlet, it finds the one swap that keeps the pump running" {
+  set_time_limit(120s)
+  plan = outline(
+    [(0, generator("Full", 3000, 3000, outlets: 30))]
+      + List.filled_by(30, number => (Size(1), essential("Lamp {number}", 100)))
+      + [
+        (0, generator("Big", 3000, 3500, outlets: 1)),
+        (1, optional("Radio", 200)),
+        (0, generator("Small", 1000, 1200, outlets: 1)),
+        (1, essential("Pump", 750, surge: 1000)),
+      ]
+  )
+  site = Site.of(plan)
+  var expected = present_layout(plan)
+  expected[32] = 33
+  expected[34] = 31
+  expect not is_exact(site) and layout_of(site, find(site, review.all(plan))) == expected
+}
