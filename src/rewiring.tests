@@ -1,0 +1,133 @@
+import ./layouts {
+  best_rank, free_outlets, keeping, powered_lines, present_layout, random_plan, rank, would_carry,
+}
+import ./model { appliance_at, generator_rows, order_below, orders, rows_above, tripped, wiring }
+import ./samples { cord, essential, generator, optional, outline }
+
+fn rewired(plan: Plan) -> Rewiring? {
+  :found(rewiring) = propose(plan, review.all(plan)).outcome else return none
+  rewiring
+}
+
+type Lines = Int where 0 <= it <= 6
+type Appliances = Int where 0 <= it <= 9
+
+test "just the listed plugs change, no essential loses power, and every generator passes" (
+  seed: Int,
+  lines: Lines,
+  appliances: Appliances,
+) {
+  before = random_plan(seed, lines, appliances)
+  rewiring = rewired(before) else return
+  after = rewiring.after
+  var expected = wiring(before)
+  for move in rewiring.moves {
+    expect before.rows[move.appliance].item.kind is :appliance(_)
+    to = move.to.map(line => copy before.name(line))
+    expect expected[before.name(move.appliance)] != to
+    expected[before.name(move.appliance)] = to
+  }
+
+  expect wiring(after) == expected
+  expect rewiring.places.map(at => after.rows[at].item) == before.rows.map(row => row.item)
+  for top in generator_rows(after) { expect tripped(after, order_below(after, top)).is_empty() }
+  for at, plug in present_layout(before) {
+    if present_layout(after)[rewiring.places[at]] is not none { continue }
+    expect plug is none or not before.rows[at].item.is_essential()
+    expect wiring(after)[before.name(at)]
+      == if plug is none { wiring(before)[before.name(at)] } else { none }
+  }
+
+  // There's nothing more to gain.
+  expect rewired(after)?.after == after
+}
+
+test "it's the best wiring, or else there's none that keeps the essentials running" (seed: Int) {
+  set_time_limit(120s)
+  plan = random_plan(seed, 3, 5)
+  var layout = present_layout(plan)
+  empty = keeping(layout, _ => false)
+  best = best_rank(plan, empty, layout.keys())
+  answer = propose(plan, review.all(plan))
+  expect answer.is_exact
+  match answer.outcome {
+    :found(rewiring) => {
+      for move in rewiring.moves { layout[move.appliance] = move.to }
+      expect rank(plan, layout) == best and best[0] == 0
+    }
+    :not_found(too_big) => {
+      expect best[0] > 0
+      expect too_big == layout.keys().filter(
+        at => layout[at] is not none
+          and plan.rows[at].item.is_essential()
+          and not powered_lines(plan).any(line => would_carry(plan, empty, at, line))
+      )
+    }
+  }
+}
+
+test "a generator keeps its order if it passes untouched, and otherwise starts by surge" (
+  seed: Int,
+  lines: Lines,
+  appliances: Appliances,
+) {
+  before = random_plan(seed, lines, appliances)
+  rewiring = rewired(before) else return
+  var reordered = List<Size>()
+  for top in generator_rows(before) {
+    own = order_below(before, top)
+    now = present_layout(before)
+      .keys()
+      .filter(at => rows_above(rewiring.after, rewiring.places[at]).has(rewiring.places[top]))
+    is_touched = rewiring.moves.any(move => (own + now).has(move.appliance))
+    passed = tripped(before, own).is_empty()
+    if not is_touched and not passed { reordered.push(top) }
+    expected = if passed and not is_touched {
+      copy own
+    } else {
+      now.sorted_by(at => (-Int(appliance_at(before, at).surge), own.find(at) else own.size, at))
+    }
+
+    expect orders(rewiring.after)[before.name(top)] == expected.map(at => copy before.name(at))
+  }
+
+  expect rewiring.reordered == reordered
+  expect (rewiring.after == before) == (rewiring.moves.is_empty() and reordered.is_empty())
+}
+
+test "each appliance that's left without power has the first reason that holds" (
+  seed: Int,
+  lines: Lines,
+  appliances: Appliances,
+) {
+  plan = random_plan(seed, lines, appliances)
+  rewiring = rewired(plan) else return
+  var layout = present_layout(plan)
+  for move in rewiring.moves { layout[move.appliance] = move.to }
+  empty = keeping(layout, _ => false)
+  full = powered_lines(plan).filter(line => free_outlets(plan, layout, line) == 0)
+  expect rewiring.leftovers == layout.keys().filter(at => layout[at] is none).map(at => Leftover {
+    appliance: at,
+    reason: if not powered_lines(plan).any(line => would_carry(plan, empty, at, line)) {
+      :too_big
+    } else if full.any(line => would_carry(plan, layout, at, line)) {
+      :no_free_outlet
+    } else {
+      :not_enough_power
+    },
+  })
+}
+
+test "a generator whose outlets all hold thin cords has no free outlet for a larger appliance" {
+  plan = outline([
+    (0, generator("G", 3000, 3000, outlets: 1)),
+    (1, cord("Thin", 1000)),
+    (0, essential("Oven", 1500)),
+  ])
+  expect rewired(plan)?.leftovers == [Leftover { appliance: 2, reason: :no_free_outlet }]
+}
+
+test "with no generator, everything is too big" {
+  plan = outline([(0, cord("Spare", 1000)), (1, optional("Radio", 20))])
+  expect rewired(plan)?.leftovers == [Leftover { appliance: 1, reason: :too_big }]
+}
