@@ -1,7 +1,9 @@
 // The state of the interface, and what the lead can do to it. It knows nothing about keys or files.
 import ./form { Field, Form, Mistake }
 import ./plan { Plan, Problem }
-import ./review { Review }
+import ./review { Finding, Review }
+import ./rewiring { Answer }
+import ./rewiring_report
 
 pub table Screen | title: Str {
   outline        | "1 Outline"
@@ -9,11 +11,13 @@ pub table Screen | title: Str {
   checklists     | "3 Checklists"
 }
 
-pub type Dialog = closed | form(Form) | plug(OutletChoice)
+pub type Dialog = closed | form(Form) | plug(OutletChoice) | rewire(Frozen<RewiringOffer>)
 
 // `targets` has the rows that the selected item could be plugged into, and `chosen` is one of its
 // indexes.
 pub data OutletChoice { targets: List<Size>, chosen: Size = 0 }
+
+pub data RewiringOffer { answer: Answer, findings: List<Finding> }
 
 // What undo goes back to.
 data Version { plan: Frozen<Plan>, selected: Size }
@@ -167,5 +171,23 @@ pub fn App.follow_advice(edit self) {
     // If the selected item was unplugged, the result is still to be seen at its generator.
     at = plan.rows.find_where(row => row.item.name == name) else panic("no item is removed")
     if plan.generator_of(at) is none { reviewed.generator() } else { at }
+  })
+}
+
+pub fn App.propose_rewiring(edit self) {
+  answer = rewiring.propose(@plan.value, @reviews.value)
+  findings = rewiring_report.findings(@plan.value, answer)
+  @dialog = :rewire(Frozen.of(RewiringOffer { answer, findings }))
+}
+
+// Closes the proposal, and makes its changes as one. The selection stays with its item.
+pub fn App.take_rewiring(edit self) {
+  :rewire(offer) = replace(edit @dialog, :closed) else panic("a rewiring is on offer")
+  :found(found) = offer.answer.outcome else return
+  if found.before != @plan.value { panic("the plan can't change while a dialog is open") }
+  selected = found.places[@selected]
+  @change_plan((edit plan) => {
+    plan = found.after
+    selected
   })
 }

@@ -24,6 +24,8 @@ pub type Rewiring {
   pub readonly leftovers: List<Leftover>,
 }
 
+pub fn Rewiring.has_changes(self) -> Bool { not (@moves.is_empty() and @reordered.is_empty()) }
+
 // `not_found` has the essential appliances that have power, and are too big for any line.
 pub type Outcome = found(Rewiring) | not_found(too_big: List<Size>)
 

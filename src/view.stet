@@ -8,12 +8,11 @@ import ./form_view
 import ./outline_view
 import ./plug_view
 import ./review { Finding, Review, Tone }
+import ./rewire_view
 import ./startup_view
-import ./widgets { finding_row, tone_mark, tone_style, verdict_words }
-import ./wrapping
+import ./widgets { finding_row, finding_rows, tone_mark, tone_style, verdict_words }
 
 const max_finding_rows = 6
-const scroll_bar_columns = 1
 
 // This runs again after every key or timer, so change the state only inside a handler.
 pub fn show(edit app: App) {
@@ -30,7 +29,11 @@ pub fn show(edit app: App) {
     :checklists => checklist_view.show(edit app)
   }
 
-  if app.has_items() and app.screen is not :checklists { findings(edit app) }
+  if app.has_items() and app.screen is not :checklists {
+    findings(edit app)
+    if ui.is_pressed(:char('r'), help: "rewire") { app.propose_rewiring() }
+  }
+
   if app.screen is :outline or not app.has_items() { item_keys(edit app) }
   if app.can_undo() and ui.is_pressed(:char('z'), help: "undo") { app.undo() }
   if ui.is_pressed(:char('q'), help: "quit") { ui.quit() }
@@ -38,6 +41,7 @@ pub fn show(edit app: App) {
   ui.key_help()
   form_view.show(edit app)
   plug_view.show(edit app)
+  rewire_view.show(edit app)
 }
 
 fn screen_tabs(edit app: App) {
@@ -112,6 +116,9 @@ fn badge(tone: Tone, text: Str) -> Run {
 fn findings(edit app: App) {
   reviewed = app.review_at(app.selected) else return ui.panel(app.plan.name(app.selected), () => {
     finding_row(Finding { tone: :caution, text: "It isn't connected to a generator." })
+    if app.plan.rows[app.selected].item.kind is :appliance(_) {
+      finding_row(Finding { tone: :advice, text: "Press r to rewire, and look for an outlet." })
+    }
   })
 
   (tone, words) = verdict_words(reviewed.verdict)
@@ -126,13 +133,7 @@ fn findings(edit app: App) {
 // Shows the rows that fit. If there are more, m goes through them and then back to the top.
 fn paged(found: [Finding]) {
   ui.with_size(height: :fit, (width, _) => {
-    rows = found.flat_map(
-      finding => wrapping.rows(
-        "{tone_mark(finding.tone)} ",
-        finding.text,
-        width - scroll_bar_columns,
-      ).map(text => Run { text, style: tone_style(finding.tone) })
-    )
+    rows = finding_rows(found, width)
     height: ui.Length = :at_most(max_finding_rows)
     ui.scroll_list("findings", rows.size, takes_focus: false, height: height, at => {
       ui.label(rows[at].text, style: rows[at].style)
@@ -162,6 +163,7 @@ fn is_advice_taken(reviewed: Review) -> Bool {
     :passes | :wrong_order => ('o', "take the better order")
   }
 
-  ui.text("Press {key} to {action}.", style: tone_style(:advice))
+  other = if reviewed.verdict is :overloaded(_) { " Or r to rewire." } else { "" }
+  ui.text("Press {key} to {action}.{other}", style: tone_style(:advice))
   ui.is_pressed(:char(key))
 }

@@ -2,6 +2,7 @@
 import system { FakeDisk }
 import unicode
 import ./checklist
+import ./item { Item }
 import ./model {
   Camp, appliance_at, can_start, generator_rows, order_below, orders, reading, room, rows_above,
   tripped, wiring,
@@ -486,6 +487,7 @@ type Action =
   | delete
   | reorder
   | shed
+  | rewire
   | earlier
   | later
 
@@ -501,6 +503,7 @@ fn Action.keys(self, step: Size) -> Text {
     :delete => "1x"
     :reorder => "o"
     :shed => "s"
+    :rewire => "r\r"
     :earlier => "2-"
     :later => "2+"
   }
@@ -730,4 +733,190 @@ test "names give way to the stars and the figures, in both tables" (
       expect row.contains("{if least < 0 { "✗" } else { "✓" }} {least.abs().with_commas()} W")
     }
   }
+}
+
+// Returns the part of the screen that's inside the rewiring dialog, above its keys.
+fn proposal_part(screen: Str) -> Text {
+  lines = screen.lines()
+  top = lines.find_where(line => line.contains("╭ Rewire")) else panic("the dialog isn't open")
+  left = unicode.display_width(lines[top].cut_text("╭ Rewire").0)
+  inside = lines[top + 1..].map(line => copy from_column(line, left + 1).cut_text("│").0.trim())
+  copy inside.join("\n").cut_text("\nEnter ").0
+}
+
+fn from_column(line: Str, column: Int) -> Text {
+  var skipped = ""
+  for char in line.chars {
+    if unicode.display_width(skipped) < column { skipped.push_char(char) }
+  }
+
+  line[skipped.size..]
+}
+
+fn Desk.rewire(edit self) -> List<Text> {
+  proposal_part(@press("r")).lines().map(line => copy line)
+}
+
+fn Desk.order(self, generator: Str) -> Text { orders(@app.plan.value)[generator].join(", ") }
+
+const nothing_to_change = "✓ There's nothing to change."
+
+test "the example is rewired with three plugs, and one z takes it back"
+    with Fs, Disk, FileInfo, FileControl = FakeDisk.new() {
+  Fs.files["camp.json"] = copy example
+  plan = PlanFile.read("camp.json")?.plan else panic("it's there")
+  var desk = Desk.new(plan)
+  _ = desk.press(each("1", "2"))
+  expect desk.rewire() == [
+    "✓ 3 plugs change (0 unplugged), and then every generator passes.",
+    "→ Move Soup warmer from Orange cord to Black cord.",
+    "→ Move Freezer ★ from Yellow cord to Orange cord.",
+    "→ Plug Fan, now unplugged, into Black cord.",
+  ]
+  _ = desk.press(escape)
+  expect desk.app.dialog is :closed and desk.app.plan.value == plan and not desk.app.can_undo()
+
+  screen = desk.press("r\r1")
+  expect screen.contains("✓ 3 generators pass") and screen.contains("1,560/1,560 W")
+  expect desk.order("Red Honda") == "Fridge, Freezer, Work lights"
+  expect desk.order("Old Champion") == "Water pump, Fan, Rice cooker, Soup warmer"
+  expect wiring(desk.app.plan.value)["Spare cord"] is none
+  expect desk.rewire() == [nothing_to_change]
+  _ = desk.press("\rz")
+  expect desk.app.plan.value == plan and not desk.app.can_undo()
+}
+
+test "r swaps two appliances, and the selection stays with its item" {
+  var desk = Desk.new(outline([
+    (0, generator("Big", 3000, 3500, outlets: 1)),
+    (1, optional("Radio", 20)),
+    (0, generator("Small", 1000, 1200, outlets: 1)),
+    (1, essential("Pump", 750, surge: 1000)),
+  ]))
+  _ = desk.press(end)
+  expect desk.rewire()[1..]
+    == ["→ Move Radio from Big to Small.", "→ Move Pump ★ from Small to Big."]
+  _ = desk.press("\r")
+  expect desk.order("Big") == "Pump" and desk.order("Small") == "Radio"
+  expect desk.app.plan.name(desk.app.selected) == "Pump"
+}
+
+test "r moves essential appliances to make room for another" {
+  var desk = Desk.new(outline([
+    (0, generator("Left", 1000, 1000, outlets: 2)),
+    (1, essential("A", 500)),
+    (1, essential("B", 400)),
+    (0, generator("Right", 1000, 1000, outlets: 3)),
+    (1, essential("C", 500)),
+    (1, essential("D", 300)),
+    (0, essential("E", 300)),
+  ]))
+  expect desk.rewire()[1..] == [
+    "→ Move B ★ from Left to Right.",
+    "→ Move C ★ from Right to Left.",
+    "→ Plug E ★, now unplugged, into Right.",
+  ]
+  _ = desk.press("\r")
+  expect desk.order("Left") == "A, C" and desk.order("Right") == "D, B, E"
+}
+
+test "an optional appliance makes way for an essential one, but not for two optional ones" {
+  honda = generator("Honda", 2000, 2000, outlets: 3)
+  urn = optional("Urn", 1500)
+  var desk = Desk.new(outline([
+    (0, honda),
+    (1, urn),
+    (1, optional("Lamp", 300)),
+    (0, essential("Hot box", 900)),
+  ]))
+  expect desk.rewire() == [
+    "✓ 2 plugs change (1 unplugged), and then every generator passes.",
+    "→ Unplug Urn from Honda.",
+    "→ Plug Hot box ★, now unplugged, into Honda.",
+    "✗ Urn is left without power: not enough power.",
+  ]
+  _ = desk.press("\r")
+  expect desk.order("Honda") == "Lamp, Hot box"
+
+  desk = Desk.new(outline([
+    (0, honda),
+    (1, urn),
+    (0, optional("Warmer", 800)),
+    (0, optional("Toaster", 800)),
+  ]))
+  expect desk.rewire() == [
+    nothing_to_change,
+    "✗ Warmer is left without power: not enough power.",
+    "✗ Toaster is left without power: not enough power.",
+  ]
+}
+
+test "r removes a restart caution if it can, and otherwise lists it" {
+  honda: List<(Size, Item)> = [
+    (0, generator("Honda", 3000, 3500, outlets: 1)),
+    (1, cord("Orange cord", 1800)),
+  ]
+  (fridge, warmer) = (essential("Fridge", 200, surge: 1200), optional("Warmer", 800))
+  yamaha = generator("Yamaha", 1000, 1200, outlets: 1)
+  var desk = Desk.new(outline(honda + [(2, fridge), (2, warmer), (0, yamaha)]))
+  expect desk.rewire()[1..] == ["→ Move Warmer from Orange cord to Yamaha."]
+
+  caution = [
+    "! If Fridge restarts with everything on, Orange cord reaches 2,200 W,",
+    "and is rated for 1,800 W.",
+  ].join(" ")
+  desk = Desk.new(outline(honda + [(2, fridge), (2, warmer)]))
+  expect desk.rewire().join(" ") == "{nothing_to_change} {caution}"
+
+  desk = Desk.new(outline(honda + [(2, warmer), (2, fridge)]))
+  expect desk.rewire().join(" ")
+    == "✓ Only orders change, and then every generator passes. → Honda gets a new order. {caution}"
+  _ = desk.press("\r")
+  expect desk.order("Honda") == "Fridge, Warmer"
+}
+
+test "with nothing to change, r gives each reason, and Enter adds no step to undo" {
+  plan = outline([
+    (0, generator("Honda", 2000, 2400, outlets: 1)),
+    (1, essential("Hot box", 900)),
+    (0, cord("Spare cord", 1800)),
+    (1, optional("Radio", 20)),
+    (0, optional("Urn", 1500)),
+    (0, essential("Pump", 750, surge: 1700)),
+  ])
+  var desk = Desk.new(plan)
+  expect desk.rewire() == [
+    nothing_to_change,
+    "✗ Radio is left without power: no free outlet.",
+    "✗ Urn is left without power: not enough power.",
+    "✗ Pump ★ is left without power: too big.",
+  ]
+  _ = desk.press("\r")
+  expect desk.app.dialog is :closed and desk.app.plan.value == plan and not desk.app.can_undo()
+}
+
+test "if an essential appliance can't keep its power, r proposes nothing and points to s" {
+  plan = outline([
+    (0, generator("Honda", 3000, 3500, outlets: 2)),
+    (1, essential("Oven", 5000)),
+    (1, optional("Lamp", 60)),
+  ])
+  var desk = Desk.new(plan)
+  said = desk.rewire().join(" ")
+  expect said.starts_with("✗ Found no wiring") and said.contains("✗ Oven ★ is too big.")
+  expect said.contains("press s")
+  _ = desk.press("\r")
+  expect desk.app.dialog is :closed and desk.app.plan.value == plan and not desk.app.can_undo()
+  _ = desk.press("s")
+  expect desk.order("Honda") == ""
+  expect desk.rewire()[1..]
+    == ["→ Plug Lamp, now unplugged, into Honda.", "✗ Oven ★ is left without power: too big."]
+}
+
+test "r is mentioned with s and with an appliance that has no power, and isn't for checklists" {
+  var desk = Desk.large(crowded_cord())
+  expect desk.press(each("1", "2")).contains("in the best order. Or r to rewire.")
+  desk = Desk.new(kitchen())
+  expect desk.press(end).contains("Press r to rewire")
+  expect not desk.press("3r").contains("ewire") and desk.app.dialog is :closed
 }

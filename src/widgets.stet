@@ -1,13 +1,16 @@
 // What the screens have in common. Color only repeats what the text says.
 import extra/term_ui as ui
-import extra/tui { Style }
+import extra/tui { Run, Style }
 import ./item { Item }
 import ./review { Finding, Tone, Verdict }
+import ./wrapping
 
 pub const muted = Style { dim: true }
 
 // On a screen that's narrower than this, each table gives two of its columns' room to the names.
 pub const min_wide_columns = 72
+
+const scroll_bar_columns = 1
 
 pub table tone_style(tone: Tone) -> Style {
   :good    => Style { color: :green }
@@ -34,6 +37,14 @@ pub fn finding_row(finding: Finding) {
     ui.label(tone_mark(finding.tone), width: :fixed(2))
     ui.text(finding.text, width: :fill)
   })
+}
+
+// Wraps the findings for a list of this width that scrolls.
+pub fn finding_rows(found: [Finding], width: Size) -> List<Run> {
+  found.flat_map(
+    finding => wrapping.rows("{tone_mark(finding.tone)} ", finding.text, width - scroll_bar_columns)
+      .map(text => Run { text, style: tone_style(finding.tone) })
+  )
 }
 
 // An essential appliance has a star, which stays when a long name is cut short.
