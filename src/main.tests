@@ -78,6 +78,28 @@ test "each change is saved as it's made, and the next run carries on from it" {
   expect main() == 0 and saved_names() == ["Blue", "Red"]
 }
 
+test "a rewiring is saved at Enter, and the file is left alone at Esc" {
+  run_as_written()
+  before = plan_file.encode(kitchen()).into_bytes()
+  Fs.files["power-plan.json"] = before
+  Stdin.after(1s, "r")
+  Stdin.after(2s, "\x1b")
+  Stdin.after(4s, "r\r")
+  Stdin.after(6s, "q")
+  (exit_code, _) = tasks.all(
+    () => main(),
+    () => {
+      _ = tasks.sleep(3s)
+      expect Fs.files["power-plan.json"] == before and not screen_text().contains("Rewire")
+      _ = tasks.sleep(2s)
+      saved = PlanFile.read("power-plan.json")?.plan else panic("it's there")
+      expect saved.unpowered_appliances().is_empty()
+    },
+  )
+
+  expect exit_code == 0
+}
+
 test "a plan that can't be saved is flagged, and printed at the end" {
   run_as_written()
   Fs.free_bytes = 0

@@ -3,9 +3,10 @@ import system { FakeDisk }
 import unicode
 import ./checklist
 import ./item { Item }
+import ./layouts { random_plan }
 import ./model {
   Camp, appliance_at, can_start, generator_rows, order_below, orders, reading, room, rows_above,
-  tripped, wiring,
+  tripped, tripped_by_restart, wiring,
 }
 import ./plan { Plan }
 import ./plan_file { PlanFile }
@@ -919,4 +920,111 @@ test "r is mentioned with s and with an appliance that has no power, and isn't f
   desk = Desk.new(kitchen())
   expect desk.press(end).contains("Press r to rewire")
   expect not desk.press("3r").contains("ewire") and desk.app.dialog is :closed
+}
+
+fn Desk.offered(self) -> List<Finding> {
+  :rewire(offer) = @app.dialog else panic("the dialog isn't open")
+  offer.findings
+}
+
+fn Desk.can_read_proposal(edit self, key: Str) -> Bool {
+  said = @offered().map(found => tone_mark(found.tone) + found.text).join("")
+  @can_read(said, key, screen => proposal_part(screen))
+}
+
+test "all of a proposal can be read, whatever the window and the names" (
+  seed: Int,
+  words: NameWords,
+  size: (Columns, Rows),
+  is_by_page: Bool,
+) {
+  set_time_limit(120s)
+  var desk = Desk.new(with_longer_names(random_plan(seed, 4, 8), words))
+  desk.session.resize((size.0, size.1))
+  _ = desk.press("r")
+  expect desk.can_read_proposal(if is_by_page { page_down } else { down })
+}
+
+test "Enter changes just the plugs that were listed, and leaves the cautions that were" (
+  seed: Int,
+) {
+  before = random_plan(seed, 4, 7)
+  var desk = Desk.new(before)
+  _ = desk.press("r")
+  said = desk.offered()
+  _ = desk.press("\r")
+  after = desk.app.plan.value
+  if said[0].text.starts_with("Found no wiring") {
+    expect after == before
+    return
+  }
+
+  dark = after.unpowered_appliances().map(at => copy after.name(at))
+  var changes = List<Text>(), leftovers = List<Text>()
+  for row in before.rows {
+    name = if row.item.is_essential() { "{row.item.name} ★" } else { copy row.item.name }
+    if dark.has(row.item.name) { leftovers.push("{name} is left without power") }
+    match (wiring(before)[row.item.name], wiring(after)[row.item.name]) {
+      (some(from), some(to)) => if from != to { changes.push("Move {name} from {from} to {to}.") }
+      (some(from), none) => changes.push("Unplug {name} from {from}.")
+      (none, some(to)) => changes.push("Plug {name}, now unplugged, into {to}.")
+      (none, none) => {}
+    }
+  }
+
+  advice = said.filter(found => found.tone is :advice).map(found => found.text)
+  expect advice.filter(text => not text.ends_with("gets a new order.")) == changes
+  expect said.filter(found => found.tone is :bad).map(found => copy found.text.cut(':').0)
+    == leftovers
+  at_risk =
+    generator_rows(after).flat_map(top => tripped_by_restart(after, order_below(after, top)).keys())
+  cautions = said.filter(found => found.tone is :caution)
+  expect cautions.size == at_risk.size
+  for line in at_risk {
+    expect cautions.any(found => found.text.contains(" {after.name(line)} reaches"))
+  }
+}
+
+test "100 appliances all get an outlet, and each can be read in the smallest window" {
+  set_time_limit(120s)
+  plan = outline(
+    List.filled_by(5, number => (Size(0), generator("G{number}", 2000, 2000, outlets: 20)))
+      + List.filled_by(100, number => (Size(0), essential("A{number}", 100)))
+  )
+  var desk = Desk.new(plan)
+  desk.session.resize((30, 14))
+  expect ink(desk.press("r")).contains(ink("It may not be the best"))
+  expect desk.offered().count(found => found.text.starts_with("Plug A")) == 100
+  expect desk.can_read_proposal(page_down)
+  _ = desk.press("\r")
+  expect desk.app.reviews.value.map(
+    reviewed => (reviewed.verdict is :passes, reviewed.draws[0].running)
+  ) == List.filled(5, (true, 2000))
+  _ = desk.press("z")
+  expect desk.app.plan.value == plan
+}
+
+test "a large plan with no wiring found says that there may be one, unless something is too big" {
+  set_time_limit(120s)
+  watts = each(100, 1001)
+  var desk = Desk.new(
+    outline(
+      [(0, generator("G", 1000, 1000, outlets: 15)), (1, essential("First", watts))]
+        + List.filled_by(14, number => (Size(1), essential("A{number}", 100)))
+    )
+  )
+  said = desk.rewire().join(" ")
+  expect said.contains("Found no wiring")
+    and said.contains("There may still be one") == (watts == 100)
+  expect said.contains("too big") == (watts == 1001)
+}
+
+test "the mention of r leaves room for the findings, even with every key on offer" {
+  var desk = Desk.new(crowded_cord())
+  desk.session.resize((30, 14))
+  screen = desk.press("2+1")
+  expect screen.contains("undo") and ink(screen).contains(ink("r to rewire"))
+  plan = desk.app.plan.value
+  said = Review.of(plan, 0).findings(plan).map(found => tone_mark(found.tone) + found.text)
+  expect desk.can_read(said.join(""), "m", shown => between(shown, "╮", "╰"))
 }
