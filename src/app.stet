@@ -182,6 +182,13 @@ pub fn App.propose_rewiring(edit self) {
 
 // Closes the proposal, and makes its changes as one. The selection stays with its item.
 pub fn App.take_rewiring(edit self) {
+  claim (old self).dialog is :rewire(shown) and match shown.answer.outcome {
+    :found(taken) => rewiring.is_moved((old @plan).value, @plan.value, taken.places, taken.moves)
+      and rewiring.keeps_essentials_powered((old @plan).value, @plan.value, taken.places)
+      and rewiring.every_generator_passes(@plan.value)
+    :not_found(_) => @plan.value == (old @plan).value
+  }
+
   :rewire(offer) = replace(edit @dialog, :closed) else panic("a rewiring is on offer")
   :found(found) = offer.answer.outcome else return
   if found.before != @plan.value { panic("the plan can't change while a dialog is open") }

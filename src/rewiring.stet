@@ -1,4 +1,5 @@
 // Turns the wiring that the search found into changes to the plan.
+import ./circuit { Circuit }
 import ./plan { Move, Plan }
 import ./review { Review }
 import ./search
@@ -23,6 +24,53 @@ pub type Rewiring {
   pub readonly reordered: List<Size>,
   pub readonly leftovers: List<Leftover>,
 }
+  claim is_moved(@before, @after, @places, @moves)
+  claim keeps_essentials_powered(@before, @after, @places)
+  claim every_generator_passes(@after)
+
+// Whether `after` has the same items, and has these moves of appliances as its only changed plugs.
+pub spec fn is_moved(before: Plan, after: Plan, places: [Size], moves: [Move]) -> Bool {
+  places.size == before.rows.size
+    and after.rows.size == before.rows.size
+    and (every at, place in places {
+      place < after.rows.size and after.rows[place].item == before.rows[at].item
+    })
+    and (every move in moves {
+      move.appliance < places.size
+        and before.rows[move.appliance].item.kind is :appliance(_)
+        and move.to != before.parent(move.appliance)
+        and is_plugged_as(after, places, move.appliance, move.to)
+    })
+    and every at in 0..places.size {
+      moves.any(move => move.appliance == at) or is_plugged_as(after, places, at, before.parent(at))
+    }
+}
+
+// Whether the item from row `at` is now in the one from row `target`, or in none if that's none.
+spec fn is_plugged_as(after: Plan, places: [Size], at: Int, target: Size?) -> Bool {
+  match target {
+    some(upper) => upper < places.size and after.parent(places[at]) == places[upper]
+    none => after.parent(places[at]) is none
+  }
+}
+
+pub spec fn keeps_essentials_powered(before: Plan, after: Plan, places: [Size]) -> Bool {
+  places.size == before.rows.size and every at, row in before.rows {
+    if row.item.is_essential() and before.has_power(at) { after.has_power(places[at]) }
+  }
+}
+
+pub spec fn every_generator_passes(plan: Plan) -> Bool {
+  every at, row in plan.rows {
+    if row.item.kind is :generator(_) {
+      Circuit.of(plan, at) returns _ and starts_safely(Circuit.of(plan, at))
+    }
+  }
+}
+
+spec fn starts_safely(circuit: Circuit) -> Bool {
+  every line in circuit.lines { line.is_safe(circuit.order) }
+}
 
 pub fn Rewiring.has_changes(self) -> Bool { not (@moves.is_empty() and @reordered.is_empty()) }
 
@@ -33,6 +81,8 @@ pub type Outcome = found(Rewiring) | not_found(too_big: List<Size>)
 pub data Answer { outcome: Outcome, is_exact: Bool }
 
 pub fn propose(plan: Plan, reviews: [Review]) -> Answer {
+  claim if result.outcome is :found(rewiring) { rewiring.before == plan }
+
   site = Site.of(plan)
   wiring = search.find(site, reviews)
   is_exact = search.is_exact(site)
@@ -69,6 +119,8 @@ fn Rewiring.of(
   take moves: List<Move>,
   take leftovers: List<Leftover>,
 ) -> Rewiring {
+  claim result.before == before
+
   var orders = List<Size>(), reordered = List<Size>()
   for reviewed in reviews {
     generator = reviewed.generator()
@@ -90,7 +142,66 @@ fn Rewiring.of(
   var after = copy before
   if not orders.is_empty() { after.set_order(orders) }
   places = after.replug(moves) catch _ { panic("the search only uses free outlets") }
+
+  // The search isn't proved, so what it found is checked against the plan itself.
+  if not check_moves(before, after, places, moves) { panic("only the listed plugs change") }
+  if not check_essentials(before, after, places) { panic("no essential appliance loses power") }
+  if not check_generators(after) { panic("every generator passes") }
   Rewiring { before, after, places, moves, reordered, leftovers }
+}
+
+fn check_moves(before: Plan, after: Plan, places: [Size], moves: [Move]) -> Bool {
+  claim if result { is_moved(before, after, places, moves) }
+
+  if places.size != before.rows.size or after.rows.size != before.rows.size { return false }
+  for at, place in places {
+    if place >= after.rows.size or after.rows[place].item != before.rows[at].item { return false }
+  }
+
+  for move in moves {
+    if before.rows[move.appliance].item.kind is not :appliance(_)
+        or move.to == before.parent(move.appliance)
+        or not check_plug(after, places, move.appliance, move.to) {
+      return false
+    }
+  }
+
+  for at in 0..places.size {
+    is_listed = moves.any(move => move.appliance == at)
+    if not is_listed and not check_plug(after, places, at, before.parent(at)) { return false }
+  }
+
+  true
+}
+
+fn check_plug(after: Plan, places: [Size], at: Size, target: Size?) -> Bool {
+  claim result == is_plugged_as(after, places, at, target)
+
+  after.parent(places[at]) == target.map(upper => places[upper])
+}
+
+fn check_essentials(before: Plan, after: Plan, places: [Size]) -> Bool {
+  require places.size == before.rows.size
+  claim result == keeps_essentials_powered(before, after, places)
+
+  for at, row in before.rows {
+    had_power = before.generator_of(at) is not none
+    if row.item.is_essential() and had_power and after.generator_of(places[at]) is none {
+      return false
+    }
+  }
+
+  true
+}
+
+fn check_generators(plan: Plan) -> Bool {
+  claim result == every_generator_passes(plan)
+
+  for at, row in plan.rows {
+    if row.item.kind is :generator(_) and not Circuit.of(plan, at).passes() { return false }
+  }
+
+  true
 }
 
 fn leads_to(plan: Plan, move: Move, generator: Size) -> Bool {

@@ -2,7 +2,7 @@ import ./layouts {
   best_rank, free_outlets, keeping, powered_lines, present_layout, random_plan, rank, would_carry,
 }
 import ./model { appliance_at, generator_rows, order_below, orders, rows_above, tripped, wiring }
-import ./samples { cord, essential, generator, optional, outline }
+import ./samples { cord, essential, generator, kitchen, optional, outline }
 
 fn rewired(plan: Plan) -> Rewiring? {
   :found(rewiring) = propose(plan, review.all(plan)).outcome else return none
@@ -130,4 +130,17 @@ test "a generator whose outlets all hold thin cords has no free outlet for a lar
 test "with no generator, everything is too big" {
   plan = outline([(0, cord("Spare", 1000)), (1, optional("Radio", 20))])
   expect rewired(plan)?.leftovers == [Leftover { appliance: 1, reason: :too_big }]
+}
+
+test "the checks refuse a move that's unlisted or not made, a dark essential and an overload" {
+  before = kitchen()
+  urn = Move { appliance: 2, to: 6 }
+  lights = Move { appliance: 5, to: 7 }
+  var after = copy before
+  places = after.replug([urn, lights])
+  expect check_moves(before, after, places, [urn, lights])
+  expect not check_moves(before, after, places, [urn])
+  expect not check_moves(before, after, places, [urn, Move { appliance: 5, to: none }])
+  expect not check_essentials(before, after, places)
+  expect check_generators(after) and not check_generators(before)
 }
