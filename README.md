@@ -50,7 +50,7 @@ The form refuses a name with nothing visible, or one that matches another item's
 4. The fewest cords and generators have a restart caution.
 5. The fewest plugs change.
 
-With up to 14 appliances and 40 powered lines, it finds the best wiring. For a larger plan it says that its wiring may not be the best. That still leaves out nothing that a free outlet would carry, nor an essential appliance that optional ones could make way for, and it ranks no lower than taking every `s` and `o`. The same plan always gets the same proposal. It took under half a second for 100 appliances on 40 lines, and 3 seconds for 3,000 on 300.
+With up to 14 appliances and 40 powered lines, it finds the best wiring. For a larger plan it says that its wiring may not be the best. That still leaves out nothing that a free outlet would carry, nor an essential appliance that optional ones could make way for, and it ranks no lower than taking every `s` and `o`. The same plan always gets the same proposal. It took about half a second for 100 appliances on 40 lines, and 3 seconds for 3,000 on 300.
 
 A generator that passes, with no plug changed below it, keeps its order. Any other starts its largest surge first, and among equal surges its own appliances go before newcomers.
 
