@@ -1,14 +1,13 @@
 # Notes
 
 ## Open questions about the spec
-- With no generator in the plan, `r` calls every appliance "too big", since no powered line could start it. Should that have a reason of its own?
-- If all of a generator's outlets hold cords, and an appliance is too much for those cords but not for the generator, `r` says "no free outlet" and not "too big". Cords never move, so only the lead can free that outlet. Is that the reason that's wanted?
+- A locked optional appliance can share an overloaded line with an essential one that would have to go. The lock keeps the first, and rule 4 then keeps the second, so `s` offers nothing for that generator and the locks are named. That's so even if the essential one is also too much for its own cord, since both lines count. Should a lock let an essential appliance go first instead? That would need rule 4 changed.
 
 ## Rules that must always hold
 1. Each appliance's load counts against every cord and generator above it, and against nothing else.
 2. A startup order passes only if each surge fits on top of everything already running.
 3. If some order would work, I'm offered one that does, and an offer never makes things worse on any cord or generator.
-4. I'm never told to unplug an essential appliance while optional ones on the overloaded line remain. If I unplug what I'm told to, the rest can be started.
+4. I'm never told to unplug an essential appliance while optional ones on the overloaded line remain, even locked ones. If I unplug what I'm told to, the rest can be started.
 5. A checklist never has me switch things on in an order that fails.
 6. Nothing has more plugs in it than it has outlets.
 7. What I've entered isn't lost: not by replugging, by a crash, or by a second copy of the program. If the plan's file or a rescue file can be written, closing the window or a crash loses nothing that I've entered.
@@ -16,6 +15,8 @@
 9. Every plan that opened before still opens, with the same verdicts.
 10. Rewiring never takes power from an essential appliance, and once I take it, every generator passes.
 11. Enter makes just the changes that the rewiring listed. No item is lost, and no rating or cord's plug changes.
+12. Neither `r` nor `s` changes the plug of a locked appliance, and no advice on a screen or a sheet says to move or unplug it.
+13. With nothing locked, every verdict, order and proposed wiring is as it was before there were locks.
 
 ## Other rules
 - In a file, names only have to differ by more than case and the spaces at their ends. An item whose name the form would refuse may keep it, but any other name that it's given is checked, even one that only changes the case.
@@ -33,12 +34,17 @@
 - A better order is offered whenever it lowers some line's peak, even if the present one passes. The lead's order and wiring only change at a key.
 - With `s`, among the optional appliances, and among the essential ones, those with the smallest draw at starting (running plus surge) are kept first, even where that unplugs more appliances.
 - The offer of `s` says how many appliances it unplugs, and how many of those are essential. It works whether or not the lead has paged through their names.
+- With `s`, locked appliances are kept before any others. If they alone overload a line, or rule 4 stands in the way, `s` does nothing for that whole generator, even on its other cords. The screen and the sheet name the locks that are in the way.
+- If the locked appliances alone overload a line, `r` proposes nothing for any generator, and names those lines. When `r` finds no wiring, it only points to `s` if that works on some generator.
+- A lock holds an appliance's own plug. One that's locked into a loose cord stays in it, and goes along when that cord is moved.
+- Locking changes no order, and no checklist that passes. The key help only names `l` while an appliance is selected.
+- If thin cords fill a generator's outlets, an appliance that only the generator could carry has "no free outlet".
 - For `r`, an appliance has power if a generator reaches it, even an overloaded one. Moving an essential appliance to another outlet isn't unplugging it, so rule 4 allows that.
 - An outlet would carry an appliance if every line above it passes with the largest surges first, whatever the order is now.
 - An appliance that `r` moves goes last in its new branch of the outline, and one that it unplugs goes to the end. The selection stays with its item.
 - An appliance that `r` moves to another cord of the same generator counts as a changed plug, and as that generator's own among equal surges.
 - Enter takes a rewiring whether or not the lead has scrolled through it. Its first lines say how many plugs change, and how many of those are unplugged.
-- Below 72 columns, the outline leaves out the outlets and the peaks, and the startup screen each appliance's watts. A name that's cut short keeps its ★.
+- Below 72 columns, the outline leaves out the outlets and the peaks, and the startup screen each appliance's watts. A name that's cut short keeps its ★ and its ◆.
 - Undo goes back as far as the start of this run.
 - If a save fails, or something else has changed the file, the screen says NOT SAVED and the save is tried again every 3 seconds. If it still fails on leaving, the plan's JSON is printed and the exit code is 1, or the signal's if a signal stopped it, whether or not it was rescued.
 - A run takes the lowest free number again if its rescue file has been changed, removed, locked or made read-only. That's checked at each change, at each retry and on leaving. A full or failing disk doesn't move it on.
