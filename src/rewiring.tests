@@ -1,3 +1,5 @@
+import codec
+import sha256
 import ./layouts {
   best_rank, free_outlets, keeping, powered_lines, present_layout, random_plan, rank, would_carry,
 }
@@ -143,4 +145,34 @@ test "the checks refuse a move that's unlisted or not made, a dark essential and
   expect not check_moves(before, after, places, [urn, Move { appliance: 5, to: none }])
   expect not check_essentials(before, after, places)
   expect check_generators(after) and not check_generators(before)
+}
+
+// Every verdict and offer, the plan after each generator's advice, and the plan after rewiring.
+fn decisions(plan: Plan) -> Text {
+  var text = "", results = List<Plan?>()
+  for reviewed in review.all(plan) {
+    offer = (reviewed.offer else []).map(load => load.row)
+    text.add("{reviewed.findings(plan).map(finding => finding.text)} {offer}\n")
+    var advised = copy plan
+    reviewed.apply(edit advised)
+    results.push(advised)
+  }
+
+  results.push(rewired(plan)?.after)
+  for after in results {
+    text.add("{(after?.rows else []).map(row => (row.item.name, row.depth, row.turn))}\n")
+  }
+
+  text
+}
+
+// The digests were taken before there were locks. The last two shapes need the larger search.
+test "with nothing locked, every verdict, order and wiring is as it's always been" {
+  set_time_limit(120s)
+  digests = [(3, 5, 200), (6, 9, 50), (8, 16, 6), (12, 30, 4)].map(((lines, appliances, plans)) => {
+    text = List.filled_by(plans, seed => decisions(random_plan(seed, lines, appliances))).join("")
+    codec.hex(sha256.sha256(text)[..8])
+  })
+
+  expect digests == ["b0916c7754ea8794", "7a1afd7d1b8258fb", "5d6012317bb6681e", "e36f5e8bcbee61ca"]
 }
