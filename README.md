@@ -54,7 +54,7 @@ With up to 14 appliances and 40 powered lines, it finds the best wiring. For a l
 
 A generator that passes, with no plug changed below it, keeps its order. Any other starts its largest surge first, and among equal surges its own appliances go before newcomers.
 
-The proposal lists each changed plug, each generator that only gets a new order, the restart cautions, and each appliance that's left without power. That's *too big* if no line could start it even alone, *no free outlet* if a full line could carry it with the rest, and otherwise *not enough power*.
+The proposal lists each changed plug, each generator that only gets a new order, the restart cautions, and each appliance that's left without power. That's *no generator* if the plan has none, *too big* if no line could start it even alone, *no free outlet* if a full line could carry it with the rest, and otherwise *not enough power*.
 
 ## What's proved
 These hold for every plan. They're about the decisions, and stop before the words and figures that are drawn or printed. They say nothing about a call that panics.

@@ -6,6 +6,7 @@ import ./search
 import ./site { Site, Wiring }
 
 pub table Reason   | text: Str {
+  no_generator     | "no generator"
   too_big          | "too big"
   no_free_outlet   | "no free outlet"
   not_enough_power | "not enough power"
@@ -108,6 +109,7 @@ pub fn propose(plan: Plan, reviews: [Review]) -> Answer {
 }
 
 fn reason(site: Site, wiring: Wiring, at: Size) -> Reason {
+  if site.supplies.is_empty() { return :no_generator }
   if site.is_too_big(at) { return :too_big }
   is_full = site.carriers(wiring, at).any(carrier => not carrier.has_free_outlet)
   if is_full { :no_free_outlet } else { :not_enough_power }

@@ -110,7 +110,9 @@ test "each appliance that's left without power has the first reason that holds" 
   full = powered_lines(plan).filter(line => free_outlets(plan, layout, line) == 0)
   expect rewiring.leftovers == layout.keys().filter(at => layout[at] is none).map(at => Leftover {
     appliance: at,
-    reason: if not powered_lines(plan).any(line => would_carry(plan, empty, at, line)) {
+    reason: if generator_rows(plan).is_empty() {
+      :no_generator
+    } else if not powered_lines(plan).any(line => would_carry(plan, empty, at, line)) {
       :too_big
     } else if full.any(line => would_carry(plan, layout, at, line)) {
       :no_free_outlet
@@ -129,9 +131,9 @@ test "a generator whose outlets all hold thin cords has no free outlet for a lar
   expect rewired(plan)?.leftovers == [Leftover { appliance: 2, reason: :no_free_outlet }]
 }
 
-test "with no generator, everything is too big" {
+test "with no generator, that's the reason, even on a cord" {
   plan = outline([(0, cord("Spare", 1000)), (1, optional("Radio", 20))])
-  expect rewired(plan)?.leftovers == [Leftover { appliance: 1, reason: :too_big }]
+  expect rewired(plan)?.leftovers == [Leftover { appliance: 1, reason: :no_generator }]
 }
 
 test "the checks refuse a move that's unlisted or not made, a dark essential and an overload" {
