@@ -144,6 +144,18 @@ pub fn App.remove_selected(edit self) {
   })
 }
 
+// Locks the selected appliance, or unlocks it.
+pub fn App.toggle_lock(edit self) {
+  at = @selected
+  var item = copy @plan.rows[at].item
+  :appliance(appliance) = edit item.kind else panic("only an appliance has a lock")
+  appliance.is_locked = not appliance.is_locked
+  @change_plan((edit plan) => {
+    plan.replace(at, item) catch _ { panic("a lock keeps a plan valid") }
+    at
+  })
+}
+
 // Swaps the selected appliance with its neighbor in the startup order, if it has one on that side.
 pub fn App.move_in_order(edit self, direction: Int) {
   at = @selected

@@ -2,6 +2,7 @@ import system { FakeDisk }
 import ./item { max_watts }
 import ./model {
   Camp, Kitchen, generator_rows, order_below, reading, rows_above, tripped, tripped_by_restart,
+  with_locks,
 }
 import ./plan_file { PlanFile }
 import ./samples { cord, essential, generator, kitchen, outline }
@@ -96,6 +97,14 @@ test "each generator's sheet has its own plugs, order and loads" (random: Camp) 
         expect rows.has("{row.item.name} {amounts.join(" ")}")
       }
     }
+  }
+}
+
+test "locks change no sheet that passes" (random: Camp, locks: Int) {
+  sheets = document(with_locks(random.plan(), locks)).split('\x0c').list()
+  for number, sheet in document(random.plan()).split('\x0c').list() {
+    expect sheets[number].contains("DO NOT START") == sheet.contains("DO NOT START")
+    if not sheet.contains("DO NOT START") { expect sheets[number] == sheet }
   }
 }
 

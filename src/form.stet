@@ -14,6 +14,8 @@ pub data Form {
   surge: Text = "",
   outlets: Text = "",
   is_essential: Bool = false,
+  // The form doesn't show this, and only hands it on.
+  is_locked: Bool = false,
   // Why it was last refused.
   complaint: Text = "",
 }
@@ -50,6 +52,7 @@ pub fn Form.of(item: Item, row: Size) -> Form {
       running: "{appliance.running}",
       surge: if appliance.surge > 0 { "{appliance.surge}" } else { "" },
       is_essential: appliance.is_essential,
+      is_locked: appliance.is_locked,
     }
   }
 }
@@ -88,6 +91,7 @@ pub fn Form.item(self) -> Item {
         @subject is :cord and is_rounded_down(entered.rating, read_milliwatts(@running))
       :appliance(entered) => @subject is :appliance
         and entered.is_essential == @is_essential
+        and entered.is_locked == @is_locked
         and is_rounded_up(entered.running, read_milliwatts(@running))
         and if @surge.is_blank() {
           entered.surge == 0
@@ -120,6 +124,7 @@ pub fn Form.item(self) -> Item {
       running: read_watts(@running, :running, :ceil),
       surge: if @surge.is_blank() { 0 } else { read_watts(@surge, :surge, :ceil) },
       is_essential: @is_essential,
+      is_locked: @is_locked,
     })
   }
 

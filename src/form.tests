@@ -1,4 +1,4 @@
-import ./model { Kitchen }
+import ./model { Kitchen, with_locks }
 import ./samples { cord, generator, optional }
 
 fn draw_of(typed: Str) -> Item {
@@ -106,8 +106,10 @@ test "a generator with no starting rating gets no extra for surges" {
   expect Form { ..form, name: " " }.item() fails Mistake { field: :name, .. }
 }
 
-test "opening an item and saving it changes nothing" (random: Kitchen) {
-  for at, row in random.plan().rows { expect Form.of(row.item, at).item() == row.item }
+test "opening an item and saving it changes nothing" (random: Kitchen, locks: Int) {
+  for at, row in with_locks(random.plan(), locks).rows {
+    expect Form.of(row.item, at).item() == row.item
+  }
 }
 
 test "whatever is typed is either read or explained" (form: Form) {

@@ -20,8 +20,9 @@ pub data Generator { rating: Watts, surge_rating: Watts, outlets: Outlets }
 
 pub data Cord { rating: Watts, outlets: Outlets }
 
-// `surge` is the brief extra draw, on top of `running`, when its motor starts.
-pub data Appliance { running: Watts, surge: Watts, is_essential: Bool }
+// `surge` is the brief extra draw, on top of `running`, when its motor starts. If it's locked,
+// only the lead may change its plug.
+pub data Appliance { running: Watts, surge: Watts, is_essential: Bool, is_locked: Bool = false }
 
 // Names go on printed checklists, so they can't have characters that a printer would obey.
 pub fn is_name(text: Str) -> Bool {
@@ -44,6 +45,8 @@ pub fn appearance(name: Str) -> Text {
 }
 
 pub fn Item.is_essential(self) -> Bool { @kind is :appliance(appliance) and appliance.is_essential }
+
+pub fn Item.is_locked(self) -> Bool { @kind is :appliance(appliance) and appliance.is_locked }
 
 pub fn Item.outlets(self) -> Int {
   match @kind {

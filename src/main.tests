@@ -100,6 +100,26 @@ test "a rewiring is saved at Enter, and the file is left alone at Esc" {
   expect exit_code == 0
 }
 
+test "a lock is saved at once, and is there in the next run" {
+  run_as_written()
+  Fs.files["power-plan.json"] = plan_file.encode(kitchen()).into_bytes()
+  for is_locked in [true, false] {
+    Stdin.after(1s, "\x1b[Fl")
+    Stdin.after(3s, "q")
+    (exit_code, _) = tasks.all(
+      () => main(),
+      () => {
+        _ = tasks.sleep(2s)
+        saved = PlanFile.read("power-plan.json")?.plan else panic("it's there")
+        expect saved.rows[9].item.is_locked() == is_locked
+        expect screen_text().contains("Freezer ★ ◆") == is_locked
+      },
+    )
+
+    expect exit_code == 0
+  }
+}
+
 test "a plan that can't be saved is flagged, and printed at the end" {
   run_as_written()
   Fs.free_bytes = 0

@@ -1,5 +1,6 @@
 // Random kitchens, and a slow, plain reading of the spec to judge the program by. The judging calls
 // none of the program's code.
+import random
 import ./item { Appliance, Item }
 import ./plan { Plan, Row }
 import ./samples { cord, essential, generator, optional }
@@ -60,6 +61,17 @@ pub fn Camp.plan(self) -> Plan {
 
       rows.push(Row { item, depth: row.depth, turn: @turns.get(rows.size) else 0 })
     }
+  }
+
+  Plan.of(rows)
+}
+
+// Locks none of the appliances, or about a quarter, a half or three quarters of them.
+pub fn with_locks(plan: Plan, seed: Int) -> Plan {
+  var rng = random.new(seed), rows = copy plan.rows
+  quarters = rng.below(4)
+  for edit row in rows {
+    if edit row.item.kind is :appliance(appliance) { appliance.is_locked = rng.below(4) < quarters }
   }
 
   Plan.of(rows)

@@ -1,7 +1,7 @@
 import sim
 import system { FakeDisk, FakeLog }
 import tasks
-import ./model { Camp, Kitchen }
+import ./model { Camp, Kitchen, with_locks }
 import ./samples { essential, kitchen, optional }
 
 with Fs, Disk, FileInfo, FileControl = FakeDisk.new(), Log = FakeLog.new()
@@ -18,8 +18,12 @@ test "a plan reads back as it was" (random: Kitchen) {
   expect decode(encode(random.plan()).bytes) == random.plan()
 }
 
-test "so does a camp with several generators, loose items and any turns" (random: Camp) {
-  expect decode(encode(random.plan()).bytes) == random.plan()
+test "so does a camp with several generators, loose items, any turns and locks" (
+  random: Camp,
+  locks: Int,
+) {
+  plan = with_locks(random.plan(), locks)
+  expect decode(encode(plan).bytes) == plan
 }
 
 test "a file with impossible numbers or wiring is refused" {
@@ -138,4 +142,8 @@ test "the example, which was written by hand, is read" {
   plan = decode(example)
   expect plan.rows.size == 16 and plan.rows[3].item == essential("Fridge", 200, surge: 1200)
   expect plan.parent(3) == 1 and decode(encode(plan).bytes) == plan
+}
+
+test "in a plan from before there were locks, nothing is locked" {
+  expect not example.contains("lock") and not decode(example).rows.any(row => row.item.is_locked())
 }

@@ -18,6 +18,11 @@ pub fn optional(name: Str, running: Watts, surge: Watts = 0) -> Item {
   Item { name, kind: :appliance(Appliance { running, surge, is_essential: false }) }
 }
 
+pub fn locked(take item: Item) -> Item {
+  :appliance(appliance) = item.kind else panic("only an appliance has a lock")
+  Item { ..item, kind: :appliance(Appliance { ..appliance, is_locked: true }) }
+}
+
 // Makes a plan from depths and items. The appliances start in the order that they're listed.
 pub fn outline(entries: [(Size, Item)]) -> Plan {
   Plan.of(List.filled_by(entries.size, at => Row {

@@ -72,6 +72,10 @@ fn item_keys(edit app: App) {
   }
 
   if ui.is_pressed(:char('x'), help: "delete") or ui.is_pressed(:delete) { app.remove_selected() }
+  if app.plan.rows.get(app.selected)?.item.kind is some(:appliance(appliance))
+      and ui.is_pressed(:char('l'), help: if appliance.is_locked { "unlock" } else { "lock" }) {
+    app.toggle_lock()
+  }
 }
 
 // A notice stays until the next key.

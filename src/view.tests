@@ -6,11 +6,11 @@ import ./item { Item }
 import ./layouts { random_plan }
 import ./model {
   Camp, appliance_at, can_start, generator_rows, order_below, orders, reading, room, rows_above,
-  tripped, tripped_by_restart, wiring,
+  tripped, tripped_by_restart, wiring, with_locks,
 }
 import ./plan { Plan }
 import ./plan_file { PlanFile }
-import ./samples { cord, essential, generator, kitchen, optional, outline }
+import ./samples { cord, essential, generator, kitchen, locked, optional, outline }
 
 const down = "\x1b[B"
 const escape = "\x1b"
@@ -489,6 +489,7 @@ type Action =
   | reorder
   | shed
   | rewire
+  | lock
   | earlier
   | later
 
@@ -505,6 +506,7 @@ fn Action.keys(self, step: Size) -> Text {
     :reorder => "o"
     :shed => "s"
     :rewire => "r\r"
+    :lock => "1l"
     :earlier => "2-"
     :later => "2+"
   }
@@ -523,6 +525,17 @@ test "each key changes only what it's for, and undo retraces every change" (
     desk.app.dialog = :closed
     after = desk.app.plan.value
     if after != before { history.push(before) }
+
+    if action is :lock {
+      var rows = copy before.rows
+      if edit rows.get(desk.app.selected) is some(row)
+          and edit row.item.kind is :appliance(appliance) {
+        appliance.is_locked = not appliance.is_locked
+      }
+
+      expect after.rows == rows
+      continue
+    }
 
     lost = before.rows.count(row => not after.rows.any(kept => kept.item == row.item))
     expect lost == if action is :delete { min(before.rows.size, 1) } else { 0 }
@@ -710,16 +723,18 @@ test "a narrow startup screen keeps the names and the room" {
 
 type TableColumns = Int where 44 <= it <= 100
 
-test "names give way to the stars and the figures, in both tables" (
+test "names give way to the stars, the diamonds and the figures, in both tables" (
   random: Camp,
+  locks: Int,
   words: NameWords,
   columns: TableColumns,
 ) {
-  plan = with_longer_names(random.plan(), words)
+  plan = with_longer_names(with_locks(random.plan(), locks), words)
   var desk = Desk.new(plan)
   desk.session.resize((columns, 48))
   for at, row in table_rows(desk.press("1"), plan.rows.size) {
     expect row.contains("★") == plan.rows[at].item.is_essential()
+    expect row.contains("◆") == plan.rows[at].item.is_locked()
   }
 
   var shown = table_rows(desk.press("2"), orders(plan).values().sum(order => order.size))
@@ -731,6 +746,7 @@ test "names give way to the stars and the figures, in both tables" (
       row = shown.remove(0)
       expect row.contains(" {step + 1} {plan.name(at).cut(' ').0}")
       expect row.contains("★") == appliance_at(plan, at).is_essential
+      expect row.contains("◆") == appliance_at(plan, at).is_locked
       expect row.contains("{if least < 0 { "✗" } else { "✓" }} {least.abs().with_commas()} W")
     }
   }
@@ -1024,6 +1040,89 @@ test "the mention of r leaves room for the findings, even with every key on offe
   desk.session.resize((30, 14))
   screen = desk.press("2+1")
   expect screen.contains("undo") and ink(screen).contains(ink("r to rewire"))
+  plan = desk.app.plan.value
+  said = Review.of(plan, 0).findings(plan).map(found => tone_mark(found.tone) + found.text)
+  expect desk.can_read(said.join(""), "m", shown => between(shown, "╮", "╰"))
+}
+
+// The keys that select this item on the outline.
+fn Desk.going_to(self, name: Str) -> Text {
+  at = @app.plan.rows.find_where(row => row.item.name == name) else panic("there's no {name}")
+  "1" + home + down.repeat(at)
+}
+
+fn Desk.lock(edit self, name: Str) -> Text { @press(@going_to(name) + "l") }
+
+fn Desk.locked_names(self) -> List<Text> {
+  @app.plan.rows.filter(row => row.item.is_locked()).map(row => row.item.name)
+}
+
+test "l locks and unlocks an appliance, and each press is a step to undo" {
+  var desk = Desk.new(kitchen())
+  expect desk.press(desk.going_to("Fridge")).contains("l lock")
+  screen = desk.press("l")
+  expect screen.contains("Fridge ★ ◆") and screen.contains("l unlock")
+  expect desk.lock("Urn").contains("Urn ◆")
+
+  // It's only a key of the outline.
+  screen_2 = desk.press("2l")
+  expect screen_2.contains("Urn ◆") and screen_2.contains("Fridge ★ ◆")
+  expect not desk.press("3l").contains("◆") and desk.locked_names() == ["Urn", "Fridge"]
+
+  expect not desk.lock("Urn").contains("Urn ◆")
+  for names in [["Urn", "Fridge"][..], ["Fridge"][..]] {
+    _ = desk.press("z")
+    expect desk.locked_names().join(" ") == names.join(" ")
+  }
+
+  _ = desk.press("z")
+  expect desk.app.plan.value == kitchen() and not desk.app.can_undo()
+}
+
+test "l does nothing on a generator, a cord or an empty plan" {
+  (plan, keys) = each((kitchen(), "l"), (kitchen(), down + "l"), (Plan.empty(), "l"))
+  var desk = Desk.new(plan)
+  _ = desk.press(keys)
+  expect desk.app.plan.value == plan and not desk.app.can_undo() and desk.app.screen is :outline
+}
+
+fn radio_on_big() -> Plan {
+  outline([
+    (0, generator("Big", 3000, 3500, outlets: 1)),
+    (1, optional("Radio", 20)),
+    (0, generator("Small", 1000, 1200, outlets: 1)),
+    (0, essential("Pump", 750, surge: 1000)),
+  ])
+}
+
+test "a locked appliance can be moved, renamed, unplugged and deleted, and keeps its lock" {
+  var desk = Desk.new(radio_on_big())
+  _ = desk.lock("Radio")
+  _ = desk.press("p\r")
+  expect desk.order("Small") == "Radio" and desk.locked_names() == ["Radio"]
+  _ = desk.press("e" + clear_field + "Wireless\r\r\r\r")
+  expect desk.order("Small") == "Wireless" and desk.locked_names() == ["Wireless"]
+  _ = desk.press("u")
+  expect desk.order("Small") == "" and desk.locked_names() == ["Wireless"]
+  _ = desk.press("aKettle\r900\r\r\r")
+  expect desk.app.plan.rows.size == 5 and desk.locked_names() == ["Wireless"]
+  _ = desk.press(desk.going_to("Wireless") + "x")
+  expect desk.app.plan.rows.size == 4 and desk.locked_names().is_empty()
+}
+
+test "at 44 columns, a name of 40 letters keeps both its star and its diamond" {
+  var desk = Desk.new(outline([
+    (0, generator("Honda", 3000, 3500)),
+    (1, locked(essential("F".repeat(40), 200, surge: 1200))),
+  ]))
+  desk.session.resize((44, 24))
+  expect table_rows(desk.press(each("1", "2")), 2).any(row => row.contains("F… ★ ◆"))
+}
+
+test "the key help for l leaves room for the findings in the smallest window" {
+  var desk = Desk.new(crowded_cord())
+  desk.session.resize((30, 14))
+  expect ink(desk.lock("Insulin fridge")).contains(ink("l unlock"))
   plan = desk.app.plan.value
   said = Review.of(plan, 0).findings(plan).map(found => tone_mark(found.tone) + found.text)
   expect desk.can_read(said.join(""), "m", shown => between(shown, "╮", "╰"))

@@ -47,10 +47,12 @@ pub fn finding_rows(found: [Finding], width: Size) -> List<Run> {
   )
 }
 
-// An essential appliance has a star, which stays when a long name is cut short.
+// An essential appliance has a star, and a locked one a diamond. They stay when a long name is cut
+// short.
 pub fn item_label(item: Item, prefix: Str = "", style: Style = Style {}) {
   ui.row(() => {
     ui.label("{prefix}{item.name}", style: style)
     if item.is_essential() { ui.label(" ★", style: style, width: :fixed(2)) }
+    if item.is_locked() { ui.label(" ◆", style: style, width: :fixed(2)) }
   })
 }
