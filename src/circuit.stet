@@ -23,6 +23,7 @@ spec fn is_load_for(load: Load, kind: Kind) -> Bool {
     and load.running == entered.running
     and load.surge == entered.surge
     and load.is_essential == entered.is_essential
+    and load.is_locked == entered.is_locked
 }
 
 pub fn Circuit.of(plan: Plan, generator: Size) -> Circuit {
@@ -86,6 +87,7 @@ pub fn Circuit.of(plan: Plan, generator: Size) -> Circuit {
         running: entered.running,
         surge: entered.surge,
         is_essential: entered.is_essential,
+        is_locked: entered.is_locked,
       })
     }
   }

@@ -2,7 +2,7 @@
 import ./item { Watts }
 
 // An appliance, and its row in the plan.
-pub data Load { row: Size, running: Watts, surge: Watts, is_essential: Bool }
+pub data Load { row: Size, running: Watts, surge: Watts, is_essential: Bool, is_locked: Bool }
 
 // A cord or a generator. It feeds the rows after its own and before `end`.
 pub data Line { row: Size, end: Size, rating: Watts, surge_rating: Watts }

@@ -143,6 +143,29 @@ pub fn can_start(plan: Plan, waiting: [Size], started: [Size] = []) -> Bool {
     or waiting.any(next => can_start(plan, waiting.filter(at => at != next), started + [next]))
 }
 
+// Tries every choice of unlocked appliances to unplug. The rest have to start, and no essential one
+// may go from a line that's overloaded and still has an optional one.
+pub fn can_shed(plan: Plan, top: Size) -> Bool {
+  appliances = order_below(plan, top).sorted_by(at => -Int(appliance_at(plan, at).surge))
+  for choice in 0..1 << appliances.size {
+    var cut = List<Size>(), left = List<Size>()
+    for bit, at in appliances {
+      if (choice >> bit) & 1 == 1 { cut.push(at) } else { left.push(at) }
+    }
+
+    if cut.any(at => appliance_at(plan, at).is_locked) or not tripped(plan, left).is_empty() {
+      continue
+    }
+
+    optional_left = left.filter(at => not appliance_at(plan, at).is_essential)
+    over =
+      tripped(plan, appliances.filter(at => left.has(at) or appliance_at(plan, at).is_essential))
+    if not optional_left.any(at => rows_above(plan, at).any(line => over.has(line))) { return true }
+  }
+
+  false
+}
+
 // Returns the rows of the lines that go past a rating if, with all of these on, one starts again.
 pub fn tripped_by_restart(plan: Plan, appliances: [Size]) -> Set<Size> {
   var over = Set<Size>()

@@ -10,7 +10,8 @@ import ./startup
 // `draws` has one for each of the circuit's lines. `offer` is a better order, if there is one.
 pub data Review { circuit: Circuit, draws: List<Draw>, verdict: Verdict, offer: List<Load>? }
 
-pub type Verdict = passes | wrong_order | overloaded(Proposal)
+// `locked_in` is an overload with no proposal, and has the locked loads that are in the way of one.
+pub type Verdict = passes | wrong_order | overloaded(Proposal) | locked_in(List<Load>)
 
 pub type Tone = good | bad | advice | caution
 pub data Finding { tone: Tone, text: Text }
@@ -23,7 +24,16 @@ pub fn Review.of(plan: Plan, generator: Size) -> Review {
   }
 
   claim result.offer == startup.better_order(result.circuit)
-  claim if result.verdict is :overloaded(proposal) { proposal == shedding.propose(result.circuit) }
+  claim if result.verdict is :overloaded(proposal) {
+    (every load in result.circuit.order { not shedding.is_in_the_way(result.circuit, load) })
+      and proposal == shedding.propose(result.circuit)
+  }
+
+  // A proposal is only withheld if some lock is in its way.
+  claim if result.verdict is :locked_in(locks) {
+    locks.size > 0 and locks == shedding.locks_in_the_way(result.circuit)
+  }
+
   claim (result.verdict is :passes)
     == every line in result.circuit.lines { line.is_safe(result.circuit.order) }
 
@@ -33,7 +43,7 @@ pub fn Review.of(plan: Plan, generator: Size) -> Review {
   }
 
   // Unplugging is only proposed if the best order fails.
-  claim if result.verdict is :overloaded(_) {
+  claim if result.verdict is :overloaded(_) | :locked_in(_) {
     any line in result.circuit.lines { not line.is_safe(startup.best_order(result.circuit.order)) }
   }
 
@@ -43,7 +53,8 @@ pub fn Review.of(plan: Plan, generator: Size) -> Review {
   } else if Circuit { ..circuit, order: startup.best_order(circuit.order) }.passes() {
     :wrong_order
   } else {
-    :overloaded(shedding.propose(circuit))
+    locks = shedding.locks_in_the_way(circuit)
+    if locks.is_empty() { :overloaded(shedding.propose(circuit)) } else { :locked_in(locks) }
   }
 
   draws = circuit.lines.map(line => line.draw(circuit.order))
@@ -177,6 +188,10 @@ pub fn Review.findings(self, plan: Plan) -> List<Finding> {
       })
     }
     :overloaded(proposal) => findings.push(Finding { tone: :advice, text: cuts(plan, proposal) })
+    :locked_in(locks) => findings.push(Finding {
+      tone: :advice,
+      text: "No order is enough, and locks leave no way to shed load. Locked: {names(plan, locks)}.",
+    })
   }
 
   for at, line in @circuit.lines {

@@ -12,9 +12,46 @@ spec fn is_on_overloaded_line(lines: [Line], order: [Load], load: Load) -> Bool 
   any line in lines { line.feeds(load) and not line.is_safe(order) }
 }
 
+// A lock rules out every proposal if its line can't carry even the locked loads. So does one on an
+// optional load whose line can't carry the essential loads too, since they mustn't go before it.
+pub spec fn is_in_the_way(circuit: Circuit, load: Load) -> Bool {
+  best = best_order(circuit.order)
+  load.is_locked
+    and (is_on_overloaded_line(circuit.lines, best.filter(other => other.is_locked), load)
+      or (not load.is_essential
+        and is_on_overloaded_line(
+          circuit.lines,
+          best.filter(other => other.is_locked or other.is_essential),
+          load,
+        )))
+}
+
+pub fn locks_in_the_way(circuit: Circuit) -> List<Load> {
+  claim every load in result { circuit.order.has(load) }
+  claim every load in circuit.order { result.has(load) == is_in_the_way(circuit, load) }
+
+  by_locks = lines_overloaded_by_locks(circuit)
+  first_call = best_order(circuit.order).filter(load => load.is_locked or load.is_essential)
+  with_essential = circuit.lines.filter(line => not line.carries(first_call))
+  circuit.order.filter(
+    load => load.is_locked
+      and (by_locks.any(line => line.feeds(load))
+        or (not load.is_essential and with_essential.any(line => line.feeds(load))))
+  )
+}
+
+// Returns the lines that no order could save, even with all but the locked loads unplugged.
+pub fn lines_overloaded_by_locks(circuit: Circuit) -> List<Line> {
+  locked = best_order(circuit.order).filter(load => load.is_locked)
+  circuit.lines.filter(line => not line.carries(locked))
+}
+
 // The proposal is empty if the best order passes.
 pub fn propose(circuit: Circuit) -> Proposal {
+  proved require every load in circuit.order { not is_in_the_way(circuit, load) }
   spec best = best_order(circuit.order)
+  claim every cut in result.optional { not cut.is_locked }
+  claim every cut in result.essential { not cut.is_locked }
   claim every load in result.optional { not load.is_essential and best.has(load) }
   claim every load in result.essential { load.is_essential and best.has(load) }
 
@@ -60,13 +97,15 @@ pub fn propose(circuit: Circuit) -> Proposal {
   }
 
   order = best_order(circuit.order)
-  essential = order.filter(load => load.is_essential)
-  optional = order.filter(load => not load.is_essential)
+  essential = order.filter(load => load.is_essential and not load.is_locked)
+  optional = order.filter(load => not load.is_essential and not load.is_locked)
+  first_call = order.filter(load => load.is_locked or load.is_essential)
+  locked_essential = order.filter(load => load.is_locked and load.is_essential)
 
   // Optional appliances get the room that's left by all of the essential ones, and not just by
   // those that stay. Otherwise a lamp could keep its place on a cord that the fridge has lost.
-  with_optional = admit(circuit.lines, order, Set.of(essential), optional)
-  essential_alone = admit(circuit.lines, order, Set(), essential)
+  with_optional = admit(circuit.lines, order, Set.of(first_call), optional)
+  essential_alone = admit(circuit.lines, order, Set.of(locked_essential), essential)
 
   proposal = Proposal {
     optional: optional.filter(load => not with_optional.has(load)),

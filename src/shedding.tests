@@ -1,6 +1,6 @@
-import ./model { Kitchen, can_start, rows_above }
+import ./model { Kitchen, can_shed, can_start, rows_above, with_locks }
 import ./plan { Plan }
-import ./samples { cord, essential, generator, kitchen, optional, outline }
+import ./samples { cord, essential, generator, kitchen, locked, optional, outline }
 
 fn to_unplug(plan: Plan) -> List<Text> {
   proposal = propose(Circuit.of(plan, 0))
@@ -70,10 +70,14 @@ test "optional appliances go even for an essential one that could never run ther
   expect to_unplug(plan) == ["Radio", "Oven"]
 }
 
-test "proposals hold up against trying every order" (random: Kitchen) {
-  plan = random.plan()
+test "proposals hold up against trying every order" (random: Kitchen, locks: Int) {
+  plan = with_locks(random.plan(), locks)
   circuit = Circuit.of(plan, 0)
+  if not locks_in_the_way(circuit).is_empty() { return }
   proposal = propose(circuit)
+  expect not (proposal.optional + proposal.essential).any(
+    cut => plan.rows[cut.row].item.is_locked()
+  )
   with_essential = circuit.order.filter(load => not proposal.optional.has(load))
   left = with_essential.filter(load => not proposal.essential.has(load))
   expect can_start(plan, left.map(load => load.row))
@@ -89,4 +93,41 @@ test "proposals hold up against trying every order" (random: Kitchen) {
       left.all(load => load.is_essential or not rows_above(plan, load.row).has(line))
     })
   }
+}
+
+fn in_the_way(plan: Plan) -> List<Text> {
+  locks_in_the_way(Circuit.of(plan, 0)).map(load => copy plan.name(load.row))
+}
+
+test "locked appliances that are too much by themselves are in the way, from one watt over" {
+  over = each(0, 1)
+  plan = outline([
+    (0, generator("G", 5000, 5000)),
+    (1, cord("Thin", 1000)),
+    (2, locked(essential("Fridge", 200, surge: 700))),
+    (2, locked(essential("Oven", 800 + over))),
+    (2, optional("Lamp", 10)),
+    (1, locked(optional("Radio", 20))),
+  ])
+  expect in_the_way(plan) == if over == 1 { ["Fridge", "Oven"] } else { [] }
+}
+
+test "a locked optional appliance is in the way of an essential one only on an overloaded line" {
+  watts = each(1500, 1501)
+  plan = outline([
+    (0, generator("G", 3000, 3000)),
+    (1, cord("Thin", 1000)),
+    (2, essential("Sterilizer", 1500)),
+    (1, locked(optional("Urn", watts))),
+  ])
+  expect in_the_way(plan) == if watts == 1501 { ["Urn"] } else { [] }
+  if watts == 1500 { expect to_unplug(plan) == ["Sterilizer"] }
+}
+
+test "locks are in the way just when no choice of plugs to pull keeps the rules" (
+  random: Kitchen,
+  locks: Int,
+) {
+  plan = with_locks(random.plan(), locks)
+  expect in_the_way(plan).is_empty() == can_shed(plan, 0)
 }

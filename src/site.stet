@@ -32,6 +32,7 @@ pub fn Site.of(plan: Plan) -> Site {
           running: entered.running,
           surge: entered.surge,
           is_essential: entered.is_essential,
+          is_locked: entered.is_locked,
         })
 
         continue

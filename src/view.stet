@@ -163,6 +163,10 @@ fn is_advice_taken(reviewed: Review) -> Bool {
       total = proposal.optional.size + essential
       ('s', "unplug {total} ({essential} essential), and put the rest in the best order")
     }
+    :locked_in(_) => {
+      ui.text("Press r to rewire what isn't locked.", style: tone_style(:advice))
+      return false
+    }
     :passes | :wrong_order if reviewed.offer is none => return false
     :passes | :wrong_order => ('o', "take the better order")
   }

@@ -5,8 +5,8 @@ import ./checklist
 import ./item { Item }
 import ./layouts { random_plan }
 import ./model {
-  Camp, appliance_at, can_start, generator_rows, order_below, orders, reading, room, rows_above,
-  tripped, tripped_by_restart, wiring, with_locks,
+  Camp, appliance_at, can_shed, can_start, generator_rows, order_below, orders, reading, room,
+  rows_above, tripped, tripped_by_restart, wiring, with_locks,
 }
 import ./plan { Plan }
 import ./plan_file { PlanFile }
@@ -431,11 +431,22 @@ test "shedding one essential appliance leaves the others plugged in" {
   expect orders(desk.app.plan.value)["G"] == ["Fridge", "Lamp"]
 }
 
-test "taking the advice unplugs what the screen names, and the rest can start" (random: Camp) {
-  before = random.plan()
+test "taking the advice unplugs what the screen names, and the rest can start" (
+  random: Camp,
+  locks: Int,
+) {
+  before = with_locks(random.plan(), locks)
   for top in generator_rows(before) {
     var desk = Desk.large(before)
     screen = desk.press(down.repeat(top))
+    if not can_shed(before, top) {
+      expect screen.contains("locks leave no way") and not screen.contains("Press s")
+      expect not between(screen, "╮", "╰").contains("nplug")
+      _ = desk.press("so")
+      expect desk.app.plan.value == before
+      continue
+    }
+
     (_, advice) = screen.cut_text("No order is enough.")
     expect (advice is none) == can_start(before, order_below(before, top))
 
@@ -445,6 +456,7 @@ test "taking the advice unplugs what the screen names, and the rest can start" (
       if named.has(name) { above = none }
     }
 
+    expect not desk.locked_names().any(name => named.has(name))
     _ = desk.press(if advice is none { "o" } else { "s" })
     after = desk.app.plan.value
     expect wiring(after) == expected
@@ -1126,4 +1138,50 @@ test "the key help for l leaves room for the findings in the smallest window" {
   plan = desk.app.plan.value
   said = Review.of(plan, 0).findings(plan).map(found => tone_mark(found.tone) + found.text)
   expect desk.can_read(said.join(""), "m", shown => between(shown, "╮", "╰"))
+}
+
+test "with the urn locked, the warmer is unplugged instead, and the urn takes its turn" {
+  var desk = Desk.new(outline([
+    (0, generator("Honda", 2000, 2400)),
+    (1, optional("Urn", 1200)),
+    (1, optional("Warmer", 800)),
+    (1, optional("Lamp", 60)),
+    (1, essential("Fridge", 200, surge: 1200)),
+  ]))
+  expect desk.press("").contains("No order is enough. Unplug Urn.")
+  expect desk.lock("Urn").contains("No order is enough. Unplug Warmer.")
+  sheet = checklist.document(desk.app.plan.value)
+  expect sheet.contains("DO NOT START") and sheet.contains("Unplug Warmer.")
+  expect not sheet.contains("Urn")
+  expect desk.press("s").contains("Honda passes") and desk.order("Honda") == "Fridge, Urn, Lamp"
+}
+
+test "of two essential appliances, s keeps the locked one" {
+  var desk = Desk.new(outline([
+    (0, generator("Honda", 2000, 2000, outlets: 2)),
+    (1, essential("Oven", 1500)),
+    (1, essential("Hot box", 900)),
+  ]))
+  _ = desk.press("s")
+  expect desk.order("Honda") == "Hot box"
+  _ = desk.press("z")
+  _ = desk.lock("Oven")
+  expect desk.press("s").contains("Honda passes") and desk.order("Honda") == "Oven"
+}
+
+test "a locked optional appliance never costs an essential one its plug" {
+  plan = outline([
+    (0, generator("Honda", 2000, 2000)),
+    (1, locked(optional("Urn", 1500))),
+    (1, optional("Lamp", 60)),
+    (1, essential("Hot box", 900, surge: 100)),
+  ])
+  var desk = Desk.new(plan)
+  screen = desk.press(each("1", "2") + "so")
+  expect desk.app.plan.value == plan and not desk.app.can_undo()
+  expect screen.contains("Honda is overloaded") and screen.contains("Locked: Urn.")
+  expect not screen.contains("Press s") and screen.contains("Press r")
+  sheet = checklist.document(plan)
+  expect sheet.contains("DO NOT START") and sheet.contains("Locked: Urn.")
+  expect not sheet.contains("nplug")
 }

@@ -30,6 +30,7 @@ pub table verdict_words(verdict: Verdict) -> (Tone, Str) {
   :passes        => (:good, "passes")
   :wrong_order   => (:bad, "needs a better order")
   :overloaded(_) => (:bad, "is overloaded")
+  :locked_in(_)  => (:bad, "is overloaded")
 }
 
 pub fn finding_row(finding: Finding) {
