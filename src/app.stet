@@ -188,7 +188,7 @@ pub fn App.follow_advice(edit self) {
 
 pub fn App.propose_rewiring(edit self) {
   answer = rewiring.propose(@plan.value, @reviews.value)
-  findings = rewiring_report.findings(@plan.value, answer)
+  findings = rewiring_report.findings(@plan.value, @reviews.value, answer)
   @dialog = :rewire(Frozen.of(RewiringOffer { answer, findings }))
 }
 
@@ -198,7 +198,7 @@ pub fn App.take_rewiring(edit self) {
     :found(taken) => rewiring.is_moved((old @plan).value, @plan.value, taken.places, taken.moves)
       and rewiring.keeps_essentials_powered((old @plan).value, @plan.value, taken.places)
       and rewiring.every_generator_passes(@plan.value)
-    :not_found(_) => @plan.value == (old @plan).value
+    :not_found(_) | :locked_in(_) => @plan.value == (old @plan).value
   }
 
   :rewire(offer) = replace(edit @dialog, :closed) else panic("a rewiring is on offer")

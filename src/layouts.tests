@@ -120,6 +120,15 @@ pub fn keeping(layout: Layout, is_kept: fn(Size) -> Bool) -> Layout {
   kept
 }
 
+// The present layout with just the locked appliances left plugged in.
+pub fn locked_alone(plan: Plan) -> Layout {
+  keeping(present_layout(plan), at => appliance_at(plan, at).is_locked)
+}
+
+pub fn unlocked_rows(plan: Plan) -> List<Size> {
+  present_layout(plan).keys().filter(at => not appliance_at(plan, at).is_locked)
+}
+
 pub fn passes(plan: Plan, layout: Layout) -> Bool {
   powered_lines(plan).all(
     line => free_outlets(plan, layout, line) >= 0 and not strain(plan, layout, line).is_overloaded

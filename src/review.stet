@@ -190,7 +190,7 @@ pub fn Review.findings(self, plan: Plan) -> List<Finding> {
     :overloaded(proposal) => findings.push(Finding { tone: :advice, text: cuts(plan, proposal) })
     :locked_in(locks) => findings.push(Finding {
       tone: :advice,
-      text: "No order is enough, and locks leave no way to shed load. Locked: {names(plan, locks)}.",
+      text: "No order is enough, and {lock_words(plan, locks)}",
     })
   }
 
@@ -243,6 +243,11 @@ fn cuts(plan: Plan, proposal: Proposal) -> Text {
   }
 
   text
+}
+
+// Ends a sentence about a generator that's locked in.
+pub fn lock_words(plan: Plan, locks: [Load]) -> Text {
+  "locks leave no way to shed load. Locked: {names(plan, locks)}."
 }
 
 fn overload(plan: Plan, line: Line, draw: Draw) -> Text? {

@@ -3,9 +3,11 @@ import ./circuit { Circuit }
 import ./plan { Move, Plan }
 import ./review { Review }
 import ./search
+import ./shedding
 import ./site { Site, Wiring }
 
 pub table Reason   | text: Str {
+  locked           | "locked"
   no_generator     | "no generator"
   too_big          | "too big"
   no_free_outlet   | "no free outlet"
@@ -76,13 +78,19 @@ spec fn starts_safely(circuit: Circuit) -> Bool {
 pub fn Rewiring.has_changes(self) -> Bool { not (@moves.is_empty() and @reordered.is_empty()) }
 
 // `not_found` has the essential appliances that have power, and are too big for any line.
-pub type Outcome = found(Rewiring) | not_found(too_big: List<Size>)
+// `locked_in` has the lines that their locked appliances overload by themselves.
+pub type Outcome = found(Rewiring) | not_found(too_big: List<Size>) | locked_in(lines: List<Size>)
 
 // `is_exact` says that every wiring was tried.
 pub data Answer { outcome: Outcome, is_exact: Bool }
 
 pub fn propose(plan: Plan, reviews: [Review]) -> Answer {
   claim if result.outcome is :found(rewiring) { rewiring.before == plan }
+
+  lines = reviews.flat_map(reviewed => shedding.lines_overloaded_by_locks(reviewed.circuit))
+  if not lines.is_empty() {
+    return Answer { outcome: :locked_in(lines.map(line => line.row)), is_exact: true }
+  }
 
   site = Site.of(plan)
   wiring = search.find(site, reviews)
@@ -109,6 +117,7 @@ pub fn propose(plan: Plan, reviews: [Review]) -> Answer {
 }
 
 fn reason(site: Site, wiring: Wiring, at: Size) -> Reason {
+  if site.loads[at].is_locked { return :locked }
   if site.supplies.is_empty() { return :no_generator }
   if site.is_too_big(at) { return :too_big }
   is_full = site.carriers(wiring, at).any(carrier => not carrier.has_free_outlet)

@@ -1,9 +1,12 @@
 import codec
 import sha256
 import ./layouts {
-  best_rank, free_outlets, keeping, powered_lines, present_layout, random_plan, rank, would_carry,
+  best_rank, free_outlets, keeping, locked_alone, passes, powered_lines, present_layout,
+  random_plan, rank, unlocked_rows, would_carry,
 }
-import ./model { appliance_at, generator_rows, order_below, orders, rows_above, tripped, wiring }
+import ./model {
+  appliance_at, generator_rows, order_below, orders, rows_above, tripped, wiring, with_locks,
+}
 import ./samples { cord, essential, generator, kitchen, optional, outline }
 
 fn rewired(plan: Plan) -> Rewiring? {
@@ -18,13 +21,14 @@ test "just the listed plugs change, no essential loses power, and every generato
   seed: Int,
   lines: Lines,
   appliances: Appliances,
+  locks: Int,
 ) {
-  before = random_plan(seed, lines, appliances)
+  before = with_locks(random_plan(seed, lines, appliances), locks)
   rewiring = rewired(before) else return
   after = rewiring.after
   var expected = wiring(before)
   for move in rewiring.moves {
-    expect before.rows[move.appliance].item.kind is :appliance(_)
+    expect before.rows[move.appliance].item.kind is :appliance(moved) and not moved.is_locked
     to = move.to.map(line => copy before.name(line))
     expect expected[before.name(move.appliance)] != to
     expected[before.name(move.appliance)] = to
@@ -44,15 +48,25 @@ test "just the listed plugs change, no essential loses power, and every generato
   expect rewired(after)?.after == after
 }
 
-test "it's the best wiring, or else there's none that keeps the essentials running" (seed: Int) {
+test "it's the best wiring, or else there's none that keeps the essentials running" (
+  seed: Int,
+  locks: Int,
+) {
   set_time_limit(120s)
-  plan = random_plan(seed, 3, 5)
+  plan = with_locks(random_plan(seed, 3, 5), locks)
   var layout = present_layout(plan)
   empty = keeping(layout, _ => false)
-  best = best_rank(plan, empty, layout.keys())
+  best = best_rank(plan, locked_alone(plan), unlocked_rows(plan))
   answer = propose(plan, review.all(plan))
   expect answer.is_exact
+    and (answer.outcome is :locked_in(_)) == not passes(plan, locked_alone(plan))
   match answer.outcome {
+    :locked_in(lines) => {
+      locked =
+        layout.keys().filter(at => layout[at] is not none and appliance_at(plan, at).is_locked)
+      expect lines
+        == tripped(plan, locked.sorted_by(at => -Int(appliance_at(plan, at).surge))).keys().sorted()
+    }
     :found(rewiring) => {
       for move in rewiring.moves { layout[move.appliance] = move.to }
       expect rank(plan, layout) == best and best[0] == 0
@@ -72,8 +86,9 @@ test "a generator keeps its order if it passes untouched, and otherwise starts b
   seed: Int,
   lines: Lines,
   appliances: Appliances,
+  locks: Int,
 ) {
-  before = random_plan(seed, lines, appliances)
+  before = with_locks(random_plan(seed, lines, appliances), locks)
   rewiring = rewired(before) else return
   var reordered = List<Size>()
   for top in generator_rows(before) {
@@ -101,8 +116,9 @@ test "each appliance that's left without power has the first reason that holds" 
   seed: Int,
   lines: Lines,
   appliances: Appliances,
+  locks: Int,
 ) {
-  plan = random_plan(seed, lines, appliances)
+  plan = with_locks(random_plan(seed, lines, appliances), locks)
   rewiring = rewired(plan) else return
   var layout = present_layout(plan)
   for move in rewiring.moves { layout[move.appliance] = move.to }
@@ -110,7 +126,9 @@ test "each appliance that's left without power has the first reason that holds" 
   full = powered_lines(plan).filter(line => free_outlets(plan, layout, line) == 0)
   expect rewiring.leftovers == layout.keys().filter(at => layout[at] is none).map(at => Leftover {
     appliance: at,
-    reason: if generator_rows(plan).is_empty() {
+    reason: if appliance_at(plan, at).is_locked {
+      :locked
+    } else if generator_rows(plan).is_empty() {
       :no_generator
     } else if not powered_lines(plan).any(line => would_carry(plan, empty, at, line)) {
       :too_big

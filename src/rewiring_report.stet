@@ -1,13 +1,14 @@
 // How a rewiring is put to the lead.
 import ./plan { Move, Plan }
-import ./review { Finding }
+import ./review { Finding, Review }
 import ./rewiring { Answer, Rewiring }
 
 // The summary comes first, since a small screen shows only the first few rows.
-pub fn findings(plan: Plan, answer: Answer) -> List<Finding> {
+pub fn findings(plan: Plan, reviews: [Review], answer: Answer) -> List<Finding> {
   match answer.outcome {
     :found(rewiring) => proposal(rewiring, answer.is_exact)
-    :not_found(too_big) => refusal(plan, too_big, answer.is_exact)
+    :not_found(too_big) => refusal(plan, too_big, answer.is_exact) + ways_out(plan, reviews)
+    :locked_in(lines) => lock_refusal(plan, lines) + ways_out(plan, reviews)
   }
 }
 
@@ -62,7 +63,9 @@ fn instruction(plan: Plan, move: Move) -> Text {
 }
 
 fn refusal(plan: Plan, too_big: [Size], is_exact: Bool) -> List<Finding> {
-  text = "Found no wiring that keeps power to every essential appliance that has it."
+  has_locks = plan.rows.any(row => row.item.is_locked())
+  locks = if has_locks { "leaves the locked plugs alone, and " } else { "" }
+  text = "Found no wiring that {locks}keeps power to every essential appliance that has it."
   var found: List<Finding> = [Finding { tone: :bad, text }]
   if not is_exact and too_big.is_empty() {
     found.push(Finding { tone: :caution, text: "There may still be one: the plan is large." })
@@ -72,8 +75,32 @@ fn refusal(plan: Plan, too_big: [Size], is_exact: Bool) -> List<Finding> {
     found.push(Finding { tone: :bad, text: "{starred(plan, at)} is too big." })
   }
 
-  advice = "Close this, select an overloaded generator, and press s to unplug what's too much."
-  found + [Finding { tone: :advice, text: advice }]
+  found
+}
+
+fn lock_refusal(plan: Plan, lines: [Size]) -> List<Finding> {
+  [Finding { tone: :bad, text: "Found no wiring that leaves the locked plugs alone, and passes." }]
+    + lines.map(at => Finding {
+      tone: :bad,
+      text: "The locked appliances alone are too much for {plan.name(at)}.",
+    })
+}
+
+fn ways_out(plan: Plan, reviews: [Review]) -> List<Finding> {
+  var found = List<Finding>()
+  for reviewed in reviews {
+    :locked_in(locks) = reviewed.verdict else continue
+    text = "On {plan.name(reviewed.generator())}, {review.lock_words(plan, locks)}"
+    found.push(Finding { tone: :caution, text })
+  }
+
+  if reviews.any(reviewed => reviewed.verdict is :overloaded(_)) {
+    which = if found.is_empty() { "an" } else { "another" }
+    text = "Close this, select {which} overloaded generator, and press s to unplug what's too much."
+    found.push(Finding { tone: :advice, text })
+  }
+
+  found
 }
 
 fn starred(plan: Plan, at: Size) -> Text {

@@ -12,31 +12,53 @@ const default_rounds = 2000
 const guests_per_round = 7
 
 pub fn is_exact(site: Site) -> Bool {
-  site.loads.size <= max_guests and site.supplies.size <= max_exact_supplies
+  site.movable().size <= max_guests and site.supplies.size <= max_exact_supplies
 }
 
-// The wiring always passes, but it may take power from an essential load.
+// The locked loads stay where they are, and have to pass by themselves. The wiring then passes too,
+// but it may take power from an essential load.
 pub fn find(site: Site, reviews: [Review]) -> Wiring {
   if not is_exact(site) {
     return improve(site, after_shedding(site, reviews), default_rounds)
   }
 
   var wiring = copy site.present
-  place(site, edit wiring, all_loads(site))
+  place(site, edit wiring, site.movable())
   wiring
 }
 
-fn all_loads(site: Site) -> List<Size> { List.filled_by(site.loads.size, at => Size(at)) }
-
-// Returns the wiring that's left once every generator's advice has been taken.
+// Returns the wiring that's left once every generator's advice has been taken. One whose locks
+// leave no advice keeps those, and then what still fits where it is.
 fn after_shedding(site: Site, reviews: [Review]) -> Wiring {
-  var cut = Set<Size>()
+  var cut = Set<Size>(), in_doubt = Set<Size>()
   for reviewed in reviews {
-    :overloaded(proposal) = reviewed.verdict else continue
-    cut.extend((proposal.optional + proposal.essential).map(load => load.row))
+    match reviewed.verdict {
+      :overloaded(proposal) =>
+        cut.extend((proposal.optional + proposal.essential).map(load => load.row))
+      :locked_in(_) => in_doubt.extend(reviewed.circuit.order.map(load => load.row))
+      :passes | :wrong_order => {}
+    }
   }
 
-  all_loads(site).map(at => if cut.has(site.loads[at].row) { none } else { site.present[at] })
+  var wiring = copy site.present
+  returning = site.movable().filter(at => in_doubt.has(site.loads[at].row))
+  for at in site.movable().filter(at => cut.has(site.loads[at].row)) + returning {
+    wiring[at] = none
+  }
+
+  for at in returning.sorted_by(at => (not site.loads[at].is_essential, site.loads[at].running)) {
+    put_back(site, edit wiring, at, site.present[at])
+  }
+
+  wiring
+}
+
+// Plugs a load into the supply that it had, if any, provided that there's still room for it.
+fn put_back(site: Site, edit wiring: Wiring, at: Size, had: Size?) {
+  supply = had else return
+  if site.carriers(wiring, at).has(Carrier { supply, has_free_outlet: true }) {
+    wiring[at] = supply
+  }
 }
 
 // Starts from a wiring that passes, and rewires a few loads at a time. No step ranks it lower.
@@ -53,7 +75,7 @@ fn improve(site: Site, wiring: Wiring, rounds: Size) -> Wiring {
 // optional one that still fits. Unless an essential one gains, the others all stay where they are.
 fn fill(site: Site, wiring: Wiring) -> Wiring {
   // Those that have power now come first, and then the smallest.
-  order = all_loads(site).sorted_by(at => (site.present[at] is none, site.loads[at].running))
+  order = site.movable().sorted_by(at => (site.present[at] is none, site.loads[at].running))
   essential = order.filter(at => site.loads[at].is_essential)
   optional = order.filter(at => not site.loads[at].is_essential)
   var filled = copy wiring
@@ -62,13 +84,7 @@ fn fill(site: Site, wiring: Wiring) -> Wiring {
     if filled[at] is none { place(site, edit filled, [at]) }
   }
 
-  for at in optional {
-    supply = wiring[at] else continue
-    if site.carriers(filled, at).has(Carrier { supply, has_free_outlet: true }) {
-      filled[at] = supply
-    }
-  }
-
+  for at in optional { put_back(site, edit filled, at, wiring[at]) }
   for at in optional {
     if filled[at] is none { place(site, edit filled, [at]) }
   }
@@ -79,7 +95,7 @@ fn fill(site: Site, wiring: Wiring) -> Wiring {
 // Picks loads that might gain by trading places. Up to two have no power, with the neediest most
 // likely. The others come with a few from their own line, and from the one that they came from.
 fn pick_guests(site: Site, wiring: Wiring, edit rng: random.Rng) -> List<Size> {
-  var shuffled = all_loads(site), guests = List<Size>()
+  var shuffled = site.movable(), guests = List<Size>()
   rng.shuffle(edit shuffled)
   neediest_first = shuffled
     .filter(at => wiring[at] is none)

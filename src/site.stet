@@ -48,6 +48,11 @@ pub fn Site.of(plan: Plan) -> Site {
   Site { supplies, loads: ordered, present: ordered.map(load => plugged_into[load.row]) }
 }
 
+// Returns the loads whose plugs may change, in rising order.
+pub fn Site.movable(self) -> List<Size> {
+  List.filled_by(@loads.size, at => Size(at)).filter(at => not @loads[at].is_locked)
+}
+
 // What one supply has left for some guests, which are loads to be placed while the others stay.
 // `limits` has, for each guest, the most that it and the guests before it here may draw running.
 // `running` and `surge` are the total and the largest among the loads that stay.

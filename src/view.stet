@@ -120,8 +120,14 @@ fn badge(tone: Tone, text: Str) -> Run {
 fn findings(edit app: App) {
   reviewed = app.review_at(app.selected) else return ui.panel(app.plan.name(app.selected), () => {
     finding_row(Finding { tone: :caution, text: "It isn't connected to a generator." })
-    if app.plan.rows[app.selected].item.kind is :appliance(_) {
-      finding_row(Finding { tone: :advice, text: "Press r to rewire, and look for an outlet." })
+    if app.plan.rows[app.selected].item.kind is :appliance(appliance) {
+      text = if appliance.is_locked {
+        "It's locked, so r leaves it as it is."
+      } else {
+        "Press r to rewire, and look for an outlet."
+      }
+
+      finding_row(Finding { tone: :advice, text })
     }
   })
 

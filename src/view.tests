@@ -217,10 +217,8 @@ fn outlet_rows(screen: Str, count: Size) -> List<Text> {
 
 const example: [u8] = embed "../examples/camp.json"
 
-test "the plug dialog gives each target's free outlets, and the generator that powers it"
-    with Fs, Disk, FileInfo, FileControl = FakeDisk.new() {
-  Fs.files["camp.json"] = copy example
-  var desk = Desk.new(PlanFile.read("camp.json")?.plan else panic("it's there"))
+test "the plug dialog gives each target's free outlets, and the generator that powers it" {
+  var desk = Desk.opening(example)
   expect outlet_rows(desk.press(end + "p"), 5) == [
     "Orange cord 1 Red Honda",
     "Blue Yamaha 1 Blue Yamaha",
@@ -975,8 +973,9 @@ test "all of a proposal can be read, whatever the window and the names" (
 
 test "Enter changes just the plugs that were listed, and leaves the cautions that were" (
   seed: Int,
+  locks: Int,
 ) {
-  before = random_plan(seed, 4, 7)
+  before = with_locks(random_plan(seed, 4, 7), locks)
   var desk = Desk.new(before)
   _ = desk.press("r")
   said = desk.offered()
@@ -987,6 +986,7 @@ test "Enter changes just the plugs that were listed, and leaves the cautions tha
     return
   }
 
+  for name in desk.locked_names() { expect wiring(after)[name] == wiring(before)[name] }
   dark = after.unpowered_appliances().map(at => copy after.name(at))
   var changes = List<Text>(), leftovers = List<Text>()
   for row in before.rows {
@@ -1184,4 +1184,85 @@ test "a locked optional appliance never costs an essential one its plug" {
   sheet = checklist.document(plan)
   expect sheet.contains("DO NOT START") and sheet.contains("Locked: Urn.")
   expect not sheet.contains("nplug")
+}
+
+fn Desk.opening(contents: [u8]) -> Desk {
+  with Fs, Disk, FileInfo, FileControl = FakeDisk.new() {
+    Fs.files["camp.json"] = copy contents
+    Desk.new(PlanFile.read("camp.json")?.plan else panic("it's there"))
+  }
+}
+
+test "with the freezer locked, the example is rewired around it" {
+  var desk = Desk.opening(example)
+  plan = copy desk.app.plan.value
+  expect desk.lock("Freezer").contains("Freezer ★ ◆")
+  said = desk.rewire()
+  changes = said[1..]
+  expect said[0] == "✓ 4 plugs change (0 unplugged), and then every generator passes."
+  expect changes.size == 4
+    and changes.all(text => text.starts_with("→") and not text.contains("Freezer"))
+  expect ["Move Coffee urn", "Plug Fan"].all(change => changes.any(text => text.contains(change)))
+  screen = desk.press("\r")
+  expect screen.contains("✓ 3 generators pass") and not screen.contains("without power")
+  expect wiring(desk.app.plan.value)["Freezer"] == "Yellow cord"
+  _ = desk.press("z")
+  expect wiring(desk.app.plan.value) == wiring(plan) and desk.locked_names() == ["Freezer"]
+  _ = desk.press("z")
+  expect desk.app.plan.value == plan
+}
+
+test "a locked spare stays in its box until it's unlocked" {
+  var desk = Desk.opening(example)
+  screen = desk.lock("Fan")
+  expect screen.contains("It's locked") and not screen.contains("look for an outlet")
+  expect desk.rewire()[1..] == [
+    "→ Move Soup warmer from Orange cord to Black cord.",
+    "→ Move Freezer ★ from Yellow cord to Orange cord.",
+    "✗ Fan is left without power: locked.",
+  ]
+
+  desk = Desk.opening(plan_file.encode(desk.app.plan.value))
+  expect desk.locked_names() == ["Fan"] and desk.lock("Fan").contains("look for an outlet")
+  expect desk.rewire().has("→ Plug Fan, now unplugged, into Black cord.")
+}
+
+test "a locked radio keeps the outlet that the pump needs" {
+  var desk = Desk.new(radio_on_big())
+  expect desk.rewire()[1..]
+    == ["→ Move Radio from Big to Small.", "→ Plug Pump ★, now unplugged, into Big."]
+  _ = desk.press(escape)
+  _ = desk.lock("Radio")
+  expect desk.rewire() == [nothing_to_change, "✗ Pump ★ is left without power: no free outlet."]
+}
+
+test "with no generator, that's the reason, unless the appliance is locked" {
+  var desk = Desk.new(outline([(0, optional("Lamp", 60))]))
+  expect desk.rewire() == [nothing_to_change, "✗ Lamp is left without power: no generator."]
+  _ = desk.press("\rl")
+  expect desk.rewire() == [nothing_to_change, "✗ Lamp is left without power: locked."]
+}
+
+test "if locks leave r no wiring, it names them, and only points to s where that works" {
+  (urn, refusal) = each(
+    (1500, "and keeps power to every essential appliance that has it."),
+    (2001, "and passes. ✗ The locked appliances alone are too much for Honda."),
+  )
+  kettle = each(1000, 1001)
+  plan = outline([
+    (0, generator("Honda", 2000, 2000)),
+    (1, locked(optional("Urn", urn))),
+    (1, essential("Hot box", 1100)),
+    (0, generator("Small", 1000, 1000)),
+    (1, optional("Kettle", kettle)),
+  ])
+  var desk = Desk.new(plan)
+  advice =
+    " → Close this, select another overloaded generator, and press s to unplug what's too much."
+  expect desk.rewire().join(" ")
+    == "✗ Found no wiring that leaves the locked plugs alone, {refusal} "
+      + "! On Honda, locks leave no way to shed load. Locked: Urn."
+      + if kettle == 1001 { advice } else { "" }
+  _ = desk.press("\r")
+  expect desk.app.dialog is :closed and desk.app.plan.value == plan and not desk.app.can_undo()
 }
