@@ -11,11 +11,17 @@ fn row(name: Str, depth: Int, kind: Str) -> Text {
   `{"depth":` + "{depth}" + `,"turn":0,"item":{"name":"` + name + `","kind":{` + kind + "}}}"
 }
 
-// The lines are one generator and a chain of cords, and the appliances have no power.
-fn plan(lines: Int, appliances: Int) -> Text {
+// The lines are one generator and a chain of cords, and the appliances have no power. The locked
+// ones are extra, and are on the last cord.
+fn plan(lines: Int, appliances: Int, locked: Int) -> Text {
   spare = `"outlets":100,"rating":9999999`
   var rows: List<Text> = [row("G", 0, `"type":"generator","surge_rating":9999999,` + spare)]
   for depth in 1..lines { rows.push(row("C{depth}", depth, `"type":"cord",` + spare)) }
+  for number in 0..locked {
+    draw = `"running":100,"surge":50,"is_locked":true`
+    rows.push(row("L{number}", lines, `"type":"appliance","is_essential":false,` + draw))
+  }
+
   for number in 0..appliances {
     draw = "\"running\":{100 + number},\"surge\":{number * 37 % 900}"
     rows.push(row("A{number}", 0, `"type":"appliance","is_essential":false,` + draw))
@@ -31,8 +37,8 @@ fn wait_for(terminal: net.Conn, edit screen: tui.Pane, text: Str) {
   }
 }
 
-fn time_rewiring(lines: Int, appliances: Int) {
-  io.save("power-plan.json", plan(lines, appliances))
+fn time_rewiring(lines: Int, appliances: Int, locked: Int = 0) {
+  io.save("power-plan.json", plan(lines, appliances, locked))
   program = settings.program("PROGRAM") else panic("PROGRAM isn't set")
   options = exec.Start {
     input: :terminal,
@@ -50,7 +56,7 @@ fn time_rewiring(lines: Int, appliances: Int) {
   terminal.add("r".bytes)
   wait_for(terminal, edit screen, "{appliances} plugs change")
   took = Clock.monotonic() - pressed
-  Console.print("{appliances} appliances on {lines} lines: {took}")
+  Console.print("{appliances} appliances and {locked} locked ones on {lines} lines: {took}")
   if took > 2s { panic("r took {took}") }
   terminal.add("\rq".bytes)
 
@@ -62,4 +68,6 @@ fn time_rewiring(lines: Int, appliances: Int) {
 fn main() {
   time_rewiring(lines: 40, appliances: 14)
   time_rewiring(lines: 40, appliances: 100)
+  time_rewiring(lines: 40, appliances: 14, locked: 86)
+  time_rewiring(lines: 40, appliances: 50, locked: 50)
 }
