@@ -174,8 +174,10 @@ pub fn App.move_in_order(edit self, direction: Int) {
 pub fn App.follow_advice(edit self) {
   claim (old self).review_at(old @selected) is some(shown)
     and shown.is_carried_out((old @plan).value, @plan.value)
+    and shown.spares_locks((old @plan).value)
 
   reviewed = copy (@review_at(@selected) else panic("only what has power gets advice"))
+  proof review.advice_spares_locks(reviewed, @plan.value)
   name = copy @plan.name(@selected)
   @change_plan((edit plan) => {
     reviewed.apply(edit plan)
@@ -197,6 +199,7 @@ pub fn App.take_rewiring(edit self) {
   claim (old self).dialog is :rewire(shown) and match shown.answer.outcome {
     :found(taken) => rewiring.is_moved((old @plan).value, @plan.value, taken.places, taken.moves)
       and rewiring.keeps_essentials_powered((old @plan).value, @plan.value, taken.places)
+      and rewiring.keeps_locked_plugs((old @plan).value, @plan.value, taken.places)
       and rewiring.every_generator_passes(@plan.value)
     :not_found(_) | :locked_in(_) => @plan.value == (old @plan).value
   }

@@ -105,6 +105,15 @@ pub spec fn Review.proposed_rows(self) -> [Size] {
   (proposal.optional + proposal.essential).map(load => load.row)
 }
 
+// Whether none of the appliances that the lead is told to unplug is locked.
+pub spec fn Review.spares_locks(self, plan: Plan) -> Bool {
+  every at in @proposed_rows() {
+    at < plan.rows.size
+      and plan.rows[at].item.kind is :appliance(appliance)
+      and not appliance.is_locked
+  }
+}
+
 // Whether `after` is `before` with just what's proposed unplugged, and the best order taken.
 pub spec fn Review.is_carried_out(self, before: Plan, after: Plan) -> Bool {
   has_same_wiring(after.rows, unplugged(before.rows, @proposed_rows()))

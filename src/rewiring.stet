@@ -29,6 +29,7 @@ pub type Rewiring {
 }
   claim is_moved(@before, @after, @places, @moves)
   claim keeps_essentials_powered(@before, @after, @places)
+  claim keeps_locked_plugs(@before, @after, @places)
   claim every_generator_passes(@after)
 
 // Whether `after` has the same items, and has these moves of appliances as its only changed plugs.
@@ -60,6 +61,14 @@ spec fn is_plugged_as(after: Plan, places: [Size], at: Int, target: Size?) -> Bo
 pub spec fn keeps_essentials_powered(before: Plan, after: Plan, places: [Size]) -> Bool {
   places.size == before.rows.size and every at, row in before.rows {
     if row.item.is_essential() and before.has_power(at) { after.has_power(places[at]) }
+  }
+}
+
+pub spec fn keeps_locked_plugs(before: Plan, after: Plan, places: [Size]) -> Bool {
+  places.size == before.rows.size and every at, row in before.rows {
+    if row.item.kind is :appliance(appliance) and appliance.is_locked {
+      is_plugged_as(after, places, at, before.parent(at))
+    }
   }
 }
 
@@ -157,6 +166,7 @@ fn Rewiring.of(
   // The search isn't proved, so what it found is checked against the plan itself.
   if not check_moves(before, after, places, moves) { panic("only the listed plugs change") }
   if not check_essentials(before, after, places) { panic("no essential appliance loses power") }
+  if not check_locks(before, after, places) { panic("no locked appliance's plug changes") }
   if not check_generators(after) { panic("every generator passes") }
   Rewiring { before, after, places, moves, reordered, leftovers }
 }
@@ -198,6 +208,19 @@ fn check_essentials(before: Plan, after: Plan, places: [Size]) -> Bool {
   for at, row in before.rows {
     had_power = before.generator_of(at) is not none
     if row.item.is_essential() and had_power and after.generator_of(places[at]) is none {
+      return false
+    }
+  }
+
+  true
+}
+
+fn check_locks(before: Plan, after: Plan, places: [Size]) -> Bool {
+  require places.size == before.rows.size
+  claim result == keeps_locked_plugs(before, after, places)
+
+  for at, row in before.rows {
+    if row.item.is_locked() and not check_plug(after, places, at, before.parent(at)) {
       return false
     }
   }

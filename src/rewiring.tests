@@ -7,7 +7,7 @@ import ./layouts {
 import ./model {
   appliance_at, generator_rows, order_below, orders, rows_above, tripped, wiring, with_locks,
 }
-import ./samples { cord, essential, generator, kitchen, optional, outline }
+import ./samples { cord, essential, generator, kitchen, locked, optional, outline }
 
 fn rewired(plan: Plan) -> Rewiring? {
   :found(rewiring) = propose(plan, review.all(plan)).outcome else return none
@@ -195,4 +195,13 @@ test "with nothing locked, every verdict, order and wiring is as it's always bee
   })
 
   expect digests == ["b0916c7754ea8794", "7a1afd7d1b8258fb", "5d6012317bb6681e", "e36f5e8bcbee61ca"]
+}
+
+test "the checks refuse a change to a locked appliance's plug" {
+  var before = kitchen()
+  before.replace(2, locked(optional("Urn", 1000)))
+  move = Move { appliance: each(2, 5), to: each(some(6), none) }
+  var after = copy before
+  places = after.replug([move])
+  expect check_locks(before, after, places) == (move.appliance != 2)
 }

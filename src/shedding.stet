@@ -121,6 +121,14 @@ pub fn propose(circuit: Circuit) -> Proposal {
     if proposal.essential.has(load) { load.is_essential }
   }
 
+  prove every cut in proposal.optional {
+    order.has(cut) and not cut.is_essential and not cut.is_locked
+  }
+
+  prove every cut in proposal.essential {
+    order.has(cut) and cut.is_essential and not cut.is_locked
+  }
+
   prove every load in order { with_optional.has(load) == not proposal.optional.has(load) }
   prove every load in order {
     essential_alone.has(load) == (load.is_essential and not proposal.essential.has(load))
@@ -129,6 +137,8 @@ pub fn propose(circuit: Circuit) -> Proposal {
   prove every line in circuit.lines {
     line.is_safe(only(order, essential_alone))
       or every load in order { not (line.feeds(load) and essential_alone.has(load)) }
+  } by {
+    locked_loads_fit(circuit, line, essential_alone)
   }
 
   prove order.filter(load => not proposal.optional.has(load)) == only(order, with_optional)
@@ -138,6 +148,8 @@ pub fn propose(circuit: Circuit) -> Proposal {
     line.is_safe(only(order, with_optional)) or every load in order {
       if line.feeds(load) and with_optional.has(load) { load.is_essential }
     }
+  } by {
+    locked_optional_loads_fit(circuit, line, with_optional)
   }
 
   prove every line in circuit.lines {

@@ -1,4 +1,4 @@
-// Lemmas for `Review.apply`.
+// Lemmas for taking the advice.
 part of review
 
 proof fn advice_names_appliances(reviewed: Review, plan: Plan) {
@@ -27,6 +27,25 @@ proof fn advice_names_appliances(reviewed: Review, plan: Plan) {
   }
 
   prove every load in best { best.count(other => other.row == load.row) == 1 }
+}
+
+pub proof fn advice_spares_locks(reviewed: Review, plan: Plan) {
+  require reviewed.is_of(plan)
+  claim reviewed.spares_locks(plan)
+
+  order = reviewed.circuit.order
+  prove every load in order {
+    load.row < plan.rows.size
+      and plan.rows[load.row].item.kind is :appliance(appliance)
+      and appliance.is_locked == load.is_locked
+  }
+
+  prove every load in startup.best_order(order) { order.has(load) }
+  if reviewed.verdict is :overloaded(proposal) {
+    prove every load in proposal.optional + proposal.essential {
+      order.has(load) and not load.is_locked
+    }
+  }
 }
 
 proof fn unplugging_keeps_order(

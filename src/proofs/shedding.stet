@@ -60,6 +60,46 @@ proof fn refused_load_stays_refused(
   }
 }
 
+// With no lock in the way, a line that has only locked loads isn't overloaded.
+proof fn locked_loads_fit(circuit: Circuit, line: Line, chosen: Set<Load>) {
+  spec order = best_order(circuit.order)
+
+  require circuit.lines.has(line)
+  require every load in circuit.order { not is_in_the_way(circuit, load) }
+  require line.is_safe(only(order, chosen)) or every load in order {
+    if line.feeds(load) and chosen.has(load) { load.is_locked }
+  }
+
+  claim line.is_safe(only(order, chosen))
+    or every load in order { not (line.feeds(load) and chosen.has(load)) }
+
+  prove every load in order { circuit.order.has(load) }
+  fewer_loads_are_safe(line, order, load => chosen.has(load), load => load.is_locked)
+}
+
+// Nor is one that has a locked optional load, and otherwise only locked and essential ones.
+proof fn locked_optional_loads_fit(circuit: Circuit, line: Line, chosen: Set<Load>) {
+  spec order = best_order(circuit.order)
+
+  require circuit.lines.has(line)
+  require every load in circuit.order { not is_in_the_way(circuit, load) }
+  require line.is_safe(only(order, chosen)) or every load in order {
+    if line.feeds(load) and chosen.has(load) { load.is_locked or load.is_essential }
+  }
+
+  claim line.is_safe(only(order, chosen)) or every load in order {
+    if line.feeds(load) and chosen.has(load) { load.is_essential }
+  }
+
+  prove every load in order { circuit.order.has(load) }
+  fewer_loads_are_safe(
+    line,
+    order,
+    load => chosen.has(load),
+    load => load.is_locked or load.is_essential,
+  )
+}
+
 // A line either has room for all of its essential loads, or has only essential ones left.
 proof fn what_is_left_is_safe(
   line: Line,
