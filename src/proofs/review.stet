@@ -34,12 +34,6 @@ pub proof fn advice_spares_locks(reviewed: Review, plan: Plan) {
   claim reviewed.spares_locks(plan)
 
   order = reviewed.circuit.order
-  prove every load in order {
-    load.row < plan.rows.size
-      and plan.rows[load.row].item.kind is :appliance(appliance)
-      and appliance.is_locked == load.is_locked
-  }
-
   prove every load in startup.best_order(order) { order.has(load) }
   if reviewed.verdict is :overloaded(proposal) {
     prove every load in proposal.optional + proposal.essential {

@@ -73,7 +73,6 @@ proof fn locked_loads_fit(circuit: Circuit, line: Line, chosen: Set<Load>) {
   claim line.is_safe(only(order, chosen))
     or every load in order { not (line.feeds(load) and chosen.has(load)) }
 
-  prove every load in order { circuit.order.has(load) }
   fewer_loads_are_safe(line, order, load => chosen.has(load), load => load.is_locked)
 }
 
@@ -91,7 +90,6 @@ proof fn locked_optional_loads_fit(circuit: Circuit, line: Line, chosen: Set<Loa
     if line.feeds(load) and chosen.has(load) { load.is_essential }
   }
 
-  prove every load in order { circuit.order.has(load) }
   fewer_loads_are_safe(
     line,
     order,
