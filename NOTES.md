@@ -34,7 +34,7 @@
 - A better order is offered whenever it lowers some line's peak, even if the present one passes. The lead's order and wiring only change at a key.
 - With `s`, among the optional appliances, and among the essential ones, those with the smallest draw at starting (running plus surge) are kept first, even where that unplugs more appliances.
 - The offer of `s` says how many appliances it unplugs, and how many of those are essential. It works whether or not the lead has paged through their names.
-- With `s`, locked appliances are kept before any others. If they alone overload a line, or rule 4 stands in the way, `s` does nothing for that whole generator, even on its other cords. The screen and the sheet name the locks that are in the way.
+- With `s`, locked appliances are kept before any others. If they alone overload a line, or rule 4 stands in the way, `s` does nothing for that whole generator, even on its other cords.
 - If the locked appliances alone overload a line, `r` proposes nothing for any generator, and names those lines. When `r` finds no wiring, it only points to `s` if that works on some generator.
 - A lock holds an appliance's own plug. One that's locked into a loose cord stays in it, and goes along when that cord is moved.
 - Locking changes no order, and no checklist that passes. The key help only names `l` while an appliance is selected.

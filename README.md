@@ -30,6 +30,7 @@ If a save fails, or something else has changed the file, the screen says NOT SAV
 | Outline | `g` `c` `a` | Adds a generator, a cord or an appliance. ★ marks an essential one |
 | | `e` or Enter, `x` | Edits, deletes |
 | | `p`, `u` | Plugs in, with a preview of each outlet, and unplugs |
+| | `l` | Locks the selected appliance where it is, or unlocks it. ◆ marks a locked one |
 | Outline and startup | `o` | Takes the better order for the selected item's generator |
 | | `s` | Sheds load: unplugs what's proposed, and takes the best order for the rest |
 | | `r` | Rewires: proposes an outlet for every appliance. Enter takes that as one change, and Esc leaves it |
@@ -41,8 +42,13 @@ Type a rating as whole watts (`1800`), up to 9,999,999, or as amps and volts (`1
 
 The form refuses a name with nothing visible, or one that matches another item's, ignoring case, invisible characters and spaces at the ends, and counting any run of spaces, of any kind, as one. Names are stored as typed, less the spaces at their ends. A saved plan that has such names still opens, and its items can be edited without renaming them. Letters that merely look alike, such as Latin A and Cyrillic А, aren't caught.
 
+## Locks
+Lock what can't be dragged to another cord, or a spare that's to stay in its box. `r` and `s` leave a locked appliance's plug alone, and no advice says to move or unplug it. Its load still counts, and it takes its turn in any new order. You can still plug, unplug, edit and delete it, and the lock stays until you take it off.
+
+Locks can leave no way to shed load. That's when the locked appliances alone overload a line, or when an essential appliance would have to go while a locked optional one stays on the overloaded line. The screen and the sheet then name those locks, and `s` does nothing for that generator. `r` may still find a wiring in the second case. Otherwise, take a lock off, or change a plug yourself.
+
 ## Rewiring
-`r` moves appliances, and never cords, to outlets that have power. It may unplug optional appliances. Every essential one that has power keeps it, and every generator passes afterward. If it finds no such wiring, it proposes nothing, and `s` is the way out. It chooses by these, each of which only breaks ties in those before it:
+`r` moves unlocked appliances, and never cords, to outlets that have power. It may unplug optional appliances. Every essential one that has power keeps it, and every generator passes afterward. If it finds no such wiring, it proposes nothing, and `s` is the way out, unless locks prevent that too. It chooses by these, each of which only breaks ties in those before it:
 
 1. The most essential appliances have power.
 2. The fewest optional ones lose power.
@@ -50,11 +56,11 @@ The form refuses a name with nothing visible, or one that matches another item's
 4. The fewest cords and generators have a restart caution.
 5. The fewest plugs change.
 
-With up to 14 appliances and 40 powered lines, it finds the best wiring. For a larger plan it says that its wiring may not be the best. That still leaves out nothing that a free outlet would carry, nor an essential appliance that optional ones could make way for, and it ranks no lower than taking every `s` and `o`. The same plan always gets the same proposal. It took about half a second for 100 appliances on 40 lines, and 3 seconds for 3,000 on 300.
+With up to 14 unlocked appliances and 40 powered lines, it finds the best wiring. For a larger plan it says that its wiring may not be the best. Locks aside, that still leaves out nothing that a free outlet would carry, nor an essential appliance that optional ones could make way for. It ranks no lower than taking every `s` and `o`, where those make every generator pass. The same plan always gets the same proposal. It took about half a second for 100 appliances on 40 lines, and 3 seconds for 3,000 on 300.
 
 A generator that passes, with no plug changed below it, keeps its order. Any other starts its largest surge first, and among equal surges its own appliances go before newcomers.
 
-The proposal lists each changed plug, each generator that only gets a new order, the restart cautions, and each appliance that's left without power. That's *no generator* if the plan has none, *too big* if no line could start it even alone, *no free outlet* if a full line could carry it with the rest, and otherwise *not enough power*.
+The proposal lists each changed plug, each generator that only gets a new order, the restart cautions, and each appliance that's left without power. That's *locked* if it is, *no generator* if the plan has none, *too big* if no line could start it even alone, *no free outlet* if a full line could carry it with the rest, and otherwise *not enough power*.
 
 ## What's proved
 These hold for every plan. They're about the decisions, and stop before the words and figures that are drawn or printed. They say nothing about a call that panics.
@@ -64,24 +70,27 @@ These hold for every plan. They're about the decisions, and stop before the word
 - **Warnings.** There are as many warnings as overloaded lines. When the order passes, there are as many cautions as lines that a restart would take past a rating, even by one watt.
 - **Offers.** If any order would pass, then starting the largest surges first does, and that's the order on offer when yours fails. It's offered whenever it lowers some line's peak, and it never raises one.
 - **Proposals to shed.** Unplugging is only proposed when no order passes, and only on overloaded lines. An essential appliance is only proposed if its line is still overloaded with all of that line's optional appliances gone. No appliance can be dropped from a proposal, given that essential ones have first call on every line, but it may not be the shortest one. What's left can be started.
+- **Locks.** No proposal to shed has a locked appliance, so `s` never unplugs one. An overload is left with no proposal exactly when the locked appliances alone overload a line, or a line with a locked optional one can't carry its locked and essential ones together.
 - **Taking the advice** unplugs just the proposed appliances, if there are any. It leaves every other plug and every rating as it was, and gives that generator's appliances the best order.
-- **Edits.** Plugging with `p`, unplugging and reordering lose no item and change no rating. Adding, changing or deleting an item leaves the other items' names and ratings alone, and an edit that's refused changes nothing. What's plugged in ends up in the item that the edit was given.
+- **Edits.** Plugging with `p`, unplugging and reordering lose no item and change no rating or lock. Adding, changing or deleting an item leaves the other items' names and ratings alone, and an edit that's refused changes nothing. What's plugged in ends up in the item that the edit was given.
 - **Rounding.** In every field, a rating is rounded down and a draw up, by less than a watt, from the amount that was read.
 - **Saving.** Files are only written by the save, the rescue and the checklists. The save reports success only if its write succeeded or the plan hadn't changed. That it writes the right plan to the right file is only tested. A save that fails is followed by an attempt at a rescue. The checklists and a rescue are only written after a check that their file isn't the plan's. That the rescue's check is right is only tested.
 
 ## What's checked as it runs
 - Every edit, and every file that's opened, is refused if something would have more plugs than outlets, or if two names would differ only in case. It's proved that nothing can skip this check, and that it refuses no valid plan.
 - A checklist only gets its steps if the order passes. Otherwise it says DO NOT START, and why. It's proved that this check is exact, and that the steps are made from the order that it passed.
-- A rewiring is only offered once it's been checked that no essential appliance loses power, every generator passes, no item is lost, no rating changes, and the only changed plugs are its own moves of appliances. It's proved that nothing can skip these checks, and that all of this holds of the plan after Enter. That the search always meets them, and that the screen's words match the moves, are only tested.
+- A rewiring is only offered once it's been checked that no essential appliance loses power, no locked one's plug changes, every generator passes, no item is lost, no rating changes, and the only changed plugs are its own moves of appliances. It's proved that nothing can skip these checks, and that all of this holds of the plan after Enter. That the search always meets them, and that the screen's words match the moves, are only tested.
 
 ## What's only tested
 Random camps, with up to three generators, are compared with a slow model that tries every order.
 
 - The text on the screens and checklists: the figures, the marks, each outlet's row in the plug dialog, the names in the advice and the warnings, and the plugs and steps. That each key does its own job and no other, on the item or outlet that's selected, and that undo retraces every change.
-- That the findings and the checklists can be read in full in a window as small as 30 by 14, and that the tables keep their stars and each step's room from 44 columns.
+- That the findings and the checklists can be read in full in a window as small as 30 by 14, and that the tables keep their stars, their diamonds and each step's room from 44 columns.
 - That no printed line passes 76 columns, with nothing cut from a heading or the load table.
 - That the verdict after `o` or `s` is a pass, and that the other generators' orders stay as they were.
 - That `r` finds the best wiring, or rightly says that there's none: it's compared with a model that tries every wiring of up to 5 appliances. Also what it promises for a larger plan, its startup orders, its reasons and cautions, that all of it can be read at 30 by 14, and that it answers within 2 seconds.
+- That `l` changes just the selected appliance's lock, that the form keeps it, and that locks change no order and no sheet that passes. That no advice's words say to move a locked appliance, and that when `s` offers nothing, no choice of plugs to pull would keep the rules.
+- That with nothing locked, the verdicts, orders and wirings of 260 random plans are those from before there were locks.
 - Reading the amount from what's typed.
 - That the form refuses a name that can't be seen or told from another, and takes any other.
 - That an edit leaves the other plugs and the startup orders as they should be, and that it never panics.
