@@ -754,7 +754,10 @@ test "names give way to the stars, the diamonds and the figures, in both tables"
       rooms = rows_above(plan, at).map(line => room(plan, line, order[..step + 1]))
       least = rooms.min() else panic("it's below a generator")
       row = shown.remove(0)
-      expect row.contains(" {step + 1} {plan.name(at).cut(' ').0}")
+
+      // The narrowest column has 8 cells, so both marks leave a name 3 letters and its ellipsis.
+      word = plan.name(at).cut(' ').0
+      expect row.contains(" {step + 1} {word}") or row.contains(" {step + 1} {word[..3]}… ★ ◆")
       expect row.contains("★") == appliance_at(plan, at).is_essential
       expect row.contains("◆") == appliance_at(plan, at).is_locked
       expect row.contains("{if least < 0 { "✗" } else { "✓" }} {least.abs().with_commas()} W")
