@@ -63,23 +63,24 @@ A generator that passes, with no plug changed below it, keeps its order. Any oth
 The proposal lists each changed plug, each generator that only gets a new order, the restart cautions, and each appliance that's left without power. That's *locked* if it is, *no generator* if the plan has none, *too big* if no line could start it even alone, *no free outlet* if a full line could carry it with the rest, and otherwise *not enough power*.
 
 ## What's proved
-These hold for every plan. They're about the decisions, and stop before the words and figures that are drawn or printed. They say nothing about a call that panics.
+These hold for every plan. A *line* is a cord or a generator. The proofs cover the decisions, and not the words and figures that are drawn or printed, or which item a key acts on. Those are only tested. Nor do the proofs rule out an internal error that stops a key from doing its job.
 
-- **Loads.** Each appliance's load counts once against every cord and generator above it, and against no other. The appliances that are listed as having no power are just those that no generator reaches.
-- **Verdicts.** An order passes exactly when, on each of those lines, the running load fits and each surge fits on top of everything already running. Every generator has a verdict, and it's never out of date. A startup step is judged bad exactly when it's short of room on some line, so an exact fit is good.
-- **Warnings.** There are as many warnings as overloaded lines. When the order passes, there are as many cautions as lines that a restart would take past a rating, even by one watt.
-- **Offers.** If any order would pass, then starting the largest surges first does, and that's the order on offer when yours fails. It's offered whenever it lowers some line's peak, and it never raises one.
-- **Proposals to shed.** Unplugging is only proposed when no order passes, and only on overloaded lines. An essential appliance is only proposed if its line is still overloaded with all of that line's optional appliances gone. No appliance can be dropped from a proposal, given that essential ones have first call on every line, but it may not be the shortest one. What's left can be started.
-- **Locks.** No proposal to shed has a locked appliance, so `s` never unplugs one. An overload is left with no proposal exactly when the locked appliances alone overload a line, or a line with a locked optional one can't carry its locked and essential ones together.
-- **Taking the advice** unplugs just the proposed appliances, if there are any. It leaves every other plug and every rating as it was, and gives that generator's appliances the best order.
-- **Edits.** Plugging with `p`, unplugging and reordering lose no item and change no rating or lock. Adding, changing or deleting an item leaves the other items' names and ratings alone, and an edit that's refused changes nothing. What's plugged in ends up in the item that the edit was given.
-- **Rounding.** In every field, a rating is rounded down and a draw up, by less than a watt, from the amount that was read.
-- **Saving.** Files are only written by the save, the rescue and the checklists. The save reports success only if its write succeeded or the plan hadn't changed. That it writes the right plan to the right file is only tested. A save that fails is followed by an attempt at a rescue. The checklists and a rescue are only written after a check that their file isn't the plan's. That the rescue's check is right is only tested.
+- **Loads.** Each appliance's load counts once against every line above it, and against no other. The appliances that are listed as having no power are just those that no generator reaches.
+- **Verdicts.** An order passes exactly when, on every line, the running load fits and each surge fits on top of everything already running. An exact fit passes. A startup step is judged bad exactly when it's short of room on some line. Every generator has a verdict, which is always for the plan in this window, even if the file has since changed.
+- **Warnings.** There are as many warnings as lines that the present order overloads. When the order passes, there are as many cautions as lines that a motor's restart would overload. That they name the right lines is only tested.
+- **Better orders.** If any order would pass, then starting the largest surges first does. If that order passes, it's offered whenever yours fails or has a higher peak on some line. It never raises a peak.
+- **Shedding with `s`.** Unplugging is only proposed when no order passes, and only on overloaded lines. What's left can be started. An essential appliance only goes if its line is still overloaded with all of that line's optional appliances gone.
+- **How much `s` unplugs.** An essential appliance only goes if it wouldn't fit with the essential ones that stay. An optional one only goes if it wouldn't fit with the optional ones that stay and *all* the essential ones, even those that go. Another choice might unplug fewer.
+- **Locks.** `s` never unplugs a locked appliance, or proposes to. An overloaded generator gets no proposal in just two cases: the locked appliances alone overload a line, or a line with a locked optional appliance can't carry its locked and essential ones together. For `r`, see the next section.
+- **Taking `s` or `o`** unplugs just the proposed appliances, if there are any, and starts that generator's largest surges first. Every other plug and every rating stays as it was.
+- **Edits.** Plugging with `p`, unplugging and reordering lose no item and change no rating or lock. `p` puts the item in the line that was chosen. Adding, changing or deleting an item leaves the other items' names and ratings alone, and an edit that's refused changes nothing.
+- **Rounding.** A line's rating is rounded down and an appliance's draw up, by less than a watt. Reading the amount that you typed is only tested.
+- **Saving.** Files are only written by the save, the rescue and the checklists. A changed plan only counts as saved once a write has succeeded, and if that fails, a rescue is tried. The checklists and a rescue are only written after a check that their file isn't the plan's. That the right plan goes to the right file, and that the rescue's check is right, are only tested. It isn't proved that your work stays in the file: if something else replaces or deletes it after your last change, the program doesn't notice (see REVIEWS.md).
 
 ## What's checked as it runs
 - Every edit, and every file that's opened, is refused if something would have more plugs than outlets, or if two names would differ only in case. It's proved that nothing can skip this check, and that it refuses no valid plan.
 - A checklist only gets its steps if the order passes. Otherwise it says DO NOT START, and why. It's proved that this check is exact, and that the steps are made from the order that it passed.
-- A rewiring is only offered once it's been checked that no essential appliance loses power, no locked one's plug changes, every generator passes, no item is lost, no rating changes, and the only changed plugs are its own moves of appliances. It's proved that nothing can skip these checks, and that all of this holds of the plan after Enter. That the search always meets them, and that the screen's words match the moves, are only tested.
+- A rewiring is checked before it's offered: every generator passes, no essential appliance loses power, no item is lost and no rating changes. The only plugs that change are those of the appliances that it moves, and none of those is locked. It's proved that nothing can skip these checks, and that all of this holds of the plan after Enter. If a check failed, `r` would show an error and change nothing. That the search always meets them, and that the screen's words match the moves, are only tested.
 
 ## What's only tested
 Random camps, with up to three generators, are compared with a slow model that tries every order.
