@@ -140,6 +140,75 @@ test "a rescue file that's overwritten just before the window closes is made aga
   })
 }
 
+// Waits for as long as the program has to notice a change to its file, and returns the screen.
+fn left_alone(window: HostProcess) -> Text {
+  wait(3900ms)
+  press(window, "")
+}
+
+test "a file that's replaced or cut short after the last change is noticed, and the work rescued" {
+  theirs = example[..each(example.size, 500)]
+  with_camp(() => {
+    old_names = saved_names("camp.json")
+    window = open_window()
+    _ = press(window, add_kettle)
+    write_file("camp.json", theirs)
+    screen = left_alone(window)
+    expect screen.contains("NOT SAVED") and screen.contains("power-plan-rescue-1.json")
+    expect saved_names("power-plan-rescue-1.json") == old_names + ["Kettle"]
+
+    _ = press(window, "q")
+    expect window.wait_for_exit(1s) == 1 and window.terminal_output().contains(`"name": "Kettle"`)
+    expect read_file("camp.json") == theirs.utf8()
+  })
+}
+
+test "so it is on leaving straight afterward" {
+  is_closed = each(true, false)
+  with_camp(() => {
+    window = open_window()
+    _ = press(window, add_kettle)
+    write_file("camp.json", example)
+    if is_closed { window.signal(:hup) } else { window.type_text("q") }
+    expect window.wait_for_exit(1s) == if is_closed { 129 } else { 1 }
+    expect saved_names("power-plan-rescue-1.json").has("Kettle")
+    expect read_file("camp.json") == example.utf8()
+  })
+}
+
+test "a file that's deleted after the last change is written again" {
+  leaves_at_once = each(true, false)
+  with_camp(() => {
+    window = open_window()
+    _ = press(window, add_kettle)
+    saved = read_file("camp.json")
+    remove_file("camp.json")
+    if not leaves_at_once {
+      expect not left_alone(window).contains("NOT SAVED") and read_file("camp.json") == saved
+    }
+
+    _ = press(window, "q")
+    expect window.wait_for_exit(1s) == 0 and read_file("camp.json") == saved
+    expect read_file("power-plan-rescue-1.json") is none
+  })
+}
+
+test "nothing is said of a file that's written with the same bytes, or that isn't there yet" {
+  (path, keys) = each(("camp.json", add_kettle), ("camp.json", ""), ("new.json", ""))
+  with_camp(() => {
+    window = open_window(path)
+    before = press(window, keys)
+    write_file("camp.json", read_file("camp.json") else panic("it's there"))
+    expect left_alone(window) == before
+
+    // Nor does looking at the file need any room on the disk.
+    set_disk_fault(:full, optional: true)
+    expect left_alone(window) == before
+    _ = press(window, "q")
+    expect window.wait_for_exit(1s) == 0 and read_file("new.json") is none
+  })
+}
+
 type Window = Int where 0 <= it <= 1
 type Number = Int where 1 <= it <= 3
 
