@@ -55,6 +55,9 @@ pub fn PlanFile.save(edit self, path: Path, plan: Plan) {
     io.update returned _ or (plan == old @plan and not old @has_failed_save)
   }
 
+  // Nor does it count as saved from memory, since anything may have happened to the file since.
+  claim if succeeds { io.update returned _ or io.read called }
+
   claim if succeeds { @plan == plan and not @has_failed_save }
 
   if plan == @plan and not @has_failed_save { return }

@@ -216,13 +216,15 @@ type Event =
   | add(Window)
   | undo(Window)
   | overwrite_plan
+  | restore_old_plan
+  | remove_plan
   | overwrite_rescue(Number)
   | remove_rescue(Number)
   | fill_disk
   | free_disk
 
 type Events = List<Event> where it.size <= 8
-type Ending = killed | closed | quit | power_cut
+type Ending = killed | closed(is_at_once: Bool) | quit(is_at_once: Bool) | power_cut
 
 // Returns the file that the screen says has the work, or none if it says that no file has.
 fn promised_file(screen: Str) -> Path? {
@@ -233,7 +235,17 @@ fn promised_file(screen: Str) -> Path? {
   "./power-plan-rescue-{number}.json"
 }
 
-test "whatever stops a save, no work is lost and nobody else's file is replaced" (
+// Whether the plan's file or some rescue file has the camp with just these names added.
+fn is_on_disk(added: [Text]) -> Bool {
+  List
+    .filled_by(9, at => if at == 0 { "camp.json" } else { "power-plan-rescue-{at}.json" })
+    .any(name => {
+      names = saved_names("./{name}") catch _ { return false }
+      names.size >= 16 and names[16..] == added
+    })
+}
+
+test "whatever stops a save or spoils a file, no work is lost and nobody else's file is replaced" (
   events: Events,
   ending: Ending,
 ) {
@@ -241,6 +253,7 @@ test "whatever stops a save, no work is lost and nobody else's file is replaced"
   with_camp(() => {
     windows = [open_window(), open_window()]
     var added: List<List<Text>> = [[], []], theirs = Map<Text, Text>(), is_full = false
+    var has_changed = [false, false]
     for step, event in events {
       match event {
         :add(at) | :undo(at) => {
@@ -252,6 +265,8 @@ test "whatever stops a save, no work is lost and nobody else's file is replaced"
             "z"
           }
 
+          has_changed[at] = true
+
           // The work is on the disk as soon as it's on the screen.
           if promised_file(press(windows[at], keys)) is some(file) {
             expect added_names(file) == added[at]
@@ -259,10 +274,19 @@ test "whatever stops a save, no work is lost and nobody else's file is replaced"
             expect is_full
           }
         }
-        :overwrite_plan | :overwrite_rescue(_) if is_full => {}
+        :overwrite_plan | :restore_old_plan | :overwrite_rescue(_) if is_full => {}
         :overwrite_plan => {
           theirs["camp.json"] = "theirs"
           write_file("camp.json", "theirs")
+        }
+        :restore_old_plan => {
+          // A window that has never saved may still replace this.
+          _ = theirs.swap_remove("camp.json")
+          write_file("camp.json", example)
+        }
+        :remove_plan => {
+          _ = theirs.swap_remove("camp.json")
+          remove_file("camp.json")
         }
         :overwrite_rescue(number) => {
           theirs["power-plan-rescue-{number}.json"] = "theirs"
@@ -279,15 +303,16 @@ test "whatever stops a save, no work is lost and nobody else's file is replaced"
       }
     }
 
-    // With no key pressed, a rescue that failed is made, and one that was spoiled is made again.
+    // With no key pressed, a rescue that failed is made, and a file that was spoiled is noticed.
     set_disk_fault(:ok)
-    wait(3s)
+    has_waited = ending is not :closed(true) | :quit(true)
+    if has_waited { wait(3s) }
     screens = windows.map(window => press(window, ""))
     for window in windows {
       match ending {
         :killed => window.signal(:kill)
-        :closed => window.signal(:hup)
-        :quit => window.type_text("q")
+        :closed(_) => window.signal(:hup)
+        :quit(_) => window.type_text("q")
         :power_cut => power_loss()
       }
     }
@@ -295,9 +320,13 @@ test "whatever stops a save, no work is lost and nobody else's file is replaced"
     wait(1s)
     expect theirs.all((name, text) => read_file(name) == text)
     for at, screen in screens {
-      if screen.contains("NOT SAVED")
-          or (not added[at].is_empty() and not theirs.has("camp.json")) {
-        expect promised_file(screen) is some(file) and added_names(file) == added[at]
+      if has_changed[at] {
+        expect is_on_disk(added[at])
+        if has_waited {
+          expect promised_file(screen) is some(file) and added_names(file) == added[at]
+        }
+      } else {
+        expect not screen.contains("NOT SAVED")
       }
     }
   })
