@@ -10,7 +10,7 @@
 4. I'm never told to unplug an essential appliance while optional ones on the overloaded line remain, even locked ones. If I unplug what I'm told to, the rest can be started.
 5. A checklist never has me switch things on in an order that fails.
 6. Nothing has more plugs in it than it has outlets.
-7. What I've entered isn't lost: not by replugging, by a crash, or by a second copy of the program. If the plan's file or a rescue file can be written, closing the window or a crash loses nothing that I've entered.
+7. What I've entered isn't lost: not by replugging, by a crash, or by a second copy of the program. If the plan's file or a rescue file can be written, a crash loses nothing that I've entered, unless something spoiled that file in the last 4 seconds. Once I've changed the plan, quitting or closing the window leaves what was on my screen in the plan's file or a rescue file, if either can be written.
 8. A rescue never writes to the plan's own file, and never replaces anything that this run didn't write.
 9. Every plan that opened before still opens, with the same verdicts.
 10. Rewiring never takes power from an essential appliance, and once I take it, every generator passes.
@@ -46,6 +46,7 @@
 - Enter takes a rewiring whether or not the lead has scrolled through it. Its first lines say how many plugs change, and how many of those are unplugged.
 - Below 72 columns, the outline leaves out the outlets and the peaks, and the startup screen each appliance's watts. A name that's cut short keeps its ★ and its ◆.
 - Undo goes back as far as the start of this run.
+- A change that I've undone still counts as a change in this run. From then on, a plan's file that can't be read is treated as a failed save.
 - If a save fails, or something else has changed the file, the screen says NOT SAVED and the save is tried again every 3 seconds. If it still fails on leaving, the plan's JSON is printed and the exit code is 1, or the signal's if a signal stopped it, whether or not it was rescued.
 - A run takes the lowest free number again if its rescue file has been changed, removed, locked or made read-only. That's checked at each change, at each retry and on leaving. A full or failing disk doesn't move it on.
 - A rescue passes over the plan's own name, even if that file doesn't exist yet. If the plan is a link to nothing, that's the name in the link, and no further link is followed.

@@ -33,6 +33,8 @@ pub type App {
   pub notice: Text = "",
   // The caller writes them, and clears this.
   pub wants_checklists: Bool = false,
+  // Whether the lead has made any change in this run, even one that's been undone.
+  pub readonly has_changed: Bool = false,
   earlier: List<Version> = [],
 }
   claim review.are_current(@reviews.value, @plan.value)
@@ -66,6 +68,7 @@ fn App.change_plan<E>(edit self, change: fn(edit Plan) -> Size fails E) {
   var plan = copy @plan.value
   selected = change(edit plan)
   if plan == @plan.value { return }
+  @has_changed = true
   @earlier.push(Version { plan: @plan, selected: @selected })
   @show_version(Version { plan: Frozen.of(plan), selected })
 }

@@ -30,6 +30,9 @@ claim never uses files except [PlanFile.read, State.save, Rescue.write, write_ch
 // How long the program has to finish after a signal such as SIGTERM.
 const time_to_stop = 5s
 
+// A change to the plan's file has to be noticed within 4 seconds.
+const look_interval = 2s
+
 const save_retry_interval = 3s
 
 // `unsaved` is set for as long as the latest save has failed.
@@ -43,11 +46,15 @@ fn Unsaved.whereabouts(self) -> Text {
   "Your work is in {name}"
 }
 
+// Makes sure that the lead's work is in a file. A window with no work of its own writes nothing.
 fn State.save(edit self, path: Path) {
+  claim (PlanFile.save called) == (old self).app.has_changed
+
   // A save that fails, for any reason, is followed by a rescue.
   claim after PlanFile.save failed _ { Rescue.write called }
   claim never uses files except [PlanFile.save, Rescue.write]
 
+  if not @app.has_changed { return }
   @unsaved = none
   @file.save(path, @app.plan.value) catch e {
     rescue_name = @rescue.write(path, @app.plan.value)
@@ -55,10 +62,14 @@ fn State.save(edit self, path: Path) {
   }
 }
 
-// Saves each change at once. After a failure the work goes on in the rescue file, and a timer tries
-// the save again.
+// Saves each change at once, and a timer checks that it stays saved. After a failure the work goes
+// on in the rescue file, and a timer tries the save again.
 fn autosave(path: Path, edit state: State) {
-  if state.unsaved is none or ui.every("save", save_retry_interval) {
+  if state.unsaved is none {
+    if ui.every("look", look_interval) or state.app.plan.value != state.file.plan {
+      state.save(path)
+    }
+  } else if ui.every("save", save_retry_interval) {
     state.save(path)
   } else if edit state.unsaved is some(unsaved) and unsaved.plan != state.app.plan {
     unsaved.plan = state.app.plan
@@ -105,6 +116,10 @@ fn print_checklists(path: Path) -> u8 {
 }
 
 fn edit_on_screen(path: Path) -> u8 {
+  // However the screen ends, a save comes after it.
+  claim after terminal.full_screen returned _ { State.save called }
+  claim after terminal.full_screen failed _ { State.save called }
+
   file = PlanFile.read(path) else PlanFile.empty()
   var state = State { app: App.new(file.plan), file }
   (ending, received) = terminal.full_screen(time_to_stop, screen => with ScreenIo = screen.io() {
@@ -116,6 +131,7 @@ fn edit_on_screen(path: Path) -> u8 {
       }
     })
   }) catch e {
+    state.save(path)
     fail Failure { message: "can't use the terminal: {e}" }
   }
 

@@ -7,12 +7,13 @@ data Saved { rows: List<Row> }
 Saved is Json { is_saved = true }
 
 pub type PlanFile {
-  // The plan that was last read or saved.
+  // The plan that was last read or saved, and its file's contents, or none if it has no file yet.
   pub readonly plan: Plan,
+  contents: List<u8>?,
   // A save that fails may have got as far as replacing the file.
   has_failed_save: Bool = false,
-  // The contents that this run may replace, which include those of its failed saves.
-  own_contents: List<List<u8>>,
+  // The contents of those saves, which this run may replace too.
+  attempts: List<List<u8>> = [],
 }
 
 pub data Failure { message: Text }
@@ -31,22 +32,36 @@ fn decode(contents: [u8]) -> Plan {
 }
 
 // Returns none if there's no such file.
-pub fn PlanFile.read(path: Path) -> PlanFile? {
-  claim never uses files except [io.read]
-
-  contents = io.read(path) catch e {
+fn read_contents(path: Path) -> List<u8>? {
+  io.read(path) catch e {
     if e.reason is :missing { return none }
     fail Failure { message: "{e}" }
   }
-
-  PlanFile { plan: decode(contents), own_contents: [contents] }
 }
 
-pub fn PlanFile.empty() -> PlanFile { PlanFile { plan: Plan.empty(), own_contents: [] } }
+// Returns none if there's no such file.
+pub fn PlanFile.read(path: Path) -> PlanFile? {
+  claim never uses files except [io.read]
 
-// Saves the plan if it has changed. It never replaces what someone else has saved since.
+  contents = try read_contents(path)
+  PlanFile { plan: decode(contents), contents }
+}
+
+pub fn PlanFile.empty() -> PlanFile { PlanFile { plan: Plan.empty(), contents: none } }
+
+// Whether the file holds just what was last read or saved, or is still missing if there was none.
+pub fn PlanFile.is_intact(self, path: Path) -> Bool {
+  claim never uses files except [io.read]
+  claim if succeeds and result and @contents is some(known) {
+    any io.read(from, _) returned found { from == path and found == known }
+  }
+
+  read_contents(path) == @contents
+}
+
+// Saves the plan unless the file still has it. It never replaces what someone else has saved since.
 pub fn PlanFile.save(edit self, path: Path, plan: Plan) {
-  claim never uses files except [io.update]
+  claim never uses files except [io.read, io.update]
 
   // A plan only counts as saved once it's been written, so a save that fails is never skipped
   // later.
@@ -56,16 +71,16 @@ pub fn PlanFile.save(edit self, path: Path, plan: Plan) {
   }
 
   // Nor does it count as saved from memory, since anything may have happened to the file since.
-  claim if succeeds { io.update returned _ or io.read called }
+  claim if succeeds { io.update returned _ or PlanFile.is_intact returned true }
 
   claim if succeeds { @plan == plan and not @has_failed_save }
 
-  if plan == @plan and not @has_failed_save { return }
+  if plan == @plan and not @has_failed_save and (@is_intact(path) catch _ { false }) { return }
   contents = encode(plan).into_bytes()
-  @own_contents.push_unique(contents)
+  @attempts.push_unique(contents)
   @has_failed_save = true
   io.update(path, wait: 2s, f: found => {
-    if found is some(current) and not @own_contents.any(own => own == current) {
+    if found is some(current) and found != @contents and not @attempts.any(own => own == current) {
       fail Failure { message: "something else has changed the file" }
     }
 
@@ -74,5 +89,5 @@ pub fn PlanFile.save(edit self, path: Path, plan: Plan) {
     fail Failure { message: "{error}" }
   }
 
-  self = PlanFile { plan, own_contents: [contents] }
+  self = PlanFile { plan, contents }
 }

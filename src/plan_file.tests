@@ -89,11 +89,11 @@ test "another copy's change is kept even if it goes back to a plan that this one
   expect on_disk() == kitchen()
 }
 
-test "a copy that changes nothing leaves the file alone" {
+test "saving an unchanged plan leaves another copy's change alone, and says so" {
   Fs.files["plan.json"] = encode(kitchen()).into_bytes()
   var onlooker = PlanFile.read("plan.json") else panic("it's there")
   Fs.files["plan.json"] = encode(kitchen_with("Fan")).into_bytes()
-  onlooker.save("plan.json", kitchen())
+  expect onlooker.save("plan.json", kitchen()) fails Failure { .. }
   expect on_disk() == kitchen_with("Fan")
 }
 
