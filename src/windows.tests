@@ -209,6 +209,63 @@ test "nothing is said of a file that's written with the same bytes, or that isn'
   })
 }
 
+// Rewires the camp so that it passes, and opens it in a window that then sits idle.
+fn idle_window() -> HostProcess {
+  first = open_window()
+  _ = press(first, "r\rq")
+  expect first.wait_for_exit(1s) == 0
+  open_window()
+}
+
+// Makes the fridge too much for its cord, in a window of its own.
+fn raise_fridge() {
+  window = open_window()
+  screen = press(window, "\x1b[B\x1b[Be\r\x152500\r\r\r")
+  expect screen.lines().any(line => line.contains("Fridge") and line.contains("2,500 W"))
+  _ = press(window, "q")
+  expect window.wait_for_exit(1s) == 0
+}
+
+test "an idle window says that the file has changed while that's so, and saves nothing" {
+  with_camp(() => {
+    window = idle_window()
+    passing = read_file("camp.json") else panic("it's there")
+    raise_fridge()
+    raised = read_file("camp.json") else panic("it's there")
+    screen = left_alone(window)
+    expect screen.contains("file has changed") and not screen.contains("NOT SAVED")
+
+    write_file("camp.json", passing)
+    expect not left_alone(window).contains("file has changed")
+
+    write_file("camp.json", raised)
+    _ = press(window, "q")
+    expect window.wait_for_exit(1s) == 0 and read_file("camp.json") == raised
+    expect read_file("power-plan-rescue-1.json") is none
+  })
+}
+
+test "w writes no checklists for a plan that another window has changed" {
+  has_waited = each(true, false)
+  with_camp(() => {
+    window = idle_window()
+    raise_fridge()
+    if has_waited { wait(4s) }
+    expect press(window, "3w").contains("Not written: the plan's file has changed.")
+    expect read_file("power-checklists.txt") is none
+  })
+}
+
+test "nor does it once the lead's own work has been replaced" {
+  with_camp(() => {
+    window = open_window()
+    _ = press(window, add_kettle)
+    write_file("camp.json", example)
+    expect press(window, "3w").contains("Not written: the plan's file has changed.")
+    expect read_file("power-checklists.txt") is none
+  })
+}
+
 type Window = Int where 0 <= it <= 1
 type Number = Int where 1 <= it <= 3
 
