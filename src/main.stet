@@ -87,6 +87,9 @@ fn autosave(path: Path, edit state: State) {
 
 // Returns what to tell the lead.
 fn write_checklists(plan_path: Path, plan: Plan) -> Text {
+  // The plan's file has just been found as this window last read or saved it.
+  claim before io.save(_, _) { last PlanFile.is_intact(path: plan_path) returned true }
+
   // The checklists never replace the plan.
   claim before io.save(target, _) { last io.is_same_file(plan_path, target) returned false }
   claim never uses files except [io.is_same_file, io.save]

@@ -1,7 +1,8 @@
 // These tests run the real main in several windows at once, each a process that can be killed.
 import extra/tui
 import server/scenarios {
-  HostProcess, power_loss, read_file, remove_file, set_disk_fault, start_command, wait, write_file,
+  HostProcess, power_loss, read_file, remove_file, run_command, set_disk_fault, start_command, wait,
+  write_file,
 }
 import ./main
 import ./plan_file { PlanFile }
@@ -263,6 +264,45 @@ test "nor does it once the lead's own work has been replaced" {
     write_file("camp.json", example)
     expect press(window, "3w").contains("Not written: the plan's file has changed.")
     expect read_file("power-checklists.txt") is none
+  })
+}
+
+type Tampering = reformat | cut(u8) | remove | put_back
+type Tamperings = List<(Tampering, Bool)> where it.size <= 4
+
+test "whatever happens to its file, an idle window tells, touches nothing and prints only that" (
+  tamperings: Tamperings,
+) {
+  set_time_limit(120s)
+  with_camp(() => {
+    window = open_window()
+    _ = press(window, "3")
+    for (tampering, has_waited) in tamperings {
+      match tampering {
+        :reformat => write_file("camp.json", example.replace("\n", " "))
+        :cut(size) => write_file("camp.json", example[..size])
+        :remove => remove_file("camp.json")
+        :put_back => write_file("camp.json", example)
+      }
+
+      left = read_file("camp.json")
+      is_changed = tampering is not :put_back
+      if has_waited {
+        expect left_alone(window).contains("file has changed") == is_changed
+      }
+
+      remove_file("power-checklists.txt")
+      expect press(window, "w").contains("Not written") == is_changed
+      expect read_file("power-checklists.txt")
+        == if is_changed { none } else { some(run_command("--print camp.json").stdout) }
+
+      // The next key takes the notice away.
+      expect press(window, "3").contains("file has changed") == is_changed
+      expect read_file("camp.json") == left and read_file("power-plan-rescue-1.json") is none
+    }
+
+    _ = press(window, "q")
+    expect window.wait_for_exit(1s) == 0
   })
 }
 
