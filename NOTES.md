@@ -17,6 +17,7 @@
 11. Enter makes just the changes that the rewiring listed. No item is lost, and no rating or cord's plug changes.
 12. Neither `r` nor `s` changes the plug of a locked appliance, and no advice on a screen or a sheet says to move or unplug it.
 13. With nothing locked, every verdict, order and proposed wiring is as it was before there were locks.
+14. `w` writes no checklists unless the plan's file holds just what this window last read or saved.
 
 ## Other rules
 - In a file, names only have to differ by more than case and the spaces at their ends. An item whose name the form would refuse may keep it, but any other name that it's given is checked, even one that only changes the case.
@@ -47,6 +48,7 @@
 - Below 72 columns, the outline leaves out the outlets and the peaks, and the startup screen each appliance's watts. A name that's cut short keeps its ★ and its ◆.
 - Undo goes back as far as the start of this run.
 - A change that I've undone still counts as a change in this run. From then on, a plan's file that can't be read is treated as a failed save.
+- For `w`, and in a window where I've changed nothing, a plan's file that's been deleted or can't be read counts as changed. If I have made a change, that `w` writes a deleted file again, so the next one works.
 - If a save fails, or something else has changed the file, the screen says NOT SAVED and the save is tried again every 3 seconds. If it still fails on leaving, the plan's JSON is printed and the exit code is 1, or the signal's if a signal stopped it, whether or not it was rescued.
 - A run takes the lowest free number again if its rescue file has been changed, removed, locked or made read-only. That's checked at each change, at each retry and on leaving. A full or failing disk doesn't move it on.
 - A rescue passes over the plan's own name, even if that file doesn't exist yet. If the plan is a link to nothing, that's the name in the link, and no further link is followed.

@@ -25,7 +25,13 @@ Options is cli.Cli { file as "FILE" }
 
 // The plan's file is only written by the save that first looks for someone else's changes, and
 // that has a rescue to fall back on.
-claim never uses files except [PlanFile.read, State.save, Rescue.write, write_checklists]
+claim never uses files except [
+  PlanFile.read,
+  PlanFile.is_intact,
+  State.save,
+  Rescue.write,
+  write_checklists,
+]
 
 // How long the program has to finish after a signal such as SIGTERM.
 const time_to_stop = 5s
@@ -35,8 +41,15 @@ const look_interval = 2s
 
 const save_retry_interval = 3s
 
-// `unsaved` is set for as long as the latest save has failed.
-type State { app: App, file: PlanFile, rescue: Rescue = Rescue.new(), unsaved: Unsaved? = none }
+type State {
+  app: App,
+  file: PlanFile,
+  rescue: Rescue = Rescue.new(),
+  // This is set for as long as the latest save has failed.
+  unsaved: Unsaved? = none,
+  // Why the plan is out of date, in a window that has no work of its own to save.
+  staleness: Text? = none,
+}
 
 // `rescue_name` is the file that `plan` went to instead, if one could be written.
 data Unsaved { reason: Text, plan: Frozen<Plan>, rescue_name: Text? }
@@ -55,11 +68,25 @@ fn State.save(edit self, path: Path) {
   claim never uses files except [PlanFile.save, Rescue.write]
 
   if not @app.has_changed { return }
-  @unsaved = none
+  (@unsaved, @staleness) = (none, none)
   @file.save(path, @app.plan.value) catch e {
     rescue_name = @rescue.write(path, @app.plan.value)
     @unsaved = Unsaved { reason: e.message, plan: @app.plan, rescue_name }
   }
+}
+
+// Returns why the file can't be taken for this window's plan, or none if it can.
+fn staleness(file: PlanFile, path: Path) -> Text? {
+  is_intact = file.is_intact(path) catch e {
+    return "can't tell whether the plan's file has changed: {e.message}"
+  }
+
+  if is_intact { none } else { "the plan's file has changed" }
+}
+
+// Notices whatever has happened to the plan's file.
+fn State.look(edit self, path: Path) {
+  if @app.has_changed { @save(path) } else { @staleness = staleness(@file, path) }
 }
 
 // Saves each change at once, and a timer checks that it stays saved. After a failure the work goes
@@ -67,7 +94,7 @@ fn State.save(edit self, path: Path) {
 fn autosave(path: Path, edit state: State) {
   if state.unsaved is none {
     if ui.every("look", look_interval) or state.app.plan.value != state.file.plan {
-      state.save(path)
+      state.look(path)
     }
   } else if ui.every("save", save_retry_interval) {
     state.save(path)
@@ -82,18 +109,21 @@ fn autosave(path: Path, edit state: State) {
   if state.unsaved is some(unsaved) {
     ui.text("NOT SAVED: {unsaved.reason}", style: widgets.tone_style(:bad))
     ui.text(unsaved.whereabouts(), style: widgets.tone_style(:bad))
+  } else if state.staleness is some(reason) {
+    ui.text("OUT OF DATE: {reason}. Quit, and open it again.", style: widgets.tone_style(:bad))
   }
 }
 
 // Returns what to tell the lead.
-fn write_checklists(plan_path: Path, plan: Plan) -> Text {
+fn write_checklists(file: PlanFile, plan_path: Path, plan: Plan) -> Text {
   // The plan's file has just been found as this window last read or saved it.
   claim before io.save(_, _) { last PlanFile.is_intact(path: plan_path) returned true }
 
   // The checklists never replace the plan.
   claim before io.save(target, _) { last io.is_same_file(plan_path, target) returned false }
-  claim never uses files except [io.is_same_file, io.save]
+  claim never uses files except [PlanFile.is_intact, io.is_same_file, io.save]
 
+  if staleness(file, plan_path) is some(reason) { return "Not written: {reason}." }
   {
     if io.is_same_file(plan_path, "power-checklists.txt") {
       return "Not written: that's the plan's own file."
@@ -130,7 +160,8 @@ fn edit_on_screen(path: Path) -> u8 {
       view.show(edit draft.app)
       autosave(path, edit draft)
       if replace(edit draft.app.wants_checklists, false) {
-        draft.app.notice = write_checklists(path, draft.app.plan.value)
+        draft.app.notice = write_checklists(draft.file, path, draft.app.plan.value)
+        draft.look(path)
       }
     })
   }) catch e {
