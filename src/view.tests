@@ -1269,3 +1269,40 @@ test "if locks leave r no wiring, it names them, and only points to s where that
   _ = desk.press("\r")
   expect desk.app.dialog is :closed and desk.app.plan.value == plan and not desk.app.can_undo()
 }
+
+test "a name that's typed with no form open says what it undid, and y brings that back" {
+  var desk = Desk.new(Plan.empty())
+  _ = desk.press("gHonda\r2000\r2000\r4\r" + "aFridge\r200\r1200\r\r" + "aUrn\r1500\r\r\r")
+  before = copy desk.app.plan.value
+  screen = desk.press("Pizza oven" + escape)
+  expect desk.names() == ["Honda"] and screen.contains("Undid adding Fridge, which removed it.")
+  expect screen.contains("y redo")
+  expect desk.press("y").contains("Redid adding Fridge.") and desk.names() == ["Honda", "Fridge"]
+  screen_2 = desk.press("y")
+  expect desk.app.plan.value == before and not screen_2.contains("redo")
+  expect desk.press("y") == screen_2 and desk.app.plan.value == before
+
+  expect not desk.press("zaKettle\r900\r\r\ry").contains("redo")
+  expect desk.names() == ["Honda", "Fridge", "Kettle"]
+}
+
+test "the notice of a deletion outlasts the rest of a name that's typed with no form open" {
+  var desk = Desk.opening(example)
+  before = copy desk.app.plan.value
+  expect desk.press(desk.going_to("Fridge") + "Mixer" + escape).contains("Deleted Fridge.")
+  expect not desk.press(down).contains("Deleted")
+  _ = desk.press("z")
+  expect desk.app.plan.value == before
+}
+
+test "a rewiring is redone, and undone again, as one change" {
+  var desk = Desk.opening(example)
+  before = copy desk.app.plan.value
+  _ = desk.press("r\r")
+  rewired = copy desk.app.plan.value
+  expect desk.press("zy").contains("Redid the rewiring.") and desk.app.plan.value == rewired
+  _ = desk.press("z")
+  expect desk.app.plan.value == before and not desk.app.can_undo()
+}
+
+fn Desk.names(self) -> List<Text> { @app.plan.rows.map(row => row.item.name) }

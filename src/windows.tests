@@ -267,6 +267,18 @@ test "nor does it once the lead's own work has been replaced" {
   })
 }
 
+test "a redo is saved at once" {
+  with_camp(() => {
+    window = open_window()
+    _ = press(window, add_kettle)
+    saved = read_file("camp.json")
+    _ = press(window, "z")
+    expect added_names("camp.json").is_empty()
+    _ = press(window, "y")
+    expect read_file("camp.json") == saved
+  })
+}
+
 type Tampering = reformat | cut(u8) | remove | put_back
 type Tamperings = List<(Tampering, Bool)> where it.size <= 4
 
