@@ -12,7 +12,10 @@ import ./plan { Plan }
 import ./plan_file { PlanFile }
 import ./samples { cord, essential, generator, kitchen, locked, optional, outline }
 
+const up = "\x1b[A"
 const down = "\x1b[B"
+const right_arrow = "\x1b[C"
+const left_arrow = "\x1b[D"
 const escape = "\x1b"
 const clear_field = "\x15"
 const home = "\x1b[H"
@@ -1306,3 +1309,76 @@ test "a rewiring is redone, and undone again, as one change" {
 }
 
 fn Desk.names(self) -> List<Text> { @app.plan.rows.map(row => row.item.name) }
+
+// Whatever the lead might press, by design or by mistake.
+fn stray_key(choice: Size) -> Text {
+  letters = "xxzzyyulosmrp+123k\t".char_list().map(char => "{char}")
+  others: List<Text> = [up, down, left_arrow, right_arrow, home, end, page_down, "\x1b[3~", "r\r"]
+  forms: List<Text> = ["e\r\r\r\r", "e2\r\r\r\r", "aNew\r5\r\r\r", "1ak" + down, "1a" + left_arrow]
+  keys = letters + others + forms
+  keys[choice % keys.size]
+}
+
+test "no key takes an item away unless it's named, until an arrow, a change or another notice" (
+  random: Camp,
+  choices: List<u8>,
+) {
+  var desk = Desk.large(random.plan()), gone = List<Text>()
+  for choice in choices.first_items(20) {
+    keys = stray_key(choice)
+    (before, names) = (copy desk.app.plan.value, desk.names())
+    screen = desk.press_and_close(keys)
+    if desk.app.plan.value != before {
+      // A name that's changed in its form is no item gone.
+      is_renamed = desk.names().size == names.size and keys is not "z" | "y"
+      gone = names.filter(name => not is_renamed and not desk.names().has(name))
+    } else if [up, down, left_arrow, right_arrow].any(arrow => arrow == keys) {
+      expect not screen.contains(". Press z") and not screen.contains(". Press y")
+      gone.clear()
+    } else if screen.contains("no free outlet") {
+      gone.clear()
+    }
+
+    notice =
+      screen.lines().first_where(line => line.contains(". Press z") or line.contains(". Press y"))
+    expect gone.all(
+      name => notice is some(line)
+        and line.words().any(word => word.trim_chars(punctuation) == name)
+    )
+  }
+}
+
+test "z and y go back and forth through just the plans that the lead has had" (
+  random: Camp,
+  choices: List<u8>,
+) {
+  var desk = Desk.large(random.plan()), plans: List<Plan> = [random.plan()], at = 0
+  for choice in choices.first_items(20) {
+    keys = if choice % 2 == 0 { stray_key(choice / 2) } else { ["z", "y"][choice / 2 % 2] }
+
+    screen = desk.press_and_close(keys)
+    if keys == "z" {
+      at = max(at - 1, 0)
+    } else if keys == "y" {
+      at = min(at + 1, plans.size - 1)
+    } else if desk.app.plan.value != plans[at] {
+      at += 1
+      plans = plans[..at] + [desk.app.plan.value]
+      expect not screen.contains("Undid") and not screen.contains("Redid")
+    }
+
+    expect desk.app.plan.value == plans[at]
+    expect screen.contains("z undo") == (at > 0)
+      and screen.contains("y redo") == (at < plans.size - 1)
+  }
+}
+
+// Types the keys. It takes the first outlet if they offer one, and cancels any other dialog.
+fn Desk.press_and_close(edit self, keys: Str) -> Text {
+  screen = @press(keys)
+  match @app.dialog {
+    :closed => screen
+    :plug(_) => @press("\r")
+    :form(_) | :rewire(_) => @press(escape)
+  }
+}
