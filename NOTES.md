@@ -18,6 +18,7 @@
 12. Neither `r` nor `s` changes the plug of a locked appliance, and no advice on a screen or a sheet says to move or unplug it.
 13. With nothing locked, every verdict, order and proposed wiring is as it was before there were locks.
 14. `w` writes no checklists unless the plan's file holds just what this window last read or saved.
+15. Redoing an undo gives back exactly the plan that I had.
 
 ## Other rules
 - In a file, names only have to differ by more than case and the spaces at their ends. An item whose name the form would refuse may keep it, but any other name that it's given is checked, even one that only changes the case.
@@ -46,7 +47,8 @@
 - An appliance that `r` moves to another cord of the same generator counts as a changed plug, and as that generator's own among equal surges.
 - Enter takes a rewiring whether or not the lead has scrolled through it. Its first lines say how many plugs change, and how many of those are unplugged.
 - Below 72 columns, the outline leaves out the outlets and the peaks, and the startup screen each appliance's watts. A name that's cut short keeps its ★ and its ◆.
-- Undo goes back as far as the start of this run.
+- Undo goes back as far as the start of this run. `y` selects what was selected at the `z` that it reverses. A key or a form that leaves the plan as it was isn't a change, so it keeps the notice and what there is to redo.
+- An arrow key in a form or another dialog leaves the notice from `x`, `z` or `y`. So do Home, End, the page keys and the mouse. Any other notice goes at the next key.
 - A change that I've undone still counts as a change in this run. From then on, a plan's file that can't be read is treated as a failed save.
 - For `w`, and in a window where I've changed nothing, a plan's file that's been deleted or can't be read counts as changed. If I have made a change, that `w` writes a deleted file again, so the next one works.
 - If a save fails, or something else has changed the file, the screen says NOT SAVED and the save is tried again every 3 seconds. If it still fails on leaving, the plan's JSON is printed and the exit code is 1, or the signal's if a signal stopped it, whether or not it was rescued.

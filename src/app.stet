@@ -1,5 +1,6 @@
 // The state of the interface, and what the lead can do to it. It knows nothing about keys or files.
 import ./form { Field, Form, Mistake }
+import ./item { Item }
 import ./plan { Plan, Problem }
 import ./review { Finding, Review }
 import ./rewiring { Answer }
@@ -19,8 +20,11 @@ pub data OutletChoice { targets: List<Size>, chosen: Size = 0 }
 
 pub data RewiringOffer { answer: Answer, findings: List<Finding> }
 
-// What undo goes back to.
-data Version { plan: Frozen<Plan>, selected: Size }
+// One that's lasting stays until an arrow key or a change, and any other until the next key.
+pub data Notice { text: Text, is_lasting: Bool = false }
+
+// What undo goes back to, or redo forward to. `change` is what lies between, as in "adding Urn".
+data Version { plan: Frozen<Plan>, selected: Size, change: Text }
 
 // The state is copied for every key, so its large parts are Frozen.
 pub type App {
@@ -30,12 +34,13 @@ pub type App {
   pub selected: Size = 0,
   pub screen: Screen = :outline,
   pub dialog: Dialog = :closed,
-  pub notice: Text = "",
+  pub notice: Notice? = none,
   // The caller writes them, and clears this.
   pub wants_checklists: Bool = false,
   // Whether the lead has made any change in this run, even one that's been undone.
   pub readonly has_changed: Bool = false,
   earlier: List<Version> = [],
+  later: List<Version> = [],
 }
   claim review.are_current(@reviews.value, @plan.value)
 
@@ -57,40 +62,77 @@ pub fn App.review_at(self, at: Size) -> read Review? {
 }
 
 // Every change to the plan comes through here, so the reviews on the screen are never stale.
-fn App.show_version(edit self, take version: Version) {
+// Returns the version that it replaces.
+fn App.show_version(edit self, take version: Version) -> Version {
+  replaced = Version { plan: @plan, selected: @selected, change: version.change }
   @reviews = Frozen.of(review.all(version.plan.value))
   @plan = version.plan
   @selected = version.selected
+  replaced
 }
 
-// Makes a change that can be undone. `change` returns the row to select afterward.
-fn App.change_plan<E>(edit self, change: fn(edit Plan) -> Size fails E) {
+// Makes a change that can be undone. `make` returns the row to select afterward.
+fn App.change_plan<E>(edit self, take change: Text, make: fn(edit Plan) -> Size fails E) {
   var plan = copy @plan.value
-  selected = change(edit plan)
+  selected = make(edit plan)
   if plan == @plan.value { return }
   @has_changed = true
-  @earlier.push(Version { plan: @plan, selected: @selected })
-  @show_version(Version { plan: Frozen.of(plan), selected })
+  @notice = none
+  @later.clear()
+  replaced = @show_version(Version { plan: Frozen.of(plan), selected, change })
+  @earlier.push(replaced)
 }
 
 pub fn App.can_undo(self) -> Bool { not @earlier.is_empty() }
 
+pub fn App.can_redo(self) -> Bool { not @later.is_empty() }
+
 pub fn App.undo(edit self) {
-  if @earlier.pop() is some(version) { @show_version(version) }
+  // The plan that's left is the next to be redone, ahead of any others.
+  claim if (old @earlier).last() is some(version) {
+    @plan == version.plan
+      and @later.map(kept => kept.plan) == (old @later).map(kept => kept.plan) + [old @plan]
+  }
+
+  version = @earlier.pop() else return
+  replaced = @show_version(version)
+  effect = if @plan.rows.size < replaced.plan.rows.size { ", which removed it" } else { "" }
+  @notice = Notice { text: "Undid {replaced.change}{effect}. Press y to redo.", is_lasting: true }
+  @later.push(replaced)
+}
+
+pub fn App.redo(edit self) {
+  // It gives back just what the latest undo left, and can be undone in turn.
+  claim if (old @later).last() is some(version) {
+    @plan == version.plan
+      and @later == (old @later)[..(old @later).size - 1]
+      and @earlier.last()?.plan == old @plan
+  }
+
+  version = @later.pop() else return
+  replaced = @show_version(version)
+  @notice = Notice { text: "Redid {replaced.change}. Press z to undo.", is_lasting: true }
+  @earlier.push(replaced)
 }
 
 pub fn App.open_selected(edit self) {
   @dialog = :form(Form.of(@plan.rows[@selected].item, @selected))
 }
 
+// Adds the item, or puts it in place of the one in this row.
+fn App.enter_item(edit self, item: Item, row: Size?) {
+  at = row else return @change_plan("adding {item.name}", (edit plan) => plan.add(item))
+  new_name = if item.name == @plan.name(at) { "" } else { " to {item.name}" }
+  @change_plan("changing {@plan.name(at)}{new_name}", (edit plan) => {
+    plan.replace(at, item)
+    at
+  })
+}
+
 // Saves the item and closes its form. If it's refused, returns the field to correct.
 pub fn App.submit_form(edit self) -> Field? {
   :form(form) = copy @dialog else panic("a form is open")
-  @change_plan((edit plan) => {
-    at = form.row else return plan.add(form.item())
-    plan.replace(at, form.item())
-    at
-  }) catch e {
+  @enter_item(form.item(), form.row) catch e {
     mistake = match e {
       Mistake(typed) => typed
       Problem(problem) => Mistake {
@@ -113,7 +155,9 @@ pub fn App.choose_outlet(edit self) {
     .filled_by(@plan.rows.size, at => Size(at))
     .filter(at => @plan.value.can_plug(@selected, at))
   if targets.is_empty() {
-    @notice = "There's no free outlet for {@plan.name(@selected)}. Add a cord, or unplug something."
+    @notice = Notice {
+      text: "There's no free outlet for {@plan.name(@selected)}. Add a cord, or unplug something.",
+    }
   } else {
     @dialog = :plug(OutletChoice { targets })
   }
@@ -121,10 +165,11 @@ pub fn App.choose_outlet(edit self) {
 
 pub fn App.plug_into_chosen(edit self) {
   :plug(choice) = replace(edit @dialog, :closed) else panic("an outlet is being chosen")
-  at = @selected
+  (at, target) = (@selected, choice.targets[choice.chosen])
+  change = "plugging {@plan.name(at)} into {@plan.name(target)}"
 
   // allow(slow-guard): It runs once for each key.
-  @change_plan((edit plan) => plan.plug(at, choice.targets[choice.chosen]))
+  @change_plan(change, (edit plan) => plan.plug(at, target))
 }
 
 // The selection follows the item to the end of the outline.
@@ -132,7 +177,7 @@ pub fn App.unplug_selected(edit self) {
   at = @selected
   if @plan.parent(at) is none { return }
   branch_size = @plan.branch_end(at) - at
-  @change_plan((edit plan) => {
+  @change_plan("unplugging {@plan.name(at)}", (edit plan) => {
     plan.unplug([at])
     plan.rows.size - branch_size
   })
@@ -140,11 +185,13 @@ pub fn App.unplug_selected(edit self) {
 
 pub fn App.remove_selected(edit self) {
   at = @selected
-  @notice = "Deleted {@plan.name(at)}. Press z to undo."
-  @change_plan((edit plan) => {
+  name = copy @plan.name(at)
+  @change_plan("deleting {name}", (edit plan) => {
     plan.remove(at)
     if at == plan.rows.size and at > 0 { at - 1 } else { at }
   })
+
+  @notice = Notice { text: "Deleted {name}. Press z to undo.", is_lasting: true }
 }
 
 // Locks the selected appliance, or unlocks it.
@@ -153,7 +200,8 @@ pub fn App.toggle_lock(edit self) {
   var item = copy @plan.rows[at].item
   :appliance(appliance) = edit item.kind else panic("only an appliance has a lock")
   appliance.is_locked = not appliance.is_locked
-  @change_plan((edit plan) => {
+  verb = if appliance.is_locked { "locking" } else { "unlocking" }
+  @change_plan("{verb} {item.name}", (edit plan) => {
     plan.replace(at, item) catch _ { panic("a lock keeps a plan valid") }
     at
   })
@@ -167,7 +215,8 @@ pub fn App.move_in_order(edit self, direction: Int) {
   step = order.find(at) else panic("an appliance is selected")
   if not 0 <= step + direction < order.size { return }
   order.swap(step, step + direction)
-  @change_plan((edit plan) => {
+  change = "starting {@plan.name(at)} {if direction < 0 { "earlier" } else { "later" }}"
+  @change_plan(change, (edit plan) => {
     plan.set_order(order)
     at
   })
@@ -182,7 +231,8 @@ pub fn App.follow_advice(edit self) {
   reviewed = copy (@review_at(@selected) else panic("only what has power gets advice"))
   proof review.advice_spares_locks(reviewed, @plan.value)
   name = copy @plan.name(@selected)
-  @change_plan((edit plan) => {
+  advice = if reviewed.verdict is :overloaded(_) { "shedding load" } else { "the better order" }
+  @change_plan("{advice} on {@plan.name(reviewed.generator())}", (edit plan) => {
     reviewed.apply(edit plan)
 
     // If the selected item was unplugged, the result is still to be seen at its generator.
@@ -211,7 +261,7 @@ pub fn App.take_rewiring(edit self) {
   :found(found) = offer.answer.outcome else return
   if found.before != @plan.value { panic("the plan can't change while a dialog is open") }
   selected = found.places[@selected]
-  @change_plan((edit plan) => {
+  @change_plan("the rewiring", (edit plan) => {
     plan = found.after
     selected
   })

@@ -7,7 +7,7 @@ import screen_io { ScreenIo }
 import system
 import terminal
 import extra/term_ui as ui
-import ./app { App }
+import ./app { App, Notice }
 import ./checklist
 import ./plan { Plan }
 import ./plan_file { Failure, PlanFile }
@@ -160,7 +160,7 @@ fn edit_on_screen(path: Path) -> u8 {
       view.show(edit draft.app)
       autosave(path, edit draft)
       if replace(edit draft.app.wants_checklists, false) {
-        draft.app.notice = write_checklists(draft.file, path, draft.app.plan.value)
+        draft.app.notice = Notice { text: write_checklists(draft.file, path, draft.app.plan.value) }
         draft.look(path)
       }
     })

@@ -36,6 +36,7 @@ pub fn show(edit app: App) {
 
   if app.screen is :outline or not app.has_items() { item_keys(edit app) }
   if app.can_undo() and ui.is_pressed(:char('z'), help: "undo") { app.undo() }
+  if app.can_redo() and ui.is_pressed(:char('y'), help: "redo") { app.redo() }
   if ui.is_pressed(:char('q'), help: "quit") { ui.quit() }
   notice(edit app)
   ui.key_help()
@@ -78,12 +79,13 @@ fn item_keys(edit app: App) {
   }
 }
 
-// A notice stays until the next key.
 fn notice(edit app: App) {
-  if app.notice.is_empty() { return }
-  ui.text(app.notice, style: tone_style(:caution))
-  ui.intercept_keys(_ => {
-    app.notice.clear()
+  shown = copy app.notice else return
+  ui.text(shown.text, style: tone_style(:caution))
+  ui.intercept_keys(event => {
+    // A dialog may be canceled, and may be covering the notice, so its arrows don't count.
+    is_arrow = event is :key(:up | :down | :left | :right, _) and app.dialog is :closed
+    if is_arrow or not shown.is_lasting { app.notice = none }
     false
   })
 }

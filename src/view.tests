@@ -1308,6 +1308,33 @@ test "a rewiring is redone, and undone again, as one change" {
   expect desk.app.plan.value == before and not desk.app.can_undo()
 }
 
+test "z and y say which change they took back or made again" {
+  (keys, change) = each(
+    ("e\r" + clear_field + "3100\r\r\r", "changing Honda"),
+    ("e 2\r\r\r\r", "changing Honda to Honda 2"),
+    (end + "p\r", "plugging Freezer into Honda"),
+    (down + "u", "unplugging Orange cord"),
+    ("x", "deleting Honda"),
+    (end + "l", "locking Freezer"),
+    (end + "ll", "unlocking Freezer"),
+    ("2+", "starting Urn later"),
+    ("2" + end + "-", "starting Lights earlier"),
+    ("o", "the better order on Honda"),
+    ("e\r" + clear_field + "900\r\r\rs", "shedding load on Honda"),
+  )
+  var desk = Desk.new(kitchen())
+  expect desk.press(keys + "z").contains("Undid {change}. Press y to redo.")
+  expect desk.press("y").contains("Redid {change}. Press z to undo.")
+}
+
+test "any other notice goes at the next key, even one that took the place of a deletion's" {
+  var desk = Desk.new(two_appliances("Fan", "Lamp"))
+  screen = desk.press("xp")
+  expect screen.contains("no free outlet") and not screen.contains("Deleted")
+  screen_2 = desk.press("k")
+  expect not screen_2.contains("no free outlet") and not screen_2.contains("Deleted")
+}
+
 fn Desk.names(self) -> List<Text> { @app.plan.rows.map(row => row.item.name) }
 
 // Whatever the lead might press, by design or by mistake.
