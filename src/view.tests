@@ -1409,3 +1409,48 @@ fn Desk.press_and_close(edit self, keys: Str) -> Text {
     :form(_) | :rewire(_) => @press(escape)
   }
 }
+
+// Returns the table's row that's drawn as selected, or nothing if it's out of sight.
+fn Desk.highlighted(edit self) -> Text {
+  frame = @session.render((edit provider) => with ui.View = edit provider { show(edit @app) })
+
+  // The first is the screen's tab.
+  ui.highlighted_text(frame).lines()[1..].join("")
+}
+
+test "a second s on the startup screen stays with the generator that the first emptied" {
+  var desk = Desk.new(outline([
+    (0, generator("Honda", 2000, 2000, outlets: 2)),
+    (1, essential("Oven", 1500)),
+    (1, essential("Hot box", 900)),
+    (0, generator("Small", 1000, 1000, outlets: 2)),
+    (1, optional("Urn", 1500)),
+  ]))
+  screen = desk.press("2" + end + each("ss", "s12s", "1s2s") + "-+")
+  expect desk.order("Honda") == "Oven, Hot box" and desk.order("Small") == ""
+  expect screen.contains("Small passes") and desk.highlighted().contains("Small")
+
+  _ = desk.press(each(home[..], up + up))
+  expect desk.highlighted().contains("Oven")
+  _ = desk.press("s")
+  expect desk.order("Honda") == "Hot box"
+}
+
+test "x deletes what was selected before a look at the startup screen" {
+  name = each("Fan", "Blue Yamaha")
+  var desk = Desk.opening(example)
+  names = desk.names()
+  _ = desk.press(desk.going_to(name) + "21x")
+  expect names.filter(known => not desk.names().has(known)) == [name]
+}
+
+test "the startup screen's keys are for the selected generator, or else for the first step" {
+  var desk = Desk.opening(example)
+  _ = desk.press(desk.going_to("Blue Yamaha") + "2s")
+  expect desk.order("Blue Yamaha") == "Freezer, Phone chargers"
+
+  expect desk.press(desk.going_to("Fan") + "2").contains("Red Honda needs a better order")
+  expect desk.highlighted().contains("Soup warmer")
+  expect desk.press(each("o", "+")).contains("Red Honda passes")
+  expect desk.highlighted().contains("Soup warmer")
+}
