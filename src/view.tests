@@ -1454,3 +1454,43 @@ test "the startup screen's keys are for the selected generator, or else for the 
   expect desk.press(each("o", "+")).contains("Red Honda passes")
   expect desk.highlighted().contains("Soup warmer")
 }
+
+test "looking at other screens never changes the outline's selection" (
+  random: Camp,
+  row: u8,
+  choices: List<u8>,
+) {
+  var desk = Desk.large(random.plan())
+  name = copy desk.app.plan.name(row % desk.app.plan.rows.size)
+  _ = desk.press(desk.going_to(name))
+  before = desk.highlighted()
+  looks: List<Text> = ["1", "2", "3", left_arrow, right_arrow, "m", "3" + down + end, "r"]
+  for choice in choices.first_items(8) { _ = desk.press_and_close(looks[choice % looks.size]) }
+  _ = desk.press("1")
+  expect desk.highlighted() == before and desk.app.plan.name(desk.app.selected) == name
+}
+
+// Returns the name at the top of the findings, which has to be a single word.
+fn findings_subject(screen: Str) -> Text { between(screen, "╭ ", " ") }
+
+type UrnWatts = Int where 0 <= it <= 3000
+
+test "until the selection is moved, the findings' keys leave every other generator alone" (
+  random: Camp,
+  urn: UrnWatts,
+  row: u8,
+  choices: List<u8>,
+) {
+  // Shedding often leaves this generator with nothing to start.
+  small = outline([(0, generator("Small", 1000, 1000)), (1, optional("Urn", urn))])
+  before = Plan.of(random.plan().rows + small.rows)
+  var desk = Desk.large(before)
+  name = before.name(row % before.rows.size)
+  chosen = findings_subject(desk.press(desk.going_to(name) + each("1", "2", "2" + end)))
+  if not orders(before).has(chosen) { return }
+  for choice in [u8(0)] + choices.first_items(6) {
+    expect findings_subject(desk.press(["s", "o", "-", "+", "1", "2"][choice % 6])) == chosen
+    after = orders(desk.app.plan.value)
+    expect orders(before).all((other, order) => other == chosen or after[other] == order)
+  }
+}
