@@ -46,6 +46,8 @@
 - An appliance that `r` moves goes last in its new branch of the outline, and one that it unplugs goes to the end. The selection stays with its item.
 - An appliance that `r` moves to another cord of the same generator counts as a changed plug, and as that generator's own among equal surges.
 - Enter takes a rewiring whether or not the lead has scrolled through it. Its first lines say how many plugs change, and how many of those are unplugged.
+- The startup screen marks the first step of a selected generator or cord, and the very first step if what's selected has no power. Its keys and findings are for that mark. The outline's selection follows when I move the mark, or when `-` or `+` moves that step. `o` and `s` only move it if it had no power, or loses it.
+- On the startup screen, a generator with nothing to start has a row just while it or one of its cords is selected, and some other generator has steps.
 - Below 72 columns, the outline leaves out the outlets and the peaks, and the startup screen each appliance's watts. A name that's cut short keeps its ★ and its ◆.
 - Undo goes back as far as the start of this run. `y` selects what was selected at the `z` that it reverses. A key or a form that leaves the plan as it was isn't a change, so it keeps the notice and what there is to redo.
 - An arrow key in a form or another dialog leaves the notice from `x`, `z` or `y`. So do Home, End, the page keys and the mouse. Any other notice goes at the next key.

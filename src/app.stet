@@ -61,6 +61,17 @@ pub fn App.review_at(self, at: Size) -> read Review? {
   @reviews.value.first_where(reviewed => reviewed.generator() == generator)
 }
 
+// Returns the row that the findings and their keys are for. That's the selected one, except that
+// the startup screen has no place for what has no power, and offers its first step instead.
+pub fn App.subject(self) -> Size {
+  if @screen is not :startup or @plan.generator_of(@selected) is not none { return @selected }
+  for reviewed in @reviews.value {
+    if reviewed.circuit.order.first() is some(load) { return load.row }
+  }
+
+  @selected
+}
+
 // Every change to the plan comes through here, so the reviews on the screen are never stale.
 // Returns the version that it replaces.
 fn App.show_version(edit self, take version: Version) -> Version {
@@ -207,12 +218,12 @@ pub fn App.toggle_lock(edit self) {
   })
 }
 
-// Swaps the selected appliance with its neighbor in the startup order, if it has one on that side.
-pub fn App.move_in_order(edit self, direction: Int) {
-  at = @selected
+// Swaps this appliance with its neighbor in the startup order, if it has one on that side, and then
+// selects it.
+pub fn App.move_in_order(edit self, at: Size, direction: Int) {
   reviewed = @review_at(at) else panic("only what has power is in an order")
   var order = reviewed.circuit.order.map(load => load.row)
-  step = order.find(at) else panic("an appliance is selected")
+  step = order.find(at) else panic("only an appliance is in an order")
   if not 0 <= step + direction < order.size { return }
   order.swap(step, step + direction)
   change = "starting {@plan.name(at)} {if direction < 0 { "earlier" } else { "later" }}"
@@ -222,21 +233,21 @@ pub fn App.move_in_order(edit self, direction: Int) {
   })
 }
 
-// Takes the better order, or the proposal to unplug, for the selected item's generator.
-pub fn App.follow_advice(edit self) {
-  claim (old self).review_at(old @selected) is some(shown)
+// Takes the better order, or the proposal to unplug, for this row's generator, and selects the row.
+pub fn App.follow_advice(edit self, row: Size) {
+  claim (old self).review_at(row) is some(shown)
     and shown.is_carried_out((old @plan).value, @plan.value)
     and shown.spares_locks((old @plan).value)
 
-  reviewed = copy (@review_at(@selected) else panic("only what has power gets advice"))
+  reviewed = copy (@review_at(row) else panic("only what has power gets advice"))
   proof review.advice_spares_locks(reviewed, @plan.value)
-  name = copy @plan.name(@selected)
+  name = copy @plan.name(row)
   advice = if reviewed.verdict is :overloaded(_) { "shedding load" } else { "the better order" }
   @change_plan("{advice} on {@plan.name(reviewed.generator())}", (edit plan) => {
     reviewed.apply(edit plan)
 
-    // If the selected item was unplugged, the result is still to be seen at its generator.
-    at = plan.rows.find_where(row => row.item.name == name) else panic("no item is removed")
+    // If that item was unplugged, the result is still to be seen at its generator.
+    at = plan.rows.find_where(kept => kept.item.name == name) else panic("no item is removed")
     if plan.generator_of(at) is none { reviewed.generator() } else { at }
   })
 }

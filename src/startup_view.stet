@@ -3,7 +3,7 @@ import extra/term_ui as ui
 import extra/tui { Style }
 import ./app { App }
 import ./review { Review, watts }
-import ./widgets { item_label, min_wide_columns, tone_mark, tone_style }
+import ./widgets { item_label, min_wide_columns, muted, tone_mark, tone_style }
 
 table Column | title: Str                | width: ui.Length | align: ui.Align | is_wide_only: Bool {
   generator  | "Generator"               | :at_most(14)     | :left           | false
@@ -14,12 +14,18 @@ table Column | title: Str                | width: ui.Length | align: ui.Align | 
   room       | "Least room as it starts" | :weighted(3)     | :left           | false
 }
 
-// A row of the table: an index into the reviews, and one into that circuit's order.
-data Step { review: Size, index: Size, plan_row: Size }
+// A row of the table: an index into the reviews, and one into that circuit's order, unless it's
+// empty.
+data Step { review: Size, index: Size?, plan_row: Size }
 
-fn all_steps(reviews: [Review]) -> List<Step> {
+// The chosen generator has a row even with nothing to start, so that the selection can stay there.
+fn all_steps(reviews: [Review], chosen: Size?) -> List<Step> {
   var steps = List<Step>()
   for review, reviewed in reviews {
+    if reviewed.circuit.order.is_empty() and reviewed.generator() == chosen {
+      steps.push(Step { review, index: none, plan_row: reviewed.generator() })
+    }
+
     for index, load in reviewed.circuit.order {
       steps.push(Step { review, index, plan_row: load.row })
     }
@@ -29,17 +35,18 @@ fn all_steps(reviews: [Review]) -> List<Step> {
 }
 
 pub fn show(edit app: App) {
-  steps = all_steps(app.reviews.value)
-  if steps.is_empty() {
+  subject = app.subject()
+  generator = app.plan.generator_of(subject)
+  steps = all_steps(app.reviews.value, generator)
+  if steps.all(step => step.index is none) {
     ui.text("There's nothing to start yet. Plug an appliance into a generator.")
     return ui.spacer()
   }
 
-  // From a generator or a cord, this goes to the first step of its circuit.
-  generator = app.plan.generator_of(app.selected)
-  current = steps.find_where(step => step.plan_row == app.selected)
+  // A generator or a cord stays selected, and the first step of its circuit stands for it.
+  current = steps.find_where(step => step.plan_row == subject)
     else steps.find_where(step => app.reviews.value[step.review].generator() == generator)
-    else 0
+    else panic("the subject's generator has a row")
   ui.with_size((width, _) => {
     columns = Column.all.filter(column => width >= min_wide_columns or not column.is_wide_only)
     headings = columns.map(column => ui.TableColumn {
@@ -55,28 +62,41 @@ pub fn show(edit app: App) {
       current,
       (at, index) => cell(app, steps[at], columns[index]),
     )
-    app.selected = steps[chosen].plan_row
+    if chosen != current { app.selected = steps[chosen].plan_row }
   })
 
-  if ui.is_pressed(:char('-'), help: "earlier") { app.move_in_order(-1) }
-  if ui.is_pressed(:char('+'), help: "later") or ui.is_pressed(:char('=')) { app.move_in_order(1) }
+  if steps[current].index is none { return }
+  at = steps[current].plan_row
+  if ui.is_pressed(:char('-'), help: "earlier") { app.move_in_order(at, -1) }
+  if ui.is_pressed(:char('+'), help: "later") or ui.is_pressed(:char('=')) {
+    app.move_in_order(at, 1)
+  }
 }
 
 fn cell(app: App, step: Step, column: Column) {
   reviewed = app.reviews.value[step.review]
-  load = reviewed.circuit.order[step.index]
+  index = step.index else return idle_cell(app.plan.name(step.plan_row), column)
+  load = reviewed.circuit.order[index]
   match column {
     :generator => ui.label(app.plan.name(reviewed.generator()), style: Style {
-      bold: step.index == 0,
-      dim: step.index > 0,
+      bold: index == 0,
+      dim: index > 0,
     })
-    :number => ui.label("{step.index + 1}", align: :right)
+    :number => ui.label("{index + 1}", align: :right)
     :appliance => item_label(app.plan.rows[load.row].item)
     :running => ui.label(watts(load.running), align: :right)
     :surge => ui.label(if load.surge > 0 { "+{watts(load.surge)}" } else { "" }, align: :right)
     :room => {
-      finding = reviewed.step_finding(app.plan.value, step.index)
+      finding = reviewed.step_finding(app.plan.value, index)
       ui.label("{tone_mark(finding.tone)} {finding.text}", style: tone_style(finding.tone))
     }
+  }
+}
+
+fn idle_cell(generator: Str, column: Column) {
+  match column {
+    :generator => ui.label(generator, style: Style { bold: true })
+    :appliance => ui.label("no appliances", style: muted)
+    else => ui.label("")
   }
 }

@@ -120,9 +120,10 @@ fn badge(tone: Tone, text: Str) -> Run {
 
 // Says how things stand with the selected item's generator.
 fn findings(edit app: App) {
-  reviewed = app.review_at(app.selected) else return ui.panel(app.plan.name(app.selected), () => {
+  at = app.subject()
+  reviewed = app.review_at(at) else return ui.panel(app.plan.name(at), () => {
     finding_row(Finding { tone: :caution, text: "It isn't connected to a generator." })
-    if app.plan.rows[app.selected].item.kind is :appliance(appliance) {
+    if app.plan.rows[at].item.kind is :appliance(appliance) {
       text = if appliance.is_locked {
         "It's locked, so r leaves it as it is."
       } else {
@@ -139,7 +140,7 @@ fn findings(edit app: App) {
     paged(reviewed.findings(app.plan.value))
   })
 
-  if is_advice_taken(reviewed) { app.follow_advice() }
+  if is_advice_taken(reviewed) { app.follow_advice(at) }
 }
 
 // Shows the rows that fit. If there are more, m goes through them and then back to the top.

@@ -299,7 +299,7 @@ test "the selection stays with the item that was changed" {
     (down.repeat(4) + "o", "Fridge"),
     (down.repeat(4) + "x" + home + "z", "Fridge"),
     ("aKettle\r2500\r\r\rp" + down.repeat(3) + "\rs", "Yamaha"),
-    (end + "p" + down.repeat(3) + "\r" + home + down.repeat(6) + "2", "Freezer"),
+    (end + "p" + down.repeat(3) + "\r" + home + down.repeat(6) + "2", "Yamaha"),
   )
   var desk = Desk.new(kitchen())
   _ = desk.press(keys)
@@ -1446,7 +1446,9 @@ test "x deletes what was selected before a look at the startup screen" {
 
 test "the startup screen's keys are for the selected generator, or else for the first step" {
   var desk = Desk.opening(example)
-  _ = desk.press(desk.going_to("Blue Yamaha") + "2s")
+  _ = desk.press(desk.going_to("Blue Yamaha") + "2")
+  expect desk.highlighted().contains("Freezer")
+  _ = desk.press("s")
   expect desk.order("Blue Yamaha") == "Freezer, Phone chargers"
 
   expect desk.press(desk.going_to("Fan") + "2").contains("Red Honda needs a better order")
