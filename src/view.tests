@@ -1496,3 +1496,19 @@ test "until the selection is moved, the findings' keys leave every other generat
     expect orders(before).all((other, order) => other == chosen or after[other] == order)
   }
 }
+
+test "a small window shows each selected row of the example, and that 2 generators fail" {
+  var desk = Desk.opening(example)
+  desk.session.resize(each((30, 14), (40, 14), (40, 24)))
+  steps = desk.app.reviews.value.flat_map(reviewed => reviewed.circuit.order.map(load => load.row))
+  for (key, rows) in [("1", List.filled_by(16, at => Size(at))), ("2", steps)] {
+    var screen = desk.press(key + home)
+    for at in rows {
+      expect desk.highlighted().contains(desk.app.plan.name(at).first_bytes(11))
+      expect screen.contains("✗ 2 generators fail")
+      screen = desk.press(down)
+    }
+  }
+
+  expect desk.press("3").contains("✗ 2 generators fail")
+}

@@ -24,10 +24,10 @@ fn open_window(path: Str = "camp.json") -> HostProcess {
 }
 
 // Types the keys, and returns the text on the screen, well before a failed save is tried again.
-fn press(window: HostProcess, keys: Str) -> Text {
+fn press(window: HostProcess, keys: Str, columns: Size = 80, rows: Size = 24) -> Text {
   window.type_text(keys)
   wait(100ms)
-  var screen = tui.Pane.new(80, 24, 0)
+  var screen = tui.Pane.new(columns, rows, 0)
   _ = screen.push(window.terminal_output().bytes)
   screen.frame(0).text()
 }
@@ -276,6 +276,19 @@ test "a redo is saved at once" {
     expect added_names("camp.json").is_empty()
     _ = press(window, "y")
     expect read_file("camp.json") == saved
+  })
+}
+
+test "the smallest window shows the selected row, the failures, NOT SAVED and the rescue file" {
+  with_camp(() => {
+    window = open_window()
+    window.resize(30, 14)
+    _ = press(window, add_kettle)
+    write_file("camp.json", example)
+    wait(4s)
+    screen = press(window, "\x1b[H" + "\x1b[B".repeat(8), 30, 14)
+    expect screen.contains("power-plan-rescue-1.json") and screen.contains("NOT SAVED")
+    expect screen.contains("├ Coffee urn") and screen.contains("2 generators fail")
   })
 }
 
