@@ -1512,3 +1512,69 @@ test "a small window shows each selected row of the example, and that 2 generato
 
   expect desk.press("3").contains("✗ 2 generators fail")
 }
+
+test "after any keys, a window from 30 by 14 up has the selected row, the failures and the findings" (
+  random: Camp,
+  locks: Int,
+  words: NameWords,
+  size: (Columns, Rows),
+  choices: List<u8>,
+) {
+  var desk = Desk.new(with_longer_names(with_locks(random.plan(), locks), words))
+  desk.session.resize(each((30, 14), (size.0, size.1)))
+  for choice in choices.first_items(12) {
+    screen = desk.press_and_close(stray_key(choice))
+    plan = copy desk.app.plan.value
+    failing =
+      generator_rows(plan).count(top => not tripped(plan, order_below(plan, top)).is_empty())
+    expect failing == 0 or screen.contains(failing.with_noun("generator fails", "generators fail"))
+    if not desk.app.has_items() or desk.app.screen is :checklists { continue }
+
+    steps = generator_rows(plan).flat_map(top => order_below(plan, top))
+    if desk.app.screen is :outline or steps.has(desk.app.selected) {
+      expect desk.highlighted().contains(plan.name(desk.app.selected).first_bytes(3))
+    } else {
+      expect desk.highlighted().is_blank() == steps.is_empty()
+    }
+  }
+
+  if not desk.app.has_items() or desk.app.screen is :checklists { return }
+  plan = copy desk.app.plan.value
+  at = desk.app.subject()
+  said = if plan.generator_of(at) is some(top) {
+    Review.of(plan, top).findings(plan).map(found => tone_mark(found.tone) + found.text).join("")
+  } else if plan.rows[at].item.is_locked() {
+    "! It isn't connected to a generator. → It's locked, so r leaves it as it is."
+  } else if plan.rows[at].item.kind is :appliance(_) {
+    "! It isn't connected to a generator. → Press r to rewire, and look for an outlet."
+  } else {
+    "! It isn't connected to a generator."
+  }
+
+  // A stray m may have paged on already.
+  for _ in 0..said.size {
+    if ink(said).starts_with(ink(between(desk.press(""), "╮", "╰"))) { break }
+    _ = desk.press("m")
+  }
+
+  expect desk.can_read(said, "m", screen => between(screen, "╮", "╰"))
+}
+
+type Cords = Int where 0 <= it <= 40
+
+test "neither a long chain of cords nor the widest figures push the selected name out of sight" (
+  cords: Cords,
+  columns: Columns,
+) {
+  most = 9_999_999
+  var desk = Desk.new(
+    outline(
+      [(0, generator("Honda EU2200i number 1", most, most))]
+        + List.filled_by(cords, at => (Size(at + 1), cord("Cord {at}", most)))
+        + [(cords + 1, locked(essential("Fridge", most, surge: most)))]
+    )
+  )
+  desk.session.resize((columns, 14))
+  _ = desk.press(each("1", "2") + end)
+  expect desk.highlighted().contains("Fri")
+}
