@@ -344,10 +344,21 @@ fn table_rows(screen: Str, count: Size) -> List<Text> {
   screen.lines()[3..3 + count].map(row => row.words().list().join(" "))
 }
 
+// Returns the startup table's steps, with the plan's first row selected. If that's a generator with
+// nothing to start, its own row comes before them.
+fn Desk.step_rows(edit self) -> List<Text> {
+  plan = copy @app.plan.value
+  count = orders(plan).values().sum(order => order.size)
+  is_idle = count > 0 and generator_rows(plan).has(0) and order_below(plan, 0).is_empty()
+  var rows = table_rows(@press("2"), count + Int(is_idle))
+  if is_idle { expect rows.remove(0).starts_with(plan.name(0).cut(' ').0) }
+  rows
+}
+
 test "the startup screen has every step, with the least room on the lines above it" (random: Camp) {
   plan = random.plan()
   var desk = Desk.large(plan)
-  var shown = table_rows(desk.press("2"), orders(plan).values().sum(order => order.size))
+  var shown = desk.step_rows()
   for top in generator_rows(plan) {
     order = order_below(plan, top)
     for step, at in order {
@@ -750,7 +761,7 @@ test "names give way to the stars, the diamonds and the figures, in both tables"
     expect row.contains("◆") == plan.rows[at].item.is_locked()
   }
 
-  var shown = table_rows(desk.press("2"), orders(plan).values().sum(order => order.size))
+  var shown = desk.step_rows()
   for top in generator_rows(plan) {
     order = order_below(plan, top)
     for step, at in order {
@@ -1490,8 +1501,13 @@ test "until the selection is moved, the findings' keys leave every other generat
   name = before.name(row % before.rows.size)
   chosen = findings_subject(desk.press(desk.going_to(name) + each("1", "2", "2" + end)))
   if not orders(before).has(chosen) { return }
+  is_loose = before.generator_of(desk.app.selected) is none
   for choice in [u8(0)] + choices.first_items(6) {
-    expect findings_subject(desk.press(["s", "o", "-", "+", "1", "2"][choice % 6])) == chosen
+    shown = findings_subject(desk.press(["s", "o", "-", "+", "1", "2"][choice % 6]))
+
+    // What has no power is still selected on the outline, if the lead has only looked elsewhere.
+    is_back = is_loose and desk.app.screen is :outline and not desk.app.has_changed
+    expect shown == if is_back { copy name } else { copy chosen }
     after = orders(desk.app.plan.value)
     expect orders(before).all((other, order) => other == chosen or after[other] == order)
   }
