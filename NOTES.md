@@ -19,6 +19,7 @@
 13. With nothing locked, every verdict, order and proposed wiring is as it was before there were locks.
 14. `w` writes no checklists unless the plan's file holds just what this window last read or saved.
 15. Redoing an undo gives back exactly the plan that I had.
+16. From 30 by 14 up, with no dialog open, the screen shows the selected row, how many generators fail if any do, and any NOT SAVED with the rescue file's whole name. The findings can still be read in full.
 
 ## Other rules
 - In a file, names only have to differ by more than case and the spaces at their ends. An item whose name the form would refuse may keep it, but any other name that it's given is checked, even one that only changes the case.
@@ -48,7 +49,8 @@
 - Enter takes a rewiring whether or not the lead has scrolled through it. Its first lines say how many plugs change, and how many of those are unplugged.
 - The startup screen marks the first step of a selected generator or cord, and the very first step if what's selected has no power. Its keys and findings are for that mark. The outline's selection follows when I move the mark, or when `-` or `+` moves that step. `o` and `s` only move it if it had no power, or loses it.
 - On the startup screen, a generator with nothing to start has a row just while it or one of its cords is selected, and some other generator has steps.
-- Below 72 columns, the outline leaves out the outlets and the peaks, and the startup screen each appliance's watts. A name that's cut short keeps its ★ and its ◆.
+- Below 72 columns, the outline leaves out the outlets and the peaks, and the startup screen each appliance's watts. Below 44, they also leave out the running watts and the generator. A name that's cut short keeps its ★ and its ◆, and the lines of a deep branch give way to it.
+- If the count of failing generators doesn't fit beside the tabs, it goes under them. In a short window, the key help loses its last rows first, a notice or the reason for NOT SAVED may be cut to fit, and the findings leave the table half of the room.
 - Undo goes back as far as the start of this run. `y` selects what was selected at the `z` that it reverses. A key or a form that leaves the plan as it was isn't a change, so it keeps the notice and what there is to redo.
 - An arrow key in a form or another dialog leaves the notice from `x`, `z` or `y`. So do Home, End, the page keys and the mouse. Any other notice goes at the next key.
 - A change that I've undone still counts as a change in this run. From then on, a plan's file that can't be read is treated as a failed save.

@@ -12,8 +12,7 @@ import ./checklist
 import ./plan { Plan }
 import ./plan_file { Failure, PlanFile }
 import ./rescue { Rescue }
-import ./view
-import ./widgets
+import ./view { Warning }
 
 // Plans a field kitchen's generators, cords and appliances, and the order to switch them on in.
 data Options {
@@ -78,10 +77,10 @@ fn State.save(edit self, path: Path) {
 // Returns why the file can't be taken for this window's plan, or none if it can.
 fn staleness(file: PlanFile, path: Path) -> Text? {
   is_intact = file.is_intact(path) catch e {
-    return "can't tell whether the plan's file has changed: {e.message}"
+    return "Can't tell whether the plan's file has changed: {e.message}"
   }
 
-  if is_intact { none } else { "the plan's file has changed" }
+  if is_intact { none } else { "The plan's file has changed." }
 }
 
 // Notices whatever has happened to the plan's file.
@@ -105,13 +104,14 @@ fn autosave(path: Path, edit state: State) {
     // With no rescue copy, a change can't wait for the timer.
     if unsaved.rescue_name is none { state.save(path) }
   }
+}
 
-  if state.unsaved is some(unsaved) {
-    ui.text("NOT SAVED: {unsaved.reason}", style: widgets.tone_style(:bad))
-    ui.text(unsaved.whereabouts(), style: widgets.tone_style(:bad))
-  } else if state.staleness is some(reason) {
-    ui.text("OUT OF DATE: {reason}. Quit, and open it again.", style: widgets.tone_style(:bad))
+fn State.warning(self) -> Warning? {
+  if @unsaved is some(unsaved) {
+    return Warning { problem: "NOT SAVED: {unsaved.reason}", outcome: unsaved.whereabouts() }
   }
+
+  Warning { problem: try @staleness, outcome: "Quit, and open it again." }
 }
 
 // Returns what to tell the lead.
@@ -123,7 +123,7 @@ fn write_checklists(file: PlanFile, plan_path: Path, plan: Plan) -> Text {
   claim before io.save(target, _) { last io.is_same_file(plan_path, target) returned false }
   claim never uses files except [PlanFile.is_intact, io.is_same_file, io.save]
 
-  if staleness(file, plan_path) is some(reason) { return "Not written: {reason}." }
+  if staleness(file, plan_path) is some(reason) { return "Not written. {reason}" }
   {
     if io.is_same_file(plan_path, "power-checklists.txt") {
       return "Not written: that's the plan's own file."
@@ -157,7 +157,7 @@ fn edit_on_screen(path: Path) -> u8 {
   var state = State { app: App.new(file.plan), file }
   (ending, received) = terminal.full_screen(time_to_stop, screen => with ScreenIo = screen.io() {
     ui.run(edit state, (edit draft, edit provider) => with ui.View = edit provider {
-      view.show(edit draft.app)
+      view.show(edit draft.app, draft.warning())
       autosave(path, edit draft)
       if replace(edit draft.app.wants_checklists, false) {
         draft.app.notice = Notice { text: write_checklists(draft.file, path, draft.app.plan.value) }

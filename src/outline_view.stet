@@ -5,21 +5,25 @@ import ./app { App }
 import ./line { Draw, Line }
 import ./plan { Plan }
 import ./review { Review, watts }
-import ./widgets { item_label, min_wide_columns, muted, tone_style }
+import ./widgets { item_label, min_medium_columns, min_wide_columns, muted, tone_style }
 
 const bar_cells = 8
 
-table Column | title: Str     | width: ui.Length  | align: ui.Align | is_wide_only: Bool {
-  item       | "Item"         | :fill             | :left           | false
-  outlets    | "Outlets"      | :fit              | :right          | true
-  running    | "Running"      | :fit              | :right          | false
-  peak       | "Startup peak" | :fit              | :right          | true
-  load       | "Load"         | :fixed(bar_cells) | :left           | false
+// However deep an item is, its branch's lines leave this much for its name and marks.
+const min_name_columns = 10
+
+// A column is left out of a window that has fewer than `min_columns`.
+table Column | title: Str     | width: ui.Length  | align: ui.Align | min_columns: Size {
+  item       | "Item"         | :fill             | :left           | 0
+  outlets    | "Outlets"      | :fit              | :right          | min_wide_columns
+  running    | "Running"      | :fit              | :right          | min_medium_columns
+  peak       | "Startup peak" | :fit              | :right          | min_wide_columns
+  load       | "Load"         | :fixed(bar_cells) | :left           | 0
 }
 
 pub fn show(edit app: App) {
   ui.with_size((width, _) => {
-    columns = Column.all.filter(column => width >= min_wide_columns or not column.is_wide_only)
+    columns = Column.all.filter(column => width >= column.min_columns)
     headings = columns.map(column => ui.TableColumn {
       title: column.title,
       width: column.width,
@@ -41,7 +45,9 @@ fn cell(app: App, at: Size, column: Column) {
   reviewed = app.review_at(at)
   style = Style { bold: item.kind is :generator(_), dim: reviewed is none }
   if column is :item {
-    return item_label(item, branch_lines(app.plan.value, at), style)
+    return ui.with_size(height: :fixed(1), (width, _) => {
+      item_label(item, branch_lines(app.plan.value, at, (width - min_name_columns) / 2), style)
+    })
   }
 
   if column is :outlets {
@@ -99,10 +105,11 @@ fn filled_cells(load: Int, rating: Int) -> Size {
   if load == 0 { 0 } else { (load * bar_cells).ceil_div(rating) }
 }
 
-// Returns the lines that join this row to the rows above it.
-fn branch_lines(plan: Plan, at: Size) -> Text {
+// Returns the lines that join this row to the rows above it, for no more than its nearest levels.
+fn branch_lines(plan: Plan, at: Size, max_levels: Int) -> Text {
   var lines = "", row = at
-  while plan.parent(row) is some(parent) {
+  for _ in 0..max_levels {
+    parent = plan.parent(row) else break
     is_last = plan.branch_end(row) == plan.branch_end(parent)
     lines.insert(0, branch_piece(row == at, is_last))
     row = parent

@@ -3,15 +3,29 @@ import extra/term_ui as ui
 import extra/tui { Style }
 import ./app { App }
 import ./review { Review, watts }
-import ./widgets { item_label, min_wide_columns, muted, tone_mark, tone_style }
+import ./widgets { item_label, min_medium_columns, min_wide_columns, muted, tone_mark, tone_style }
 
-table Column | title: Str                | width: ui.Length | align: ui.Align | is_wide_only: Bool {
-  generator  | "Generator"               | :at_most(14)     | :left           | false
-  number     | "Step"                    | :fit             | :right          | false
-  appliance  | "Appliance"               | :weighted(2)     | :left           | false
-  running    | "Running"                 | :fit             | :right          | true
-  surge      | "Surge"                   | :fit             | :right          | true
-  room       | "Least room as it starts" | :weighted(3)     | :left           | false
+table Column | title: Str                | width: ui.Length | align: ui.Align {
+  generator  | "Generator"               | :at_most(14)     | :left
+  number     | "Step"                    | :fit             | :right
+  appliance  | "Appliance"               | :weighted(2)     | :left
+  running    | "Running"                 | :fit             | :right
+  surge      | "Surge"                   | :fit             | :right
+  room       | "Least room as it starts" | :weighted(3)     | :left
+  brief_room | "Least room"              | :fixed(10)       | :left
+}
+
+// In the narrowest table, it's left to the findings to name the generator.
+fn columns_for(width: Size) -> List<Column> {
+  if width >= min_wide_columns {
+    return [:generator, :number, :appliance, :running, :surge, :room]
+  }
+
+  if width >= min_medium_columns {
+    [:generator, :number, :appliance, :room]
+  } else {
+    [:number, :appliance, :brief_room]
+  }
 }
 
 // A row of the table: an index into the reviews, and one into that circuit's order, unless it's
@@ -48,7 +62,7 @@ pub fn show(edit app: App) {
     else steps.find_where(step => app.reviews.value[step.review].generator() == generator)
     else panic("the subject's generator has a row")
   ui.with_size((width, _) => {
-    columns = Column.all.filter(column => width >= min_wide_columns or not column.is_wide_only)
+    columns = columns_for(width)
     headings = columns.map(column => ui.TableColumn {
       title: column.title,
       width: column.width,
@@ -86,7 +100,7 @@ fn cell(app: App, step: Step, column: Column) {
     :appliance => item_label(app.plan.rows[load.row].item)
     :running => ui.label(watts(load.running), align: :right)
     :surge => ui.label(if load.surge > 0 { "+{watts(load.surge)}" } else { "" }, align: :right)
-    :room => {
+    :room | :brief_room => {
       finding = reviewed.step_finding(app.plan.value, index)
       ui.label("{tone_mark(finding.tone)} {finding.text}", style: tone_style(finding.tone))
     }

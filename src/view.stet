@@ -1,4 +1,5 @@
 // The frame around every screen, and the keys that work on all of them.
+import unicode
 import extra/term_ui as ui
 import extra/tui { Run }
 import ./app { App, Screen }
@@ -7,21 +8,97 @@ import ./form { Form }
 import ./form_view
 import ./outline_view
 import ./plug_view
-import ./review { Finding, Review, Tone }
+import ./review { Finding, Tone }
 import ./rewire_view
 import ./startup_view
-import ./widgets { finding_row, finding_rows, tone_mark, tone_style, verdict_words }
+import ./widgets { finding_rows, tone_mark, tone_style, verdict_words }
+import ./wrapping { shortened }
 
 const max_finding_rows = 6
 
+// The columns that the three tabs take.
+const tabs_width = 38
+
+// A table's headings, and the findings' border.
+const trim_rows = 3
+
+// Whatever else there is to say, the window keeps its heading, the trim, the selected row, a row of
+// findings and a row of key help.
+const kept_rows = 2 + trim_rows + 3
+
+// Something that's wrong with the plan's file. `problem` may be shortened as far as its first
+// colon, but `outcome` is shown whole, since it may end in a file's name.
+pub data Warning { problem: Text, outcome: Text }
+
 // This runs again after every key or timer, so change the state only inside a handler.
-pub fn show(edit app: App) {
-  ui.row(() => {
-    screen_tabs(edit app)
-    summary(app)
+pub fn show(edit app: App, warning: Warning? = none) {
+  ui.with_size((columns, rows) => {
+    // The warning and the advice each get up to a third of the other rows, and the notice what they
+    // leave. Two rows each are enough, which is what a window of 14 has.
+    spare = rows - kept_rows
+    share = max(spare / 3, 2)
+    warned = if warning is some(given) { given.rows(columns, share) } else { [] }
+    advised = if advice(app) is some(given) { given.rows(columns, share) } else { [] }
+    left = spare - warned.size - advised.size
+    noticed = if app.notice is some(given) {
+      shortened(given.text, columns, max(left, 1))
+    } else {
+      []
+    }
+
+    heading(edit app, columns)
+    ui.with_size((_, body_rows) => body(edit app, body_rows))
+    labels(advised, :advice)
+    labels(noticed, :caution)
+    keys(edit app)
+    ui.column(height: :at_most(1 + max(left - noticed.size, 0)), () => ui.key_help())
+    labels(warned, :bad)
   })
 
-  ui.separator()
+  form_view.show(edit app)
+  plug_view.show(edit app)
+  rewire_view.show(edit app)
+}
+
+fn labels(rows: [Text], tone: Tone) {
+  for row in rows { ui.label(row, style: tone_style(tone)) }
+}
+
+fn Warning.rows(self, columns: Size, max_rows: Size) -> List<Text> {
+  if unicode.display_width(@outcome) <= columns {
+    return shortened(@problem, columns, max_rows - 1) + [@outcome]
+  }
+
+  // Wrapping would break a file's name at its hyphens.
+  (lead, name) = @outcome.cut_last(' ')
+  above = if max_rows > 2 {
+    shortened(@problem, columns, max_rows - 2) + [lead]
+  } else {
+    ["{@problem.cut(':').0}. {lead}"]
+  }
+
+  above + [name else ""]
+}
+
+// If the summary doesn't fit beside the tabs, it takes the place of the line under them.
+fn heading(edit app: App, columns: Size) {
+  runs = summary(app)
+  fits = tabs_width + runs.sum(run => unicode.display_width(run.text)) <= columns
+  ui.row(() => {
+    screen_tabs(edit app)
+    if fits {
+      ui.styled_text(runs, wraps: false, align: :right, width: :fill)
+    }
+  })
+
+  if fits or runs.is_empty() {
+    ui.separator()
+  } else {
+    ui.styled_text(runs, wraps: false, align: :right)
+  }
+}
+
+fn body(edit app: App, rows: Size) {
   match app.screen {
     _ if not app.has_items() => welcome()
     :outline => outline_view.show(edit app)
@@ -29,20 +106,25 @@ pub fn show(edit app: App) {
     :checklists => checklist_view.show(edit app)
   }
 
-  if app.has_items() and app.screen is not :checklists {
-    findings(edit app)
-    if ui.is_pressed(:char('r'), help: "rewire") { app.propose_rewiring() }
+  // The findings leave the table at least half of the room.
+  if has_findings(app) {
+    findings(app, ((rows - trim_rows) / 2).clamp(1, max_finding_rows))
+  }
+}
+
+fn has_findings(app: App) -> Bool { app.has_items() and app.screen is not :checklists }
+
+fn keys(edit app: App) {
+  if advice(app)?.key is some(key) and ui.is_pressed(:char(key)) {
+    app.follow_advice(app.subject())
   }
 
+  if has_findings(app) and ui.is_pressed(:char('r'), help: "rewire") { app.propose_rewiring() }
   if app.screen is :outline or not app.has_items() { item_keys(edit app) }
   if app.can_undo() and ui.is_pressed(:char('z'), help: "undo") { app.undo() }
   if app.can_redo() and ui.is_pressed(:char('y'), help: "redo") { app.redo() }
   if ui.is_pressed(:char('q'), help: "quit") { ui.quit() }
-  notice(edit app)
-  ui.key_help()
-  form_view.show(edit app)
-  plug_view.show(edit app)
-  rewire_view.show(edit app)
+  expire_notice(edit app)
 }
 
 fn screen_tabs(edit app: App) {
@@ -79,13 +161,12 @@ fn item_keys(edit app: App) {
   }
 }
 
-fn notice(edit app: App) {
-  shown = copy app.notice else return
-  ui.text(shown.text, style: tone_style(:caution))
+fn expire_notice(edit app: App) {
+  is_lasting = app.notice?.is_lasting else return
   ui.intercept_keys(event => {
     // A dialog may be canceled, and may be covering the notice, so its arrows don't count.
     is_arrow = event is :key(:up | :down | :left | :right, _) and app.dialog is :closed
-    if is_arrow or not shown.is_lasting { app.notice = none }
+    if is_arrow or not is_lasting { app.notice = none }
     false
   })
 }
@@ -99,7 +180,7 @@ fn welcome() {
 }
 
 // One line on the whole plan, since most of it may be out of sight.
-fn summary(app: App) {
+fn summary(app: App) -> List<Run> {
   reviews = app.reviews.value
   failing = reviews.count(reviewed => reviewed.verdict is not :passes)
   stranded = app.plan.unpowered_appliances().size
@@ -111,7 +192,7 @@ fn summary(app: App) {
   }
 
   if stranded > 0 { runs.push(badge(:caution, "{stranded} without power")) }
-  ui.styled_text(runs, wraps: false, align: :right, width: :fill)
+  runs
 }
 
 fn badge(tone: Tone, text: Str) -> Run {
@@ -119,10 +200,12 @@ fn badge(tone: Tone, text: Str) -> Run {
 }
 
 // Says how things stand with the selected item's generator.
-fn findings(edit app: App) {
+fn findings(app: App, max_rows: Size) {
   at = app.subject()
-  reviewed = app.review_at(at) else return ui.panel(app.plan.name(at), () => {
-    finding_row(Finding { tone: :caution, text: "It isn't connected to a generator." })
+  reviewed = app.review_at(at) else return ui.panel(app.plan.name(at), height: :fit, () => {
+    var found: List<Finding> = [
+      Finding { tone: :caution, text: "It isn't connected to a generator." },
+    ]
     if app.plan.rows[at].item.kind is :appliance(appliance) {
       text = if appliance.is_locked {
         "It's locked, so r leaves it as it is."
@@ -130,24 +213,24 @@ fn findings(edit app: App) {
         "Press r to rewire, and look for an outlet."
       }
 
-      finding_row(Finding { tone: :advice, text })
+      found.push(Finding { tone: :advice, text })
     }
+
+    paged(found, max_rows)
   })
 
   (tone, words) = verdict_words(reviewed.verdict)
   title = "{app.plan.name(reviewed.generator())} {words}"
   ui.panel(title, height: :fit, border_style: tone_style(tone), () => {
-    paged(reviewed.findings(app.plan.value))
+    paged(reviewed.findings(app.plan.value), max_rows)
   })
-
-  if is_advice_taken(reviewed) { app.follow_advice(at) }
 }
 
 // Shows the rows that fit. If there are more, m goes through them and then back to the top.
-fn paged(found: [Finding]) {
+fn paged(found: [Finding], max_rows: Size) {
   ui.with_size(height: :fit, (width, _) => {
     rows = finding_rows(found, width)
-    height: ui.Length = :at_most(max_finding_rows)
+    height: ui.Length = :at_most(max_rows)
     ui.scroll_list("findings", rows.size, takes_focus: false, height: height, at => {
       ui.label(rows[at].text, style: rows[at].style)
     })
@@ -164,23 +247,32 @@ fn paged(found: [Finding]) {
   })
 }
 
+// What to do about the findings. `key` follows it, and `brief` is for a small window.
+data Advice { key: Char?, full: Text, brief: Text }
+
+fn Advice.rows(self, columns: Size, max_rows: Size) -> List<Text> {
+  full = wrapping.rows("", @full, columns)
+  if full.size <= max_rows { full } else { shortened(@brief, columns, max_rows) }
+}
+
 // Unplugging has a key of its own, so that nobody does it when they meant to change the order.
-fn is_advice_taken(reviewed: Review) -> Bool {
-  (key, action) = match reviewed.verdict {
+fn advice(app: App) -> Advice? {
+  if not has_findings(app) { return none }
+  reviewed = try app.review_at(app.subject())
+  (key, text): (Char?, Str) = match reviewed.verdict {
     :overloaded(proposal) => {
       essential = proposal.essential.size
-      total = proposal.optional.size + essential
-      ('s', "unplug {total} ({essential} essential), and put the rest in the best order")
+      offer = "Press s to unplug {proposal.optional.size + essential} ({essential} essential)"
+      return Advice {
+        key: 's',
+        full: "{offer}, and put the rest in the best order. Or r to rewire.",
+        brief: "{offer}. Or r to rewire.",
+      }
     }
-    :locked_in(_) => {
-      ui.text("Press r to rewire what isn't locked.", style: tone_style(:advice))
-      return false
-    }
-    :passes | :wrong_order if reviewed.offer is none => return false
-    :passes | :wrong_order => ('o', "take the better order")
+    :locked_in(_) => (none, "Press r to rewire what isn't locked.")
+    :passes | :wrong_order if reviewed.offer is none => return none
+    :passes | :wrong_order => ('o', "Press o to take the better order.")
   }
 
-  other = if reviewed.verdict is :overloaded(_) { " Or r to rewire." } else { "" }
-  ui.text("Press {key} to {action}.{other}", style: tone_style(:advice))
-  ui.is_pressed(:char(key))
+  Advice { key, full: text, brief: text }
 }

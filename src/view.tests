@@ -1,6 +1,7 @@
 // A Session runs the view with no terminal.
 import system { FakeDisk }
 import unicode
+import extra/tui
 import ./checklist
 import ./item { Item }
 import ./layouts { random_plan }
@@ -10,6 +11,7 @@ import ./model {
 }
 import ./plan { Plan }
 import ./plan_file { PlanFile }
+import ./review { Review }
 import ./samples { cord, essential, generator, kitchen, locked, optional, outline }
 
 const up = "\x1b[A"
@@ -23,7 +25,7 @@ const end = "\x1b[F"
 const page_down = "\x1b[6~"
 const punctuation = ascii_set(",.")
 
-type Desk { app: App, session: ui.Session }
+type Desk { app: App, session: ui.Session, warning: Warning? = none }
 
 fn Desk.new(plan: Plan) -> Desk {
   Desk { app: App.new(plan), session: ui.Session.new((80, 24)) }
@@ -32,7 +34,11 @@ fn Desk.new(plan: Plan) -> Desk {
 // Types the keys, and returns the text on the screen.
 fn Desk.press(edit self, keys: Str) -> Text {
   @session.send_keys(keys)
-  @session.render((edit provider) => with ui.View = edit provider { show(edit @app) }).text()
+  @frame().text()
+}
+
+fn Desk.frame(edit self) -> tui.Frame {
+  @session.render((edit provider) => with ui.View = edit provider { show(edit @app, @warning) })
 }
 
 // A screen with room for all of a random camp, so that nothing wraps or scrolls.
@@ -710,7 +716,11 @@ test "so can every checklist" (random: Camp, words: NameWords, size: (Columns, R
   desk.session.resize((size.0, size.1))
   _ = desk.press("3")
   printed = checklist.document(plan).replace("\x0c", "")
-  expect desk.can_read(printed, page_down, screen => between(screen, "─\n", "w write"))
+  expect desk.can_read(
+    printed,
+    page_down,
+    screen => copy screen.lines()[2..].join("\n").cut_text("w write").0,
+  )
 }
 
 test "the first screen says how many s unplugs, and how many of those are essential" (
@@ -1423,10 +1433,8 @@ fn Desk.press_and_close(edit self, keys: Str) -> Text {
 
 // Returns the table's row that's drawn as selected, or nothing if it's out of sight.
 fn Desk.highlighted(edit self) -> Text {
-  frame = @session.render((edit provider) => with ui.View = edit provider { show(edit @app) })
-
   // The first is the screen's tab.
-  ui.highlighted_text(frame).lines()[1..].join("")
+  ui.highlighted_text(@frame()).lines()[1..].join("")
 }
 
 test "a second s on the startup screen stays with the generator that the first emptied" {
@@ -1529,17 +1537,35 @@ test "a small window shows each selected row of the example, and that 2 generato
   expect desk.press("3").contains("✗ 2 generators fail")
 }
 
-test "after any keys, a window from 30 by 14 up has the selected row, the failures and the findings" (
+test "after any keys, a window from 30 by 14 up shows all that matters, and the findings" (
   random: Camp,
   locks: Int,
   words: NameWords,
   size: (Columns, Rows),
+  rescue: u16?,
   choices: List<u8>,
 ) {
   var desk = Desk.new(with_longer_names(with_locks(random.plan(), locks), words))
+  file = rescue.map(number => "power-plan-rescue-{number}.json")
+  warning = file.map(name => Warning {
+    problem: "NOT SAVED: {"the disk is full, ".repeat(words * 3)}",
+    outcome: "Your work is in {name}",
+  })
+
   desk.session.resize(each((30, 14), (size.0, size.1)))
-  for choice in choices.first_items(12) {
-    screen = desk.press_and_close(stray_key(choice))
+  for step, choice in choices.first_items(12) {
+    screen = if step == 2 {
+      // A warning comes with no key pressed.
+      desk.warning = warning
+      desk.press("")
+    } else {
+      desk.press_and_close(stray_key(choice))
+    }
+
+    if step >= 2 and file is some(name) {
+      expect screen.contains("NOT SAVED") and screen.contains(name)
+    }
+
     plan = copy desk.app.plan.value
     failing =
       generator_rows(plan).count(top => not tripped(plan, order_below(plan, top)).is_empty())

@@ -252,7 +252,7 @@ test "w writes no checklists for a plan that another window has changed" {
     window = idle_window()
     raise_fridge()
     if has_waited { wait(4s) }
-    expect press(window, "3w").contains("Not written: the plan's file has changed.")
+    expect press(window, "3w").contains("Not written. The plan's file has changed.")
     expect read_file("power-checklists.txt") is none
   })
 }
@@ -262,7 +262,7 @@ test "nor does it once the lead's own work has been replaced" {
     window = open_window()
     _ = press(window, add_kettle)
     write_file("camp.json", example)
-    expect press(window, "3w").contains("Not written: the plan's file has changed.")
+    expect press(window, "3w").contains("Not written. The plan's file has changed.")
     expect read_file("power-checklists.txt") is none
   })
 }

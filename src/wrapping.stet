@@ -17,6 +17,15 @@ pub fn rows(marker: Str, text: Str, columns: Int) -> List<Text> {
   wrapped
 }
 
+// Wraps the text into no more than this many rows. If it needs more, the last ends in an ellipsis.
+pub fn shortened(text: Str, columns: Size, max_rows: Size) -> List<Text> {
+  require max_rows > 0
+
+  wrapped = rows("", text, columns)
+  if wrapped.size <= max_rows { return wrapped }
+  wrapped[..max_rows - 1] + [tui.truncate(wrapped[max_rows - 1..].join(" "), columns)]
+}
+
 // tui.wrap lets a row pass the edge if it ends in spaces that aren't ASCII, or is one wide
 // grapheme.
 fn split_to_fit(row: Str, room: Int) -> List<Text> {
