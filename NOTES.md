@@ -54,7 +54,7 @@
 - Undo goes back as far as the start of this run. `y` selects what was selected at the `z` that it reverses. A key or a form that leaves the plan as it was isn't a change, so it keeps the notice and what there is to redo.
 - An arrow key in a form or another dialog leaves the notice from `x`, `z` or `y`. So do Home, End, the page keys and the mouse. Any other notice goes at the next key.
 - A change that I've undone still counts as a change in this run. From then on, a plan's file that can't be read is treated as a failed save.
-- For `w`, and in a window where I've changed nothing, a plan's file that's been deleted or can't be read counts as changed. If I have made a change, that `w` writes a deleted file again, so the next one works.
+- For `w`, and in a window where I've changed nothing, a plan's file that's been deleted or can't be read counts as changed. If I have made a change, that `w` writes a deleted file again, so the next one works. A plan that was piped in never counts as changed.
 - If a save fails, or something else has changed the file, the screen says NOT SAVED and the save is tried again every 3 seconds. If it still fails on leaving, the plan's JSON is printed and the exit code is 1, or the signal's if a signal stopped it, whether or not it was rescued.
 - A run takes the lowest free number again if its rescue file has been changed, removed, locked or made read-only. That's checked at each change, at each retry and on leaving. A full or failing disk doesn't move it on.
 - A rescue passes over the plan's own name, even if that file doesn't exist yet. If the plan is a link to nothing, that's the name in the link, and no further link is followed.

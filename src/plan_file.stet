@@ -10,6 +10,8 @@ pub type PlanFile {
   // The plan that was last read or saved, and its file's contents, or none if it has no file yet.
   pub readonly plan: Plan,
   contents: List<u8>?,
+  // Whether they came from a pipe or a device, which has nothing to look at again.
+  is_piped: Bool = false,
   // A save that fails may have got as far as replacing the file.
   has_failed_save: Bool = false,
   // The contents of those saves, which this run may replace too.
@@ -41,27 +43,33 @@ fn read_contents(path: Path) -> List<u8>? {
 
 // Returns none if there's no such file.
 pub fn PlanFile.read(path: Path) -> PlanFile? {
-  claim never uses files except [io.read]
+  claim never uses files except [io.read, io.stat]
 
   contents = try read_contents(path)
-  PlanFile { plan: decode(contents), contents }
+  PlanFile { plan: decode(contents), contents, is_piped: is_stream(path) }
+}
+
+// If the path is out of reach, reading it will say so.
+fn is_stream(path: Path) -> Bool {
+  (io.stat(path) catch _ { none })?.kind is some(:pipe | :socket | :char_device)
 }
 
 pub fn PlanFile.empty() -> PlanFile { PlanFile { plan: Plan.empty(), contents: none } }
 
 // Whether the file holds just what was last read or saved, or is still missing if there was none.
 pub fn PlanFile.is_intact(self, path: Path) -> Bool {
-  claim never uses files except [io.read]
-  claim if succeeds and result and @contents is some(known) {
+  claim never uses files except [io.read, io.stat]
+  claim if succeeds and result and not @is_piped and @contents is some(known) {
     any io.read(from, _) returned found { from == path and found == known }
   }
 
-  read_contents(path) == @contents
+  // Reading a pipe could wait for ever.
+  if is_stream(path) { @is_piped } else { read_contents(path) == @contents }
 }
 
 // Saves the plan unless the file still has it. It never replaces what someone else has saved since.
 pub fn PlanFile.save(edit self, path: Path, plan: Plan) {
-  claim never uses files except [io.read, io.update]
+  claim never uses files except [PlanFile.is_intact, io.update]
 
   // A plan only counts as saved once it's been written, so a save that fails is never skipped
   // later.
