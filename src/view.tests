@@ -1620,3 +1620,13 @@ test "neither a long chain of cords nor the widest figures push the selected nam
   _ = desk.press(each("1", "2") + end)
   expect desk.highlighted().contains("Fri")
 }
+
+test "with nothing to start, a long notice and a warning still leave a row of findings" {
+  name = "Walk-in refrigerator by the north tent ".repeat(3).trim_end()
+  var desk = Desk.new(outline([(0, generator("Honda", 3000, 3500)), (1, optional(name, 200))]))
+  desk.session.resize((30, 14))
+  desk.warning = Warning { problem: "NOT SAVED: full", outcome: "There's no rescue copy either." }
+  screen = desk.press(end + "x2")
+  expect screen.contains("Deleted Walk-in") and screen.contains("no rescue copy either.")
+  expect desk.can_read("✓ Every surge fits in this order.", "m", shown => between(shown, "╮", "╰"))
+}
