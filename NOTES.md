@@ -1,7 +1,7 @@
 # Notes
 
 ## Open questions about the spec
-- A locked optional appliance can share an overloaded line with an essential one that would have to go. The lock keeps the first, and rule 4 then keeps the second, so `s` offers nothing for that generator and the locks are named. That's so even if the essential one is also too much for its own cord, since both lines count. Should a lock let an essential appliance go first instead? That would need rule 4 changed.
+None.
 
 ## Rules that must always hold
 1. Each appliance's load counts against every cord and generator above it, and against nothing else.
@@ -10,7 +10,7 @@
 4. I'm never told to unplug an essential appliance while optional ones on the overloaded line remain, even locked ones. If I unplug what I'm told to, the rest can be started.
 5. A checklist never has me switch things on in an order that fails.
 6. Nothing has more plugs in it than it has outlets.
-7. What I've entered isn't lost: not by replugging, by a crash, or by a second copy of the program. If the plan's file or a rescue file can be written, a crash loses nothing that I've entered, unless something spoiled that file in the last 4 seconds. Once I've changed the plan, quitting or closing the window leaves what was on my screen in the plan's file or a rescue file, if either can be written.
+7. What I've entered isn't lost: not by replugging, by a crash, or by a second copy of the program. If the plan's file or a rescue file can be written, closing the window or a crash loses nothing that I've entered. Once I've changed the plan, quitting or closing the window leaves what was on my screen in the plan's file or a rescue file, if either can be written.
 8. A rescue never writes to the plan's own file, and never replaces anything that this run didn't write.
 9. Every plan that opened before still opens, with the same verdicts.
 10. Rewiring never takes power from an essential appliance, and once I take it, every generator passes.
@@ -37,7 +37,7 @@
 - A better order is offered whenever it lowers some line's peak, even if the present one passes. The lead's order and wiring only change at a key.
 - With `s`, among the optional appliances, and among the essential ones, those with the smallest draw at starting (running plus surge) are kept first, even where that unplugs more appliances.
 - The offer of `s` says how many appliances it unplugs, and how many of those are essential. It works whether or not the lead has paged through their names.
-- With `s`, locked appliances are kept before any others. If they alone overload a line, or rule 4 stands in the way, `s` does nothing for that whole generator, even on its other cords.
+- With `s`, locked appliances are kept before any others. If they alone overload a line, or rule 4 stands in the way, `s` does nothing for that whole generator, even on its other cords. A lock never lets an essential appliance go first, even one that's too much for its own cord.
 - If the locked appliances alone overload a line, `r` proposes nothing for any generator, and names those lines. When `r` finds no wiring, it only points to `s` if that works on some generator.
 - A lock holds an appliance's own plug. One that's locked into a loose cord stays in it, and goes along when that cord is moved.
 - Locking changes no order, and no checklist that passes. The key help only names `l` while an appliance is selected.

@@ -22,11 +22,14 @@ In the example, press `o` to put the Honda's order right. Then go down to the Ya
 
 If a save fails, or something else has changed the file, the screen says NOT SAVED, and your work goes at once to power-plan-rescue-N.json in the current folder, with the lowest free N from 1. The notice names that file, or says that there's no rescue copy, and so does the message on leaving. It's an ordinary plan, which you can open, and it follows every change until a save succeeds. A run keeps to one rescue file unless something else changes it, and the program never deletes one.
 
+The program looks at the plan's file every 2 seconds, and only its contents count. Once you've made a change, it also looks on leaving. It then writes a deleted file again, and takes any other difference as above. A kill or a power cut before the next look can still lose what was in a spoiled file. A window in which you've changed nothing just says that the file has changed, and saves nothing.
+
 | Where | Key | What it does |
 |-|-|-|
 | Any screen | `1` `2` `3`, or ← → | Shows the outline, the startup orders or the checklists |
 | | ↑ ↓ | Selects or scrolls |
-| | `z`, `q` | Undoes, quits |
+| | `z`, `y` | Undoes, and redoes until you make another change. Each says what it did |
+| | `q` | Quits |
 | Outline | `g` `c` `a` | Adds a generator, a cord or an appliance. ★ marks an essential one |
 | | `e` or Enter, `x` | Edits, deletes |
 | | `p`, `u` | Plugs in, with a preview of each outlet, and unplugs |
@@ -36,7 +39,13 @@ If a save fails, or something else has changed the file, the screen says NOT SAV
 | | `r` | Rewires: proposes an outlet for every appliance. Enter takes that as one change, and Esc leaves it |
 | | `m` | Shows more of the findings, if they don't all fit |
 | Startup | `-` `+` | Starts the selected appliance earlier or later |
-| Checklists | `w` | Writes them to power-checklists.txt in the current folder, replacing it |
+| Checklists | `w` | Writes them to power-checklists.txt in the current folder, replacing it. It refuses if the plan's file isn't as this window last read or saved it |
+
+With no form open, every letter is a command. So if you forget `a` and type a name, it may delete, undo, unplug or quit. The notice from `x`, `z` or `y` stays until an arrow key, a change or another notice, and `z` and `y` put things back. But the notice only tells of the latest step, another change ends what `y` can redo, and neither key reaches into an earlier run.
+
+Looking at another screen leaves the outline's selection where it is. After `s`, the findings stay with that generator until you move the selection.
+
+A window needs 30 columns and 14 rows. From there up, with no dialog open, it always shows the selected row, how many generators fail, and any NOT SAVED with the rescue file's name. Other text gives way, and `m` pages through the findings.
 
 Type a rating as whole watts (`1800`), up to 9,999,999, or as amps and volts (`15A 120V`). 0 volts, and amps with an exponent, are refused. An appliance's surge is the *extra* draw on top of its running watts. A generator's starting watts are its brief *total*, and may be left blank. The program knows only the ratings that you enter. If one socket of a generator has its own breaker, enter that socket as a cord.
 
@@ -74,8 +83,9 @@ These hold for every plan. A *line* is a cord or a generator. The proofs cover t
 - **Locks.** `s` never unplugs a locked appliance, or proposes to. An overloaded generator gets no proposal in just two cases: the locked appliances alone overload a line, or a line with a locked optional appliance can't carry its locked and essential ones together. For `r`, see the next section.
 - **Taking `s` or `o`** unplugs just the proposed appliances, if there are any, and starts that generator's largest surges first. Every other plug and every rating stays as it was.
 - **Edits.** Plugging with `p`, unplugging and reordering lose no item and change no rating or lock. `p` puts the item in the line that was chosen. Adding, changing or deleting an item leaves the other items' names and ratings alone, and an edit that's refused changes nothing.
+- **Undo and redo.** `z` keeps the plan that it leaves, and `y` gives back exactly the latest one that was kept, which `z` can then take back. That nothing but a change drops those is only tested.
 - **Rounding.** A line's rating is rounded down and an appliance's draw up, by less than a watt. Reading the amount that you typed is only tested.
-- **Saving.** Files are only written by the save, the rescue and the checklists. A changed plan only counts as saved once a write has succeeded, and if that fails, a rescue is tried. The checklists and a rescue are only written after a check that their file isn't the plan's. That the right plan goes to the right file, and that the rescue's check is right, are only tested. It isn't proved that your work stays in the file: if something else replaces or deletes it after your last change, the program doesn't notice (see REVIEWS.md).
+- **Saving.** Files are only written by the save, the rescue and the checklists. A window only saves if it's marked as changed, and then it always tries a save on leaving. A save only succeeds if it writes the plan, or if that's unchanged and a look finds the file intact. If it fails, a rescue is tried. The checklists are only written after such a look too. Unless the plan was piped in or has no file yet, that look reads the file and finds just the bytes that the window remembers. The checklists and a rescue are only written after a check that their file isn't the plan's. That the right plan goes to the right file, that the mark, the remembered bytes and the rescue's check are right, and that the file is looked at in time, are only tested.
 
 ## What's checked as it runs
 - Every edit, and every file that's opened, is refused if something would have more plugs than outlets, or if two names would differ only in case. It's proved that nothing can skip this check, and that it refuses no valid plan.
@@ -85,8 +95,9 @@ These hold for every plan. A *line* is a cord or a generator. The proofs cover t
 ## What's only tested
 Random camps, with up to three generators, are compared with a slow model that tries every order.
 
-- The text on the screens and checklists: the figures, the marks, each outlet's row in the plug dialog, the names in the advice and the warnings, and the plugs and steps. That each key does its own job and no other, on the item or outlet that's selected, and that undo retraces every change.
-- That the findings and the checklists can be read in full in a window as small as 30 by 14, and that the tables keep their stars, their diamonds and each step's room from 44 columns.
+- The text on the screens and checklists: the figures, the marks, each outlet's row in the plug dialog, the names in the advice and the warnings, and the plugs and steps. That each key does its own job and no other, on the item or outlet that's selected, and that undo and redo retrace every change.
+- That no key takes an item away without a notice that names it, and how long that stays. That looking at another screen keeps the selection, and that the findings' keys stay with one generator.
+- That the findings and the checklists can be read in full in a window as small as 30 by 14, beside the selected row, the count of failures and any NOT SAVED, and that the tables keep their stars, their diamonds and each step's room from 44 columns.
 - That no printed line passes 76 columns, with nothing cut from a heading or the load table.
 - That the verdict after `o` or `s` is a pass, and that the other generators' orders stay as they were.
 - That `r` finds the best wiring, or rightly says that there's none: it's compared with a model that tries every wiring of up to 5 appliances. Also what it promises for a larger plan, its startup orders, its reasons and cautions, that all of it can be read at 30 by 14, and that it answers within 2 seconds.
@@ -97,4 +108,5 @@ Random camps, with up to three generators, are compared with a slow model that t
 - That an edit leaves the other plugs and the startup orders as they should be, and that it never panics.
 - That the smallest draws are the ones kept, and that equal turns start from the top of the outline down.
 - Each change is saved, and reads back as it was. A crash or a failing disk leaves the old plan or the new one, a failed save is tried again or printed on leaving, and a second copy of the program doesn't overwrite the first one's work.
+- A file that's replaced, cut short or deleted is noticed within 4 seconds and on leaving, and your work is then in the plan's file or a rescue file. An idle window says that its file has changed, just while that's so, and touches nothing.
 - After a failed save, the work is in the rescue file that's named, through a kill, a closed window or a power cut. A rescue leaves alone the plan's file, and any whose contents aren't what this run last wrote there.
