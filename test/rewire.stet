@@ -1,11 +1,7 @@
-// Times `r` in the built program, PROGRAM, on the largest plans that it has to answer in 2 seconds.
+// Times `r` in the built program, on the largest plans that it has to answer in 2 seconds.
 // The lines have outlets and power to spare, so the search can rule out no wiring early.
-import exec
 import io
-import net
-import settings
-import tasks
-import extra/tui
+import ./built_program { Window }
 
 fn row(name: Str, depth: Int, kind: Str) -> Text {
   `{"depth":` + "{depth}" + `,"turn":0,"item":{"name":"` + name + `","kind":{` + kind + "}}}"
@@ -30,39 +26,18 @@ fn plan(lines: Int, appliances: Int, locked: Int) -> Text {
   `{"rows":[` + rows.join(",") + "]}"
 }
 
-fn wait_for(terminal: net.Conn, edit screen: tui.Pane, text: Str) {
-  while not screen.frame(0).text().contains(text) {
-    output = tasks.limit_waits(10s, () => terminal.next()) catch _ { none }
-    _ = screen.push(output else panic("it didn't show {text}, but {screen.frame(0).text()}"))
-  }
-}
-
 fn time_rewiring(lines: Int, appliances: Int, locked: Int = 0) {
   io.save("power-plan.json", plan(lines, appliances, locked))
-  program = settings.program("PROGRAM") else panic("PROGRAM isn't set")
-  options = exec.Start {
-    input: :terminal,
-    output: :terminal,
-    rows: 24,
-    columns: 80,
-    input_permit: exec.any_input(),
-  }
-
-  :started(child) = exec.start(program, options) else panic("it didn't start")
-  terminal = Exec.stream(child, :input) else panic("it has no terminal")
-  var screen = tui.Pane.new(80, 24, 0)
-  wait_for(terminal, edit screen, "r rewire")
+  var window = Window.open()
+  window.wait_for("r rewire")
   pressed = Clock.monotonic()
-  terminal.add("r".bytes)
-  wait_for(terminal, edit screen, "{appliances} plugs change")
+  window.press("r")
+  window.wait_for("{appliances} plugs change")
   took = Clock.monotonic() - pressed
   Console.print("{appliances} appliances and {locked} locked ones on {lines} lines: {took}")
   if took > 2s { panic("r took {took}") }
-  terminal.add("\rq".bytes)
-
-  // Read to the end, since it can't end while the terminal's buffer is full.
-  while tasks.limit_waits(10s, () => terminal.next()) is not none {}
-  if not exec.wait_for_end(child) is :exited(0) { panic("it didn't end cleanly") }
+  window.press("\r")
+  window.quit()
 }
 
 fn main() {

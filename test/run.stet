@@ -1,45 +1,17 @@
-// Types into the built program, PROGRAM, on a terminal of its own, and checks what it draws.
+// Types into the built program, and checks what it draws.
 //
 // Keep this to one short session. Test whole screens with a ui.Session.
-import exec
-import net
-import settings
-import tasks
-import extra/tui
-
-// Plays the program's output on `screen`, which is a terminal emulator, until that shows `text`.
-fn wait_for(terminal: net.Conn, edit screen: tui.Pane, text: Str) {
-  while not screen.frame(0).text().contains(text) {
-    output = tasks.limit_waits(10s, () => terminal.next()) catch _ { none }
-    _ = screen.push(output else panic("it didn't show {text}, but {screen.frame(0).text()}"))
-  }
-}
+import ./built_program { Window }
 
 fn main() {
-  program = settings.program("PROGRAM") else panic("PROGRAM isn't set")
-  options = exec.Start {
-    input: :terminal,
-    output: :terminal,
-    rows: 24,
-    columns: 80,
-    input_permit: exec.any_input(),
-  }
-
-  // To pass arguments, write "{program} ARG" in place of `program`.
-  :started(child) = exec.start(program, options) else panic("it didn't start")
-  terminal = Exec.stream(child, :input) else panic("it has no terminal")
-  var screen = tui.Pane.new(80, 24, 0)
-  wait_for(terminal, edit screen, "Field Kitchen Power Plan")
-  terminal.add("gHonda\r2000\r\r2\r".bytes)
-  terminal.add("aUrn\r1000\r\r\rp\r".bytes)
-  terminal.add("aFridge\r200\r1200\r \rp\r".bytes)
-  wait_for(terminal, edit screen, "Honda needs a better order")
-  terminal.add("o3w".bytes)
-  wait_for(terminal, edit screen, "[ ] 1. Fridge")
-  wait_for(terminal, edit screen, "Wrote power-checklists.txt")
-  terminal.add("q".bytes)
-
-  // Read to the end, since it can't end while the terminal's buffer is full.
-  while tasks.limit_waits(10s, () => terminal.next()) is not none {}
-  if not exec.wait_for_end(child) is :exited(0) { panic("it didn't end cleanly") }
+  var window = Window.open()
+  window.wait_for("Field Kitchen Power Plan")
+  window.press("gHonda\r2000\r\r2\r")
+  window.press("aUrn\r1000\r\r\rp\r")
+  window.press("aFridge\r200\r1200\r \rp\r")
+  window.wait_for("Honda needs a better order")
+  window.press("o3w")
+  window.wait_for("[ ] 1. Fridge")
+  window.wait_for("Wrote power-checklists.txt")
+  window.quit()
 }
