@@ -1,10 +1,10 @@
-import system { FakeDisk }
+import /test/example { example }
+import ./disk { plan_from }
 import ./item { max_watts }
 import ./model {
   Camp, Kitchen, generator_rows, order_below, reading, rows_above, tripped, tripped_by_restart,
   with_locks,
 }
-import ./plan_file { PlanFile }
 import ./samples { cord, essential, generator, kitchen, outline }
 
 test "a generator that passes gets its steps" {
@@ -193,7 +193,7 @@ fn with_tails(plan: Plan, tails: [Tail], is_huge: Bool) -> Plan {
   Plan.of(rows)
 }
 
-fn ink(text: Str) -> Text { unicode.words(text).join("") }
+fn without_spaces(text: Str) -> Text { unicode.words(text).join("") }
 
 test "no line passes 76 columns, and nothing is cut, whatever the names" (
   random: Camp,
@@ -204,7 +204,8 @@ test "no line passes 76 columns, and nothing is cut, whatever the names" (
   sheets = document(plan).split('\x0c').list()
   expect sheets.all(sheet => fits(sheet))
   for number, top in generator_rows(plan) {
-    expect ink(sheets[number]).starts_with(ink("Checklist for {plan.name(top)}="))
+    expect without_spaces(sheets[number])
+      .starts_with(without_spaces("Checklist for {plan.name(top)}="))
     printed = (sheets[number].cut_text("\nLoad on").1 else panic("it has a table")).lines()
     table_columns = "Load on".size + printed[0].size
     name_columns = table_columns - printed[0].trim_start().size
@@ -215,10 +216,10 @@ test "no line passes 76 columns, and nothing is cut, whatever the names" (
       if text.ends_with(" W") {
         expect unicode.display_width(text) == table_columns
         words = text.words().list()
-        rows.push((ink(words[..words.size - 8].join("")), words.last_items(8).join(" ")))
+        rows.push((without_spaces(words[..words.size - 8].join("")), words.last_items(8).join(" ")))
       } else {
         expect unicode.display_width(text) < name_columns
-        rows[rows.size - 1].0.add(ink(text))
+        rows[rows.size - 1].0.add(without_spaces(text))
       }
     }
 
@@ -228,7 +229,7 @@ test "no line passes 76 columns, and nothing is cut, whatever the names" (
         amounts = [now.running, now.rating, now.peak, now.surge_rating].map(
           amount => "{amount.with_commas()} W"
         )
-        expect rows.remove(0) == (ink(row.item.name), amounts.join(" "))
+        expect rows.remove(0) == (without_spaces(row.item.name), amounts.join(" "))
       }
     }
 
@@ -247,11 +248,8 @@ test "a heading or a row that fits is left whole, even with a space at its end" 
   }
 }
 
-const example: [u8] = embed "../examples/camp.json"
 const example_sheets: [u8] = embed "golden/camp.txt"
 
-test "the example's sheets are as they've always been"
-    with Fs, Disk, FileInfo, FileControl = FakeDisk.new() {
-  Fs.files["camp.json"] = copy example
-  expect PlanFile.read("camp.json") is some(file) and document(file.plan).bytes == example_sheets
+test "the example's sheets are as they've always been" {
+  expect document(plan_from(example)).bytes == example_sheets
 }

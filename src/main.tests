@@ -4,6 +4,7 @@ import system { FakeDisk, FakeEnv, FakeLog, FakeStdin, FakeStdout }
 import tasks
 import unix { FakeTerminal }
 import extra/tui
+import ./disk { on_disk, saved_names }
 import ./samples { cord, kitchen, outline }
 
 with Env = FakeEnv.new(),
@@ -57,11 +58,6 @@ test "a file that isn't a plan is left alone" {
   expect Log.lines.any(line => line.contains("doesn't hold a plan"))
 }
 
-fn saved_names() -> List<Text> {
-  file = PlanFile.read("power-plan.json") else return []
-  file.plan.rows.map(row => row.item.name)
-}
-
 test "each change is saved as it's made, and the next run carries on from it" {
   run_as_written()
   Stdin.after(1s, "cBlue\r900\r3\r")
@@ -70,12 +66,12 @@ test "each change is saved as it's made, and the next run carries on from it" {
     () => main(),
     () => {
       _ = tasks.sleep(2s)
-      expect saved_names() == ["Blue"]
+      expect saved_names("power-plan.json") == ["Blue"]
     },
   )
 
   Stdin.after(1s, "cRed\r900\r3\rq")
-  expect main() == 0 and saved_names() == ["Blue", "Red"]
+  expect main() == 0 and saved_names("power-plan.json") == ["Blue", "Red"]
 }
 
 test "a rewiring is saved at Enter, and the file is left alone at Esc" {
@@ -92,7 +88,7 @@ test "a rewiring is saved at Enter, and the file is left alone at Esc" {
       _ = tasks.sleep(3s)
       expect Fs.files["power-plan.json"] == before and not screen_text().contains("Rewire")
       _ = tasks.sleep(2s)
-      saved = PlanFile.read("power-plan.json")?.plan else panic("it's there")
+      saved = on_disk("power-plan.json") else panic("it's there")
       expect saved.unpowered_appliances().is_empty()
     },
   )
@@ -110,7 +106,7 @@ test "a lock is saved at once, and is there in the next run" {
       () => main(),
       () => {
         _ = tasks.sleep(2s)
-        saved = PlanFile.read("power-plan.json")?.plan else panic("it's there")
+        saved = on_disk("power-plan.json") else panic("it's there")
         expect saved.rows[9].item.is_locked() == is_locked
         expect screen_text().contains("Freezer ★ ◆") == is_locked
       },
@@ -141,7 +137,7 @@ test "a save that failed is tried again after 3 seconds, with no key pressed" {
       expect screen_text().contains("NOT SAVED")
       Fs.free_bytes = 1_000_000
       _ = tasks.sleep(2100ms)
-      expect saved_names() == ["Blue"] and not screen_text().contains("NOT SAVED")
+      expect saved_names("power-plan.json") == ["Blue"] and not screen_text().contains("NOT SAVED")
     },
   )
 
@@ -169,7 +165,7 @@ test "with no rescue copy, a change is saved as soon as the plan's file can be w
       expect screen_text().contains("no rescue copy")
       Fs.free_bytes = 1_000_000
       _ = tasks.sleep(1s)
-      expect saved_names() == ["Blue", "Red"]
+      expect saved_names("power-plan.json") == ["Blue", "Red"]
     },
   )
 }
@@ -187,7 +183,7 @@ test "leaving tries a failed save once more" {
     },
   )
 
-  expect saved_names() == ["Blue"]
+  expect saved_names("power-plan.json") == ["Blue"]
 }
 
 test "an unsaved plan is printed after Ctrl-C or a signal too" {
@@ -228,9 +224,9 @@ test "an undo is saved too" {
     () => main(),
     () => {
       _ = tasks.sleep(1500ms)
-      expect not saved_names().has("Honda")
+      expect not saved_names("power-plan.json").has("Honda")
       _ = tasks.sleep(1s)
-      expect PlanFile.read("power-plan.json")?.plan == kitchen()
+      expect on_disk("power-plan.json") == kitchen()
     },
   )
 }
@@ -267,5 +263,5 @@ test "the checklists never replace the plan" {
   Fs.files["power-checklists.txt"] = plan_file.encode(kitchen()).into_bytes()
   Stdin.after(1s, "3w")
   Stdin.after(2s, "q")
-  expect main() == 0 and PlanFile.read("power-checklists.txt")?.plan == kitchen()
+  expect main() == 0 and on_disk("power-checklists.txt") == kitchen()
 }

@@ -1,18 +1,12 @@
 import sim
 import system { FakeDisk, FakeLog }
 import tasks
+import /test/example { example }
+import ./disk { on_disk }
 import ./model { Camp, Kitchen, with_locks }
-import ./samples { essential, kitchen, optional }
+import ./samples { essential, kitchen, kitchen_with }
 
 with Fs, Disk, FileInfo, FileControl = FakeDisk.new(), Log = FakeLog.new()
-
-fn on_disk() -> Plan? { PlanFile.read("plan.json")?.plan }
-
-fn kitchen_with(name: Str) -> Plan {
-  var plan = kitchen()
-  _ = plan.add(optional(name, 60))
-  plan
-}
 
 test "a plan reads back as it was" (random: Kitchen) {
   expect decode(encode(random.plan()).bytes) == random.plan()
@@ -58,7 +52,7 @@ test "of two copies that save at once, one is told, and the other's work stays" 
   })
 
   expect were_saved.count(was_saved => was_saved) == 1
-  expect on_disk() == kitchen_with(if were_saved[0] { "Fan" } else { "Lamp" })
+  expect on_disk("plan.json") == kitchen_with(if were_saved[0] { "Fan" } else { "Lamp" })
 }
 
 test "however three copies' saves interleave, the file has the work of the one that succeeded" {
@@ -75,7 +69,7 @@ test "however three copies' saves interleave, the file has the work of the one t
       })
       .filter_map(name => name)
 
-    expect saved.size == 1 and on_disk() == kitchen_with(saved[0])
+    expect saved.size == 1 and on_disk("plan.json") == kitchen_with(saved[0])
   })
 }
 
@@ -86,7 +80,7 @@ test "another copy's change is kept even if it goes back to a plan that this one
   var second = PlanFile.read("plan.json") else panic("it's there")
   second.save("plan.json", kitchen())
   expect first.save("plan.json", kitchen_with("Lamp")) fails Failure { .. }
-  expect on_disk() == kitchen()
+  expect on_disk("plan.json") == kitchen()
 }
 
 test "saving an unchanged plan leaves another copy's change alone, and says so" {
@@ -94,7 +88,7 @@ test "saving an unchanged plan leaves another copy's change alone, and says so" 
   var onlooker = PlanFile.read("plan.json") else panic("it's there")
   Fs.files["plan.json"] = encode(kitchen_with("Fan")).into_bytes()
   expect onlooker.save("plan.json", kitchen()) fails Failure { .. }
-  expect on_disk() == kitchen_with("Fan")
+  expect on_disk("plan.json") == kitchen_with("Fan")
 }
 
 test "a save that succeeds survives a power cut" {
@@ -105,7 +99,8 @@ test "a save that succeeds survives a power cut" {
   })
 
   Disk.restart(Sim.below(9))
-  expect on_disk() == kitchen_with("Fan") or (not is_saved and on_disk() == kitchen())
+  expect on_disk("plan.json") == kitchen_with("Fan")
+    or (not is_saved and on_disk("plan.json") == kitchen())
 }
 
 test "a save that fails leaves a whole plan, and doesn't block the next save" {
@@ -116,11 +111,12 @@ test "a save that fails leaves a whole plan, and doesn't block the next save" {
     file.save("plan.json", kitchen_with("Fan")) catch _ {}
   })
 
-  expect (on_disk() else Plan.empty()) == before or on_disk() == kitchen_with("Fan")
+  expect (on_disk("plan.json") else Plan.empty()) == before
+    or on_disk("plan.json") == kitchen_with("Fan")
 
   // The lead undoes the change.
   file.save("plan.json", before)
-  expect (on_disk() else Plan.empty()) == before
+  expect (on_disk("plan.json") else Plan.empty()) == before
 }
 
 test "a crash while saving leaves the old plan or the new one" {
@@ -133,10 +129,8 @@ test "a crash while saving leaves the old plan or the new one" {
   }))
 
   Disk.restart(Sim.below(9))
-  expect on_disk() == kitchen() or on_disk() == kitchen_with("Fan")
+  expect on_disk("plan.json") == kitchen() or on_disk("plan.json") == kitchen_with("Fan")
 }
-
-const example: [u8] = embed "../examples/camp.json"
 
 test "the example, which was written by hand, is read" {
   plan = decode(example)

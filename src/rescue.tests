@@ -2,21 +2,13 @@ import file_details
 import sim
 import system { FakeDisk, FakeLog }
 import tasks
-import ./plan_file { PlanFile }
-import ./samples { kitchen, optional }
+import ./disk { on_disk }
+import ./samples { kitchen, kitchen_with }
 
 with Fs, Disk, FileInfo, FileControl = FakeDisk.new(), Log = FakeLog.new()
 
 const first = "power-plan-rescue-1.json"
 const second = "power-plan-rescue-2.json"
-
-fn on_disk(name: Str) -> Plan? { PlanFile.read("./{name}")?.plan }
-
-fn kitchen_with(name: Str) -> Plan {
-  var plan = kitchen()
-  _ = plan.add(optional(name, 60))
-  plan
-}
 
 test "the lowest free number is taken, and a folder or a link to nothing isn't free" {
   io.make_folders("power-plan-rescue-1.json")
@@ -52,7 +44,8 @@ test "a rescue file that has become the plan's own is left alone" {
   var rescue = Rescue.new()
   _ = rescue.write("plan.json", kitchen())
   file_details.make_symlink("power-plan-rescue-1.json", "plan.json")
-  expect rescue.write("plan.json", kitchen_with("Fan")) == second and on_disk(first) == kitchen()
+  expect rescue.write("plan.json", kitchen_with("Fan")) == second
+    and on_disk("./{first}") == kitchen()
 }
 
 test "a plan that's out of reach, or has a rescue's name in another folder, takes no number" {
@@ -73,7 +66,8 @@ test "a rescue file that's been made read-only is left for the next" {
   var rescue = Rescue.new()
   _ = rescue.write("plan.json", kitchen())
   file_details.chmod("power-plan-rescue-1.json", 0o444)
-  expect rescue.write("plan.json", kitchen_with("Fan")) == second and on_disk(first) == kitchen()
+  expect rescue.write("plan.json", kitchen_with("Fan")) == second
+    and on_disk("./{first}") == kitchen()
 }
 
 test "copies that rescue the same plan at once each get a file of their own, and keep to it" {
@@ -87,7 +81,7 @@ test "copies that rescue the same plan at once each get a file of their own, and
     })
 
     expect Fs.files.size == 3
-    for at, file in files { expect on_disk(file) == kitchen_with(names[at]) }
+    for at, file in files { expect on_disk("./{file}") == kitchen_with(names[at]) }
   })
 }
 
@@ -101,7 +95,7 @@ test "a run keeps to one file, whichever call to the disk fails" {
   }
 
   Fs.failing_calls = []
-  expect rescue.write("plan.json", kitchen()) == first and on_disk(first) == kitchen()
+  expect rescue.write("plan.json", kitchen()) == first and on_disk("./{first}") == kitchen()
   expect not Fs.files.has(second)
 }
 
@@ -110,7 +104,8 @@ test "a rescue file is still named once the disk is full, but only if it's up to
   _ = rescue.write("plan.json", kitchen())
   Fs.free_bytes = 0
   expect rescue.write("plan.json", kitchen()) == first
-  expect rescue.write("plan.json", kitchen_with("Fan")) is none and on_disk(first) == kitchen()
+  expect rescue.write("plan.json", kitchen_with("Fan")) is none
+    and on_disk("./{first}") == kitchen()
 }
 
 test "a crash or a failing disk leaves a rescue file with the old plan or the new one" {
@@ -122,5 +117,5 @@ test "a crash or a failing disk leaves a rescue file with the old plan or the ne
   }))
 
   Disk.restart(Sim.below(9))
-  expect on_disk(first) == kitchen() or on_disk(first) == kitchen_with("Fan")
+  expect on_disk("./{first}") == kitchen() or on_disk("./{first}") == kitchen_with("Fan")
 }

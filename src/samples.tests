@@ -47,3 +47,10 @@ pub fn kitchen() -> Plan {
     (0, essential("Freezer", 300, surge: 1500)),
   ])
 }
+
+// The kitchen with one more appliance, which has this name and no power.
+pub fn kitchen_with(name: Str) -> Plan {
+  var plan = kitchen()
+  _ = plan.add(optional(name, 60))
+  plan
+}

@@ -1,8 +1,9 @@
 // A Session runs the view with no terminal.
-import system { FakeDisk }
 import unicode
 import extra/tui
+import /test/example { example }
 import ./checklist
+import ./disk { plan_from }
 import ./item { Item }
 import ./layouts { random_plan }
 import ./model {
@@ -10,7 +11,7 @@ import ./model {
   rows_above, tripped, tripped_by_restart, wiring, with_locks,
 }
 import ./plan { Plan }
-import ./plan_file { PlanFile }
+import ./plan_file
 import ./review { Review }
 import ./samples { cord, essential, generator, kitchen, locked, optional, outline }
 
@@ -224,10 +225,8 @@ fn outlet_rows(screen: Str, count: Size) -> List<Text> {
   })
 }
 
-const example: [u8] = embed "../examples/camp.json"
-
 test "the plug dialog gives each target's free outlets, and the generator that powers it" {
-  var desk = Desk.opening(example)
+  var desk = Desk.new(plan_from(example))
   expect outlet_rows(desk.press(end + "p"), 5) == [
     "Orange cord 1 Red Honda",
     "Blue Yamaha 1 Blue Yamaha",
@@ -815,10 +814,8 @@ fn Desk.order(self, generator: Str) -> Text { orders(@app.plan.value)[generator]
 
 const nothing_to_change = "✓ There's nothing to change."
 
-test "the example is rewired with three plugs, and one z takes it back"
-    with Fs, Disk, FileInfo, FileControl = FakeDisk.new() {
-  Fs.files["camp.json"] = copy example
-  plan = PlanFile.read("camp.json")?.plan else panic("it's there")
+test "the example is rewired with three plugs, and one z takes it back" {
+  plan = plan_from(example)
   var desk = Desk.new(plan)
   _ = desk.press(each("1", "2"))
   expect desk.rewire() == [
@@ -1213,15 +1210,8 @@ test "a locked optional appliance never costs an essential one its plug" {
   expect not sheet.contains("nplug")
 }
 
-fn Desk.opening(contents: [u8]) -> Desk {
-  with Fs, Disk, FileInfo, FileControl = FakeDisk.new() {
-    Fs.files["camp.json"] = copy contents
-    Desk.new(PlanFile.read("camp.json")?.plan else panic("it's there"))
-  }
-}
-
 test "with the freezer locked, the example is rewired around it" {
-  var desk = Desk.opening(example)
+  var desk = Desk.new(plan_from(example))
   plan = copy desk.app.plan.value
   expect desk.lock("Freezer").contains("Freezer ★ ◆")
   said = desk.rewire()
@@ -1240,7 +1230,7 @@ test "with the freezer locked, the example is rewired around it" {
 }
 
 test "a locked spare stays in its box until it's unlocked" {
-  var desk = Desk.opening(example)
+  var desk = Desk.new(plan_from(example))
   screen = desk.lock("Fan")
   expect screen.contains("It's locked") and not screen.contains("look for an outlet")
   expect desk.rewire()[1..] == [
@@ -1249,7 +1239,7 @@ test "a locked spare stays in its box until it's unlocked" {
     "✗ Fan is left without power: locked.",
   ]
 
-  desk = Desk.opening(plan_file.encode(desk.app.plan.value))
+  desk = Desk.new(plan_from(plan_file.encode(desk.app.plan.value)))
   expect desk.locked_names() == ["Fan"] and desk.lock("Fan").contains("look for an outlet")
   expect desk.rewire().has("→ Plug Fan, now unplugged, into Black cord.")
 }
@@ -1311,7 +1301,7 @@ test "a name that's typed with no form open says what it undid, and y brings tha
 }
 
 test "the notice of a deletion outlasts the rest of a name that's typed with no form open" {
-  var desk = Desk.opening(example)
+  var desk = Desk.new(plan_from(example))
   before = copy desk.app.plan.value
   expect desk.press(desk.going_to("Fridge") + "Mixer" + escape).contains("Deleted Fridge.")
   expect not desk.press(down).contains("Deleted")
@@ -1320,7 +1310,7 @@ test "the notice of a deletion outlasts the rest of a name that's typed with no 
 }
 
 test "a rewiring is redone, and undone again, as one change" {
-  var desk = Desk.opening(example)
+  var desk = Desk.new(plan_from(example))
   before = copy desk.app.plan.value
   _ = desk.press("r\r")
   rewired = copy desk.app.plan.value
@@ -1457,14 +1447,14 @@ test "a second s on the startup screen stays with the generator that the first e
 
 test "x deletes what was selected before a look at the startup screen" {
   name = each("Fan", "Blue Yamaha")
-  var desk = Desk.opening(example)
+  var desk = Desk.new(plan_from(example))
   names = desk.names()
   _ = desk.press(desk.going_to(name) + "21x")
   expect names.filter(known => not desk.names().has(known)) == [name]
 }
 
 test "the startup screen's keys are for the selected generator, or else for the first step" {
-  var desk = Desk.opening(example)
+  var desk = Desk.new(plan_from(example))
   _ = desk.press(desk.going_to("Blue Yamaha") + "2")
   expect desk.highlighted().contains("Freezer")
   _ = desk.press("s")
@@ -1522,7 +1512,7 @@ test "until the selection is moved, the findings' keys leave every other generat
 }
 
 test "a small window shows each selected row of the example, and that 2 generators fail" {
-  var desk = Desk.opening(example)
+  var desk = Desk.new(plan_from(example))
   desk.session.resize(each((30, 14), (40, 14), (40, 24)))
   steps = desk.app.reviews.value.flat_map(reviewed => reviewed.circuit.order.map(load => load.row))
   for (key, rows) in [("1", List.filled_by(16, at => Size(at))), ("2", steps)] {

@@ -4,12 +4,12 @@ import server/scenarios {
   HostProcess, power_loss, read_file, remove_file, run_command, set_disk_fault, start_command, wait,
   write_file,
 }
+import /test/example { example }
+import ./disk { saved_names }
 import ./main
-import ./plan_file { PlanFile }
 
 with scenarios
 
-const example: [u8] = embed "../examples/camp.json"
 const add_kettle = "aKettle\r900\r\r\r"
 const add_toaster = "aToaster\r800\r\r\r"
 
@@ -37,11 +37,6 @@ fn second_window() -> HostProcess {
   (first, second) = (open_window(), open_window())
   expect press(first, "o").contains("Red Honda passes")
   second
-}
-
-fn saved_names(path: Path) -> List<Text> {
-  file = PlanFile.read(path) else return []
-  file.plan.rows.map(row => row.item.name)
 }
 
 // Returns the names that a file has after the camp's own 16.

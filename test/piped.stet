@@ -3,8 +3,7 @@
 import file_details
 import io
 import ./built_program { Window }
-
-const example: [u8] = embed "../examples/camp.json"
+import ./example { example }
 
 fn main() {
   pipe: Path = "power-plan.json"
