@@ -135,8 +135,10 @@ pub fn passes(plan: Plan, layout: Layout) -> Bool {
   )
 }
 
-// The lowest is best. The first number counts the essential appliances that lose power, which no
-// proposal may have. The others are the ticket's five, in its order.
+// The lowest is best, and each number only breaks ties in those before it. No proposal may take
+// power from an essential appliance, so those come first. Then it's best to have the most essential
+// ones with power, the fewest optional ones that lose it, the most optional ones with it, the
+// fewest lines with a restart caution and the fewest changed plugs.
 pub fn rank(plan: Plan, layout: Layout) -> List<Int> {
   before = present_layout(plan)
   essential = before.keys().filter(at => plan.rows[at].item.is_essential())

@@ -36,7 +36,7 @@ test "the terminal is put back after SIGTERM" {
   expect Terminal.mode is :normal and Signals.exit_signal == :term
 }
 
-test "it says so if there's no terminal" {
+test "the program says so if there's no terminal" {
   Terminal.attached = false
   expect main() == 1 and Log.lines.any(line => line.contains("can't use the terminal"))
 }
@@ -239,7 +239,7 @@ test "a plan that can't be read isn't taken for a new one" {
   expect main() == 1 and Stdout.out.is_empty()
 }
 
-test "it says so if the checklists can't be written" {
+test "w says so if the checklists can't be written" {
   run_as_written()
   Fs.files["power-plan.json"] = plan_file.encode(kitchen()).into_bytes()
   Fs.free_bytes = 0

@@ -12,7 +12,7 @@ test "a plan reads back as it was" (random: Kitchen) {
   expect decode(encode(random.plan()).bytes) == random.plan()
 }
 
-test "so does a camp with several generators, loose items, any turns and locks" (
+test "a camp with several generators, loose items, any turns and locks reads back as it was" (
   random: Camp,
   locks: Int,
 ) {

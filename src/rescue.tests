@@ -33,7 +33,7 @@ test "the plan's own file is passed over, however it's named, even before it exi
   expect rescue.write(plan_path, kitchen()) == second and not Fs.files.has(first)
 }
 
-test "so it is if the disk fails at any one call" {
+test "the plan's own file is passed over even if the disk fails at any one call" {
   Fs.failing_calls = [each(0..40)]
   var rescue = Rescue.new()
   _ = rescue.write("power-plan-rescue-1.json", kitchen())

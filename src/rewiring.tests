@@ -48,7 +48,7 @@ test "just the listed plugs change, no essential loses power, and every generato
   expect rewired(after)?.after == after
 }
 
-test "it's the best wiring, or else there's none that keeps the essentials running" (
+test "the proposal is the best wiring, or else no wiring keeps the essentials running" (
   seed: Int,
   locks: Int,
 ) {
@@ -149,7 +149,7 @@ test "a generator whose outlets all hold thin cords has no free outlet for a lar
   expect rewired(plan)?.leftovers == [Leftover { appliance: 2, reason: :no_free_outlet }]
 }
 
-test "with no generator, that's the reason, even on a cord" {
+test "with no generator, that's why an appliance has no power, even on a cord" {
   plan = outline([(0, cord("Spare", 1000)), (1, optional("Radio", 20))])
   expect rewired(plan)?.leftovers == [Leftover { appliance: 1, reason: :no_generator }]
 }

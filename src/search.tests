@@ -22,7 +22,7 @@ fn has_place_for(plan: Plan, layout: Layout, at: Size) -> Bool {
     .any(line => free_outlets(plan, layout, line) > 0 and would_carry(plan, layout, at, line))
 }
 
-test "however short the search, it passes and leaves out nothing that has a place" (
+test "however short the search, its wiring passes and leaves out nothing that has a place" (
   seed: Int,
   lines: Lines,
   appliances: Appliances,
@@ -44,7 +44,7 @@ test "however short the search, it passes and leaves out nothing that has a plac
   }
 }
 
-test "it ranks at least as high as taking every generator's advice" (
+test "the search's wiring ranks at least as high as taking every generator's advice" (
   seed: Int,
   lines: Lines,
   appliances: Appliances,

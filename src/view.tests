@@ -132,7 +132,7 @@ test "the form refuses a name that looks like another, or like nothing" {
   expect desk.session.focused_name() == "name" and desk.app.plan.value == plan
 }
 
-test "it takes names that can be told apart, and those that differ by alphabet" {
+test "the form takes names that can be told apart, and those that differ by alphabet" {
   name = each("Fridge1", "Fridge 11", "Fridg\u{435} 1", "Big\u{a0} fri\u{200b}dge")
   var desk = Desk.new(two_appliances("Fridge 1", "Fan"))
   _ = desk.press(naming(name, is_new: each(true, false)))
@@ -145,7 +145,7 @@ test "an item's new name may look like its old one" {
   expect desk.app.plan.value == two_appliances("Fan", "FRIDGE 1")
 }
 
-test "a saved plan with such names opens, prints, and can be edited with no renaming" {
+test "a plan saved with names that the form refuses opens, prints and can be edited" {
   name = each("Fridge  1", "Fri\u{200b}dge 1", "\u{200b}", " Fridge  1 ")
   plan = two_appliances("Fridge 1", name)
   expect checklist.document(plan).contains("  - Fridge 1\n  - {name.trim_end()}\n")
@@ -236,7 +236,9 @@ test "the plug dialog gives each target's free outlets, and the generator that p
   ]
 }
 
-test "so it does in any camp" (random: Camp) {
+test "in any camp, the plug dialog gives each target's free outlets and its generator" (
+  random: Camp,
+) {
   var plan = random.plan(), expected = List<Text>()
   _ = plan.add(cord("Spare", 900, outlets: 8))
   for at, row in plan.rows {
@@ -252,7 +254,7 @@ test "so it does in any camp" (random: Camp) {
   expect outlet_rows(screen, min(expected.size, 10)) == expected.first_items(10)
 }
 
-test "it says so when the outlets have run out" {
+test "p says so when the outlets have run out" {
   var desk = Desk.new(Plan.empty())
   expect desk.press("aFan\r50\r\r\rp").contains("There's no free outlet for Fan.")
   expect not desk.press(down).contains("no free outlet")
@@ -709,7 +711,11 @@ test "every finding can be read to its end, whatever the window and the names" (
   expect desk.can_read(said.join(""), "m", screen => between(screen, "╮", "╰"))
 }
 
-test "so can every checklist" (random: Camp, words: NameWords, size: (Columns, Rows)) {
+test "every checklist can be read to its end, whatever the window and the names" (
+  random: Camp,
+  words: NameWords,
+  size: (Columns, Rows),
+) {
   plan = with_longer_names(random.plan(), words)
   var desk = Desk.new(plan)
   desk.session.resize((size.0, size.1))
@@ -1253,7 +1259,7 @@ test "a locked radio keeps the outlet that the pump needs" {
   expect desk.rewire() == [nothing_to_change, "✗ Pump ★ is left without power: no free outlet."]
 }
 
-test "with no generator, that's the reason, unless the appliance is locked" {
+test "with no generator, r gives that as its reason, unless the appliance is locked" {
   var desk = Desk.new(outline([(0, optional("Lamp", 60))]))
   expect desk.rewire() == [nothing_to_change, "✗ Lamp is left without power: no generator."]
   _ = desk.press("\rl")
@@ -1338,7 +1344,7 @@ test "z and y say which change they took back or made again" {
   expect desk.press("y").contains("Redid {change}. Press z to undo.")
 }
 
-test "any other notice goes at the next key, even one that took the place of a deletion's" {
+test "a notice that isn't from x, z or y goes at the next key, even if it replaced one" {
   var desk = Desk.new(two_appliances("Fan", "Lamp"))
   screen = desk.press("xp")
   expect screen.contains("no free outlet") and not screen.contains("Deleted")

@@ -84,7 +84,7 @@ test "the message on leaving names the rescue file" {
   })
 }
 
-test "it says so if there's no rescue copy either, and prints the plan" {
+test "with no save and no rescue copy, the screen says so, and leaving prints the plan" {
   with_camp(() => {
     window = open_window()
     set_disk_fault(:full)
@@ -159,7 +159,7 @@ test "a file that's replaced or cut short after the last change is noticed, and 
   })
 }
 
-test "so it is on leaving straight afterward" {
+test "a file that's replaced just before leaving is noticed, and the work rescued" {
   is_closed = each(true, false)
   with_camp(() => {
     window = open_window()
@@ -252,7 +252,7 @@ test "w writes no checklists for a plan that another window has changed" {
   })
 }
 
-test "nor does it once the lead's own work has been replaced" {
+test "w writes no checklists once the lead's own work has been replaced" {
   with_camp(() => {
     window = open_window()
     _ = press(window, add_kettle)
