@@ -54,3 +54,48 @@ pub fn kitchen_with(name: Str) -> Plan {
   _ = plan.add(optional(name, 60))
   plan
 }
+
+pub fn two_appliances(first: Str, second: Str) -> Plan {
+  outline([(0, optional(first, 200)), (0, optional(second, 200))])
+}
+
+pub fn radio_on_big() -> Plan {
+  outline([
+    (0, generator("Big", 3000, 3500, outlets: 1)),
+    (1, optional("Radio", 20)),
+    (0, generator("Small", 1000, 1200, outlets: 1)),
+    (0, essential("Pump", 750, surge: 1000)),
+  ])
+}
+
+// The fridge alone is too much for the cord, so everything has to come off it.
+pub fn crowded_cord() -> Plan {
+  names = [
+    "Coffee urn",
+    "Soup warmer",
+    "Rice cooker",
+    "Phone chargers",
+    "Dining tent fan",
+    "Microwave oven",
+    "Stand mixer",
+    "Hot holding cabinet",
+    "String lights",
+    "Electric griddle",
+    "Radio",
+    "Food processor",
+  ]
+  outline(
+    [(0, generator("Red Honda", 3000, 3500)), (1, cord("Orange cord", 1800, outlets: 13))]
+      + names.map(name => (Size(2), optional(name, 300)))
+      + [(2, essential("Insulin fridge", 200, surge: 1700))]
+  )
+}
+
+pub type NameWords = Int where 0 <= it <= 6
+
+pub fn with_longer_names(plan: Plan, words: NameWords) -> Plan {
+  tail = [" by", " the", " 冷蔵庫", " north", " dishwashing", " tent"][..words].join("")
+  var rows = copy plan.rows
+  for edit row in rows { row.item.name = row.item.name + tail }
+  Plan.of(rows)
+}

@@ -1,8 +1,11 @@
-// A Session runs the view with no terminal.
 import unicode
-import extra/tui
 import /test/example { example }
 import ./checklist
+import ./desk {
+  Columns, Desk, Rows, clear_field, down, end, escape, findings_part, findings_subject, home, ink,
+  left_arrow, nothing_to_change, outlet_rows, page_down, punctuation, right_arrow, stray_key,
+  table_rows, up,
+}
 import ./disk { plan_from }
 import ./item { Item }
 import ./layouts { random_plan }
@@ -12,39 +15,9 @@ import ./model {
 }
 import ./plan { Plan }
 import ./plan_file
-import ./review { Review }
-import ./samples { cord, essential, generator, kitchen, locked, optional, outline }
-
-const up = "\x1b[A"
-const down = "\x1b[B"
-const right_arrow = "\x1b[C"
-const left_arrow = "\x1b[D"
-const escape = "\x1b"
-const clear_field = "\x15"
-const home = "\x1b[H"
-const end = "\x1b[F"
-const page_down = "\x1b[6~"
-const punctuation = ascii_set(",.")
-
-type Desk { app: App, session: ui.Session, warning: Warning? = none }
-
-fn Desk.new(plan: Plan) -> Desk {
-  Desk { app: App.new(plan), session: ui.Session.new((80, 24)) }
-}
-
-// Types the keys, and returns the text on the screen.
-fn Desk.press(edit self, keys: Str) -> Text {
-  @session.send_keys(keys)
-  @frame().text()
-}
-
-fn Desk.frame(edit self) -> tui.Frame {
-  @session.render((edit provider) => with ui.View = edit provider { show(edit @app, @warning) })
-}
-
-// A screen with room for all of a random camp, so that nothing wraps or scrolls.
-fn Desk.large(plan: Plan) -> Desk {
-  Desk { app: App.new(plan), session: ui.Session.new((180, 42)) }
+import ./samples {
+  NameWords, cord, crowded_cord, essential, generator, kitchen, locked, optional, outline,
+  radio_on_big, two_appliances, with_longer_names,
 }
 
 test "the outline shows the load on every cord" {
@@ -107,10 +80,6 @@ test "0 volts, or amps with an exponent, keep the form open on any rating's fiel
   var desk = Desk.new(kitchen())
   expect desk.press(keys).contains("Enter whole watts")
   expect desk.session.focused_name() == field and desk.app.plan.value == kitchen()
-}
-
-fn two_appliances(first: Str, second: Str) -> Plan {
-  outline([(0, optional(first, 200)), (0, optional(second, 200))])
 }
 
 // The keys that give this name to a new appliance, or to the last one.
@@ -212,17 +181,6 @@ test "each outlet is previewed before the plug goes in" {
   expect desk.press("\r").contains("└ Freezer") and desk.app.plan.parent(desk.app.selected) == 6
   _ = desk.press("u")
   expect desk.app.selected == 9 and desk.app.plan.name(9) == "Freezer"
-}
-
-// Returns the first rows of the plug dialog's table, with one space between their words.
-fn outlet_rows(screen: Str, count: Size) -> List<Text> {
-  lines = screen.lines()
-  heading = lines.find_where(line => line.contains("Outlet on")) else panic("the dialog isn't open")
-  left = lines[heading].cut_text("Outlet on").0.char_count()
-  lines[heading + 1..heading + 1 + count].map(line => {
-    inside = line.char_list()[left..].map(char => "{char}").join("").cut_text("│").0
-    inside.replace("┃", "").words().list().join(" ")
-  })
 }
 
 test "the plug dialog gives each target's free outlets, and the generator that powers it" {
@@ -340,26 +298,9 @@ test "a load is red only once it's past its rating" {
   over = each(0, 1)
   var desk =
     Desk.new(outline([(0, generator("G", 1000, 1500)), (1, essential("Pump", 1000 + over))]))
-  frame =
-    desk.session.render((edit provider) => with ui.View = edit provider { show(edit desk.app) })
+  frame = desk.frame()
   red = frame.runs()[3].filter(run => run.style.color == :red).map(run => copy run.text.trim())
   expect red == if over == 1 { ["1,001/1,000 W", "✗ OVER"] } else { [] }
-}
-
-// Returns the rows of the table that's under the tabs, with one space between their words.
-fn table_rows(screen: Str, count: Size) -> List<Text> {
-  screen.lines()[3..3 + count].map(row => row.words().list().join(" "))
-}
-
-// Returns the startup table's steps, with the plan's first row selected. If that's a generator with
-// nothing to start, its own row comes before them.
-fn Desk.step_rows(edit self) -> List<Text> {
-  plan = copy @app.plan.value
-  count = orders(plan).values().sum(order => order.size)
-  is_idle = count > 0 and generator_rows(plan).has(0) and order_below(plan, 0).is_empty()
-  var rows = table_rows(@press("2"), count + Int(is_idle))
-  if is_idle { expect rows.remove(0).starts_with(plan.name(0).cut(' ').0) }
-  rows
 }
 
 test "the startup screen has every step, with the least room on the lines above it" (random: Camp) {
@@ -460,7 +401,7 @@ test "taking the advice unplugs what the screen names, and the rest can start" (
     screen = desk.press(down.repeat(top))
     if not can_shed(before, top) {
       expect screen.contains("locks leave no way") and not screen.contains("Press s")
-      expect not between(screen, "╮", "╰").contains("nplug")
+      expect not findings_part(screen).contains("nplug")
       _ = desk.press("so")
       expect desk.app.plan.value == before
       continue
@@ -609,29 +550,6 @@ test "a narrow screen keeps the names, the loads and the warnings" {
   expect desk.press(end).contains("It isn't connected")
 }
 
-// The fridge alone is too much for the cord, so everything has to come off it.
-fn crowded_cord() -> Plan {
-  names = [
-    "Coffee urn",
-    "Soup warmer",
-    "Rice cooker",
-    "Phone chargers",
-    "Dining tent fan",
-    "Microwave oven",
-    "Stand mixer",
-    "Hot holding cabinet",
-    "String lights",
-    "Electric griddle",
-    "Radio",
-    "Food processor",
-  ]
-  outline(
-    [(0, generator("Red Honda", 3000, 3500)), (1, cord("Orange cord", 1800, outlets: 13))]
-      + names.map(name => (Size(2), optional(name, 300)))
-      + [(2, essential("Insulin fridge", 200, surge: 1700))]
-  )
-}
-
 test "a proposal that's too long for its panel doesn't hide the essential appliance" {
   var desk = Desk.new(crowded_cord())
   desk.session.resize((40, 24))
@@ -655,47 +573,6 @@ test "a narrow screen doesn't cut the names off a checklist" {
   expect screen.contains("Insulin") and screen.contains("cabinet")
 }
 
-type Columns = Int where 30 <= it <= 100
-type Rows = Int where 14 <= it <= 30
-type NameWords = Int where 0 <= it <= 6
-
-fn with_longer_names(plan: Plan, words: NameWords) -> Plan {
-  tail = [" by", " the", " 冷蔵庫", " north", " dishwashing", " tent"][..words].join("")
-  var rows = copy plan.rows
-  for edit row in rows { row.item.name = row.item.name + tail }
-  Plan.of(rows)
-}
-
-// Leaves out what depends on how text is wrapped and framed.
-fn ink(text: Str) -> Text {
-  var kept = ""
-  for char in text.chars {
-    if char is not ' ' | '\n' | '│' | '┃' { kept.push_char(char) }
-  }
-
-  kept
-}
-
-// Whether pressing `key` goes through all of `whole`, in order and with no gap. `part` picks the
-// part of the screen that shows it.
-fn Desk.can_read(edit self, whole: Str, key: Str, part: fn(Str) -> Text) -> Bool {
-  wanted = ink(whole)
-  var shown = ink(part(@press(""))), read = 0
-  while read < wanted.size {
-    from = max(0, read + 1 - shown.size)
-    start = from + (wanted.bytes[from..].find_bytes(shown) else return false)
-    if start > read { return false }
-    read = start + shown.size
-    shown = ink(part(@press(key)))
-  }
-
-  true
-}
-
-fn between(screen: Str, opening: Str, closing: Str) -> Text {
-  (screen.cut_text(opening).1 else "").cut_text(closing).0
-}
-
 test "every finding can be read to its end, whatever the window and the names" (
   random: Camp,
   words: NameWords,
@@ -707,8 +584,7 @@ test "every finding can be read to its end, whatever the window and the names" (
   desk.session.resize((size.0, size.1))
   _ = desk.press(if is_startup { "2" } else { "1" })
   top = plan.generator_of(desk.app.selected) else return
-  said = Review.of(plan, top).findings(plan).map(found => tone_mark(found.tone) + found.text)
-  expect desk.can_read(said.join(""), "m", screen => between(screen, "╮", "╰"))
+  expect desk.can_read_findings(desk.findings_for(top))
 }
 
 test "every checklist can be read to its end, whatever the window and the names" (
@@ -793,32 +669,6 @@ test "names give way to the stars, the diamonds and the figures, in both tables"
     }
   }
 }
-
-// Returns the part of the screen that's inside the rewiring dialog, above its keys.
-fn proposal_part(screen: Str) -> Text {
-  lines = screen.lines()
-  top = lines.find_where(line => line.contains("╭ Rewire")) else panic("the dialog isn't open")
-  left = unicode.display_width(lines[top].cut_text("╭ Rewire").0)
-  inside = lines[top + 1..].map(line => copy from_column(line, left + 1).cut_text("│").0.trim())
-  copy inside.join("\n").cut_text("\nEnter ").0
-}
-
-fn from_column(line: Str, column: Int) -> Text {
-  var skipped = ""
-  for char in line.chars {
-    if unicode.display_width(skipped) < column { skipped.push_char(char) }
-  }
-
-  line[skipped.size..]
-}
-
-fn Desk.rewire(edit self) -> List<Text> {
-  proposal_part(@press("r")).lines().map(line => copy line)
-}
-
-fn Desk.order(self, generator: Str) -> Text { orders(@app.plan.value)[generator].join(", ") }
-
-const nothing_to_change = "✓ There's nothing to change."
 
 test "the example is rewired with three plugs, and one z takes it back" {
   plan = plan_from(example)
@@ -978,16 +828,6 @@ test "r is mentioned with s and with an appliance that has no power, and isn't f
   expect not desk.press("3r").contains("ewire") and desk.app.dialog is :closed
 }
 
-fn Desk.offered(self) -> List<Finding> {
-  :rewire(offer) = @app.dialog else panic("the dialog isn't open")
-  offer.findings
-}
-
-fn Desk.can_read_proposal(edit self, key: Str) -> Bool {
-  said = @offered().map(found => tone_mark(found.tone) + found.text).join("")
-  @can_read(said, key, screen => proposal_part(screen))
-}
-
 test "all of a proposal can be read, whatever the window and the names" (
   seed: Int,
   words: NameWords,
@@ -1082,21 +922,7 @@ test "the mention of r leaves room for the findings, even with every key on offe
   desk.session.resize((30, 14))
   screen = desk.press("2+1")
   expect screen.contains("undo") and ink(screen).contains(ink("r to rewire"))
-  plan = desk.app.plan.value
-  said = Review.of(plan, 0).findings(plan).map(found => tone_mark(found.tone) + found.text)
-  expect desk.can_read(said.join(""), "m", shown => between(shown, "╮", "╰"))
-}
-
-// The keys that select this item on the outline.
-fn Desk.going_to(self, name: Str) -> Text {
-  at = @app.plan.rows.find_where(row => row.item.name == name) else panic("there's no {name}")
-  "1" + home + down.repeat(at)
-}
-
-fn Desk.lock(edit self, name: Str) -> Text { @press(@going_to(name) + "l") }
-
-fn Desk.locked_names(self) -> List<Text> {
-  @app.plan.rows.filter(row => row.item.is_locked()).map(row => row.item.name)
+  expect desk.can_read_findings(desk.findings_for(0))
 }
 
 test "l locks and unlocks an appliance, and each press is a step to undo" {
@@ -1128,15 +954,6 @@ test "l does nothing on a generator, a cord or an empty plan" {
   expect desk.app.plan.value == plan and not desk.app.can_undo() and desk.app.screen is :outline
 }
 
-fn radio_on_big() -> Plan {
-  outline([
-    (0, generator("Big", 3000, 3500, outlets: 1)),
-    (1, optional("Radio", 20)),
-    (0, generator("Small", 1000, 1200, outlets: 1)),
-    (0, essential("Pump", 750, surge: 1000)),
-  ])
-}
-
 test "a locked appliance can be moved, renamed, unplugged and deleted, and keeps its lock" {
   var desk = Desk.new(radio_on_big())
   _ = desk.lock("Radio")
@@ -1165,9 +982,7 @@ test "the key help for l leaves room for the findings in the smallest window" {
   var desk = Desk.new(crowded_cord())
   desk.session.resize((30, 14))
   expect ink(desk.lock("Insulin fridge")).contains(ink("l unlock"))
-  plan = desk.app.plan.value
-  said = Review.of(plan, 0).findings(plan).map(found => tone_mark(found.tone) + found.text)
-  expect desk.can_read(said.join(""), "m", shown => between(shown, "╮", "╰"))
+  expect desk.can_read_findings(desk.findings_for(0))
 }
 
 test "with the urn locked, the warmer is unplugged instead, and the urn takes its turn" {
@@ -1352,17 +1167,6 @@ test "a notice that isn't from x, z or y goes at the next key, even if it replac
   expect not screen_2.contains("no free outlet") and not screen_2.contains("Deleted")
 }
 
-fn Desk.names(self) -> List<Text> { @app.plan.rows.map(row => row.item.name) }
-
-// Whatever the lead might press, by design or by mistake.
-fn stray_key(choice: Size) -> Text {
-  letters = "xxzzyyulosmrp+123k\t".char_list().map(char => "{char}")
-  others: List<Text> = [up, down, left_arrow, right_arrow, home, end, page_down, "\x1b[3~", "r\r"]
-  forms: List<Text> = ["e\r\r\r\r", "e2\r\r\r\r", "aNew\r5\r\r\r", "1ak" + down, "1a" + left_arrow]
-  keys = letters + others + forms
-  keys[choice % keys.size]
-}
-
 test "no key takes an item away unless it's named, until an arrow, a change or another notice" (
   random: Camp,
   choices: List<u8>,
@@ -1415,22 +1219,6 @@ test "z and y go back and forth through just the plans that the lead has had" (
     expect screen.contains("z undo") == (at > 0)
       and screen.contains("y redo") == (at < plans.size - 1)
   }
-}
-
-// Types the keys. It takes the first outlet if they offer one, and cancels any other dialog.
-fn Desk.press_and_close(edit self, keys: Str) -> Text {
-  screen = @press(keys)
-  match @app.dialog {
-    :closed => screen
-    :plug(_) => @press("\r")
-    :form(_) | :rewire(_) => @press(escape)
-  }
-}
-
-// Returns the table's row that's drawn as selected, or nothing if it's out of sight.
-fn Desk.highlighted(edit self) -> Text {
-  // The first is the screen's tab.
-  ui.highlighted_text(@frame()).lines()[1..].join("")
 }
 
 test "a second s on the startup screen stays with the generator that the first emptied" {
@@ -1486,9 +1274,6 @@ test "looking at other screens never changes the outline's selection" (
   _ = desk.press("1")
   expect desk.highlighted() == before and desk.app.plan.name(desk.app.selected) == name
 }
-
-// Returns the name at the top of the findings, which has to be a single word.
-fn findings_subject(screen: Str) -> Text { between(screen, "╭ ", " ") }
 
 type UrnWatts = Int where 0 <= it <= 3000
 
@@ -1580,7 +1365,7 @@ test "after any keys, a window from 30 by 14 up shows all that matters, and the 
   plan = copy desk.app.plan.value
   at = desk.app.subject()
   said = if plan.generator_of(at) is some(top) {
-    Review.of(plan, top).findings(plan).map(found => tone_mark(found.tone) + found.text).join("")
+    desk.findings_for(top)
   } else if plan.rows[at].item.is_locked() {
     "! It isn't connected to a generator. → It's locked, so r leaves it as it is."
   } else if plan.rows[at].item.kind is :appliance(_) {
@@ -1591,11 +1376,11 @@ test "after any keys, a window from 30 by 14 up shows all that matters, and the 
 
   // A stray m may have paged on already.
   for _ in 0..said.size {
-    if ink(said).starts_with(ink(between(desk.press(""), "╮", "╰"))) { break }
+    if ink(said).starts_with(ink(findings_part(desk.press("")))) { break }
     _ = desk.press("m")
   }
 
-  expect desk.can_read(said, "m", screen => between(screen, "╮", "╰"))
+  expect desk.can_read_findings(said)
 }
 
 type Cords = Int where 0 <= it <= 40
@@ -1624,5 +1409,5 @@ test "with nothing to start, a long notice and a warning still leave a row of fi
   desk.warning = Warning { problem: "NOT SAVED: full", outcome: "There's no rescue copy either." }
   screen = desk.press(end + "x2")
   expect screen.contains("Deleted Walk-in") and screen.contains("no rescue copy either.")
-  expect desk.can_read("✓ Every surge fits in this order.", "m", shown => between(shown, "╮", "╰"))
+  expect desk.can_read_findings("✓ Every surge fits in this order.")
 }
