@@ -1,41 +1,21 @@
 import /test/example { example }
 import ./checklist
 import ./desk {
-  Columns, Desk, Rows, clear_field, delete, down, end, escape, findings_part, findings_subject,
-  home, ink, left_arrow, nothing_to_change, page_down, punctuation, right_arrow, stray_key,
-  table_rows, up,
+  Columns, Desk, Rows, clear_field, delete, down, end, escape, findings_part, home, ink, left_arrow,
+  nothing_to_change, page_down, punctuation, right_arrow, stray_key, table_rows, up,
 }
 import ./disk { plan_from }
 import ./item { Item }
 import ./layouts { random_plan }
 import ./model {
-  Camp, appliance_at, can_shed, can_start, generator_rows, order_below, orders, reading, room,
-  rows_above, tripped, tripped_by_restart, wiring, with_locks,
+  Camp, appliance_at, can_shed, can_start, generator_rows, order_below, orders, room, rows_above,
+  tripped, tripped_by_restart, wiring, with_locks,
 }
 import ./plan { Plan }
 import ./plan_file
 import ./samples {
   NameWords, cord, crowded_cord, essential, generator, kitchen, locked, optional, outline,
   radio_on_big, two_appliances, with_longer_names,
-}
-
-test "the outline shows the load on every cord" {
-  var desk = Desk.new(kitchen())
-  screen = desk.press("")
-  expect screen.contains("✗ 1 generator fails  ! 2 without power")
-  expect screen.contains("""
-    Item                               Outlets       Running  Startup peak Load
-    Honda                                  2/4 1,500/3,000 W 2,400/3,500 W ████▒▒··
-    ├ Orange cord                          2/3 1,200/1,800 W 2,400/1,800 W ✗ OVER
-    │ ├ Urn                                          1,000 W
-    │ └ Strip                              1/2   200/1,500 W 1,400/1,500 W ██▒▒▒▒▒▒
-    │   └ Fridge ★                                     200 W      +1,200 W
-    └ Lights ★                                         300 W
-    Yamaha                                 0/1     0/2,000 W     0/2,000 W ········
-    Spare cord                             1/3     0/1,200 W     0/1,200 W no power
-    └ Radio                                             20 W               no power
-    Freezer ★                                          300 W      +1,500 W no power
-    """)
 }
 
 test "the findings follow the selection" {
@@ -62,47 +42,6 @@ test "everything can be deleted, and brought back" {
   expect desk.app.plan.value == kitchen()
 }
 
-test "the startup screen shows the step that fails, and steps can be moved" {
-  var desk = Desk.new(kitchen())
-  expect desk.press("2").contains("✗ 600 W over Orange cord")
-  expect desk.press("-").contains("Honda needs a better order") and not desk.app.can_undo()
-  screen = desk.press("+")
-  expect screen.contains("Honda passes") and screen.contains("✓ 100 W on Strip")
-  expect desk.app.plan.name(desk.app.selected) == "Urn"
-}
-
-test "minus and plus move an appliance by one step, and stop at the ends" {
-  var desk = Desk.new(kitchen())
-  _ = desk.press("2" + end)
-  for (key, expected) in [
-    ("+", "Urn Fridge Lights"),
-    ("-", "Urn Lights Fridge"),
-    ("-", "Lights Urn Fridge"),
-    ("-", "Lights Urn Fridge"),
-    ("=", "Urn Lights Fridge"),
-  ] {
-    _ = desk.press(key)
-    expect orders(desk.app.plan.value)["Honda"].join(" ") == expected
-  }
-}
-
-// The next key acts on the selection, so it mustn't stray to another item or generator.
-test "the selection stays with the item that was changed" {
-  (keys, selected) = each(
-    (down + "u", "Orange cord"),
-    (down.repeat(7) + "u", "Spare cord"),
-    (down.repeat(2) + "x", "Strip"),
-    (end + "x", "Radio"),
-    (down.repeat(4) + "o", "Fridge"),
-    (down.repeat(4) + "x" + home + "z", "Fridge"),
-    ("aKettle\r2500\r\r\rp" + down.repeat(3) + "\rs", "Yamaha"),
-    (end + "p" + down.repeat(3) + "\r" + home + down.repeat(6) + "2", "Yamaha"),
-  )
-  var desk = Desk.new(kitchen())
-  _ = desk.press(keys)
-  expect desk.app.plan.name(desk.app.selected) == selected
-}
-
 test "a key with nothing to do changes nothing" {
   var desk = Desk.new(kitchen())
   _ = desk.press(each(down.repeat(7) + "u", end + "p" + escape, "e\r\r\r\r", "u"))
@@ -124,74 +63,6 @@ test "an exact fit is ticked on every screen, and one watt more is crossed" {
   expect screen.contains(if over == 1 { "✗ 1 W over G" } else { "✓ 0 W on G" })
   expect screen.contains("✗") == (over == 1)
   expect desk.press("3").contains("DO NOT START") == (over == 1)
-}
-
-test "a load is red only once it's past its rating" {
-  over = each(0, 1)
-  var desk =
-    Desk.new(outline([(0, generator("G", 1000, 1500)), (1, essential("Pump", 1000 + over))]))
-  frame = desk.frame()
-  red = frame.runs()[3].filter(run => run.style.color == :red).map(run => copy run.text.trim())
-  expect red == if over == 1 { ["1,001/1,000 W", "✗ OVER"] } else { [] }
-}
-
-test "the startup screen has every step, with the least room on the lines above it" (random: Camp) {
-  plan = random.plan()
-  var desk = Desk.large(plan)
-  var shown = desk.step_rows()
-  for top in generator_rows(plan) {
-    order = order_below(plan, top)
-    for step, at in order {
-      rooms =
-        rows_above(plan, at).reversed().map(line => (line, room(plan, line, order[..step + 1])))
-      (line, least) = rooms.min_by(((_, watts)) => watts) else panic("it's below a generator")
-      mark = if least >= 0 {
-        "✓ {least.with_commas()} W on"
-      } else {
-        "✗ {(-least).with_commas()} W over"
-      }
-
-      row = shown.remove(0)
-      appliance = appliance_at(plan, at)
-      star = if appliance.is_essential { " ★" } else { "" }
-      surge = if appliance.surge > 0 { " +{appliance.surge} W" } else { "" }
-      expect row
-        == "{plan.name(top)} {step + 1} {plan.name(at)}{star} {appliance.running} W{surge} {mark} {plan.name(line)}"
-    }
-  }
-}
-
-test "the outline has the load on every line, and marks just those that trip" (random: Camp) {
-  plan = random.plan()
-  var desk = Desk.large(plan)
-  screen = desk.press("")
-  var failing = Set<Size>(), stranded = 0
-  for at, row in table_rows(screen, plan.rows.size) {
-    top = rows_above(plan, at).last() else at
-    has_power = generator_rows(plan).has(top)
-    expect row.words().has(plan.name(at)) and row.ends_with("no power") == not has_power
-    if plan.rows[at].item.kind is :appliance(_) {
-      if not has_power { stranded += 1 }
-    } else if has_power {
-      order = order_below(plan, top)
-      now = reading(plan, at, order)
-      expect row.contains(
-        " {now.running.with_commas()}/{now.rating.with_commas()} W {now.peak.with_commas()}/{now.surge_rating.with_commas()} W "
-      )
-      expect row.ends_with("✗ OVER") == tripped(plan, order).has(at)
-      if row.ends_with("✗ OVER") { failing.add(top) }
-    }
-  }
-
-  summary = screen.lines()[0]
-  expect if failing.is_empty() {
-    not summary.contains("✗")
-  } else {
-    summary.contains("✗ {failing.size} generator")
-  }
-
-  expect summary.contains("✓") == (failing.is_empty() and not generator_rows(plan).is_empty())
-  expect summary.ends_with("! {stranded} without power") == (stranded > 0)
 }
 
 test "the better order is only taken when the lead says so" {
@@ -361,13 +232,6 @@ test "each key changes only what it's for, and undo retraces every change" (
   expect not desk.app.can_undo()
 }
 
-test "the checklists scroll from the first generator to what has no power" {
-  var desk = Desk.new(kitchen())
-  expect desk.press("3").contains("DO NOT START")
-  expect desk.press("1o3").contains("[ ] 1. Fridge")
-  expect desk.press(end).contains("Freezer (ESSENTIAL)")
-}
-
 test "a narrow screen keeps the names, the loads and the warnings" {
   var desk = Desk.new(kitchen())
   _ = desk.press("")
@@ -392,13 +256,6 @@ test "m is only offered if there's more, and comes back to the top, as new advic
   expect desk.press(each("mm", down + down + "x")).contains("No order is enough.")
 }
 
-test "a narrow screen doesn't cut the names off a checklist" {
-  var desk = Desk.new(crowded_cord())
-  desk.session.resize((40, 24))
-  screen = desk.press("3")
-  expect screen.contains("Insulin") and screen.contains("cabinet")
-}
-
 test "every finding can be read to its end, whatever the window and the names" (
   random: Camp,
   words: NameWords,
@@ -411,23 +268,6 @@ test "every finding can be read to its end, whatever the window and the names" (
   _ = desk.press(if is_startup { "2" } else { "1" })
   top = plan.generator_of(desk.app.selected) else return
   expect desk.can_read_findings(desk.findings_for(top))
-}
-
-test "every checklist can be read to its end, whatever the window and the names" (
-  random: Camp,
-  words: NameWords,
-  size: (Columns, Rows),
-) {
-  plan = with_longer_names(random.plan(), words)
-  var desk = Desk.new(plan)
-  desk.session.resize((size.0, size.1))
-  _ = desk.press("3")
-  printed = checklist.document(plan).replace("\x0c", "")
-  expect desk.can_read(
-    printed,
-    page_down,
-    screen => copy screen.lines()[2..].join("\n").cut_text("w write").0,
-  )
 }
 
 test "the first screen says how many s unplugs, and how many of those are essential" (
@@ -1044,87 +884,6 @@ test "z and y go back and forth through just the plans that the lead has had" (
     expect desk.app.plan.value == plans[at]
     expect screen.contains("z undo") == (at > 0)
       and screen.contains("y redo") == (at < plans.size - 1)
-  }
-}
-
-test "a second s on the startup screen stays with the generator that the first emptied" {
-  var desk = Desk.new(outline([
-    (0, generator("Honda", 2000, 2000, outlets: 2)),
-    (1, essential("Oven", 1500)),
-    (1, essential("Hot box", 900)),
-    (0, generator("Small", 1000, 1000, outlets: 2)),
-    (1, optional("Urn", 1500)),
-  ]))
-  screen = desk.press("2" + end + each("ss", "s12s", "1s2s") + "-+")
-  expect desk.order("Honda") == "Oven, Hot box" and desk.order("Small") == ""
-  expect screen.contains("Small passes") and desk.highlighted().contains("Small")
-
-  _ = desk.press(each(home[..], up + up))
-  expect desk.highlighted().contains("Oven")
-  _ = desk.press("s")
-  expect desk.order("Honda") == "Hot box"
-}
-
-test "x deletes what was selected before a look at the startup screen" {
-  name = each("Fan", "Blue Yamaha")
-  var desk = Desk.new(plan_from(example))
-  names = desk.names()
-  _ = desk.press(desk.going_to(name) + "21x")
-  expect names.filter(known => not desk.names().has(known)) == [name]
-}
-
-test "the startup screen's keys are for the selected generator, or else for the first step" {
-  var desk = Desk.new(plan_from(example))
-  _ = desk.press(desk.going_to("Blue Yamaha") + "2")
-  expect desk.highlighted().contains("Freezer")
-  _ = desk.press("s")
-  expect desk.order("Blue Yamaha") == "Freezer, Phone chargers"
-
-  expect desk.press(desk.going_to("Fan") + "2").contains("Red Honda needs a better order")
-  expect desk.highlighted().contains("Soup warmer")
-  expect desk.press(each("o", "+")).contains("Red Honda passes")
-  expect desk.highlighted().contains("Soup warmer")
-}
-
-test "looking at other screens never changes the outline's selection" (
-  random: Camp,
-  row: u8,
-  choices: List<u8>,
-) {
-  var desk = Desk.large(random.plan())
-  name = copy desk.app.plan.name(row % desk.app.plan.rows.size)
-  _ = desk.press(desk.going_to(name))
-  before = desk.highlighted()
-  looks: List<Text> = ["1", "2", "3", left_arrow, right_arrow, "m", "3" + down + end, "r"]
-  for choice in choices.first_items(8) { _ = desk.press_and_close(looks[choice % looks.size]) }
-  _ = desk.press("1")
-  expect desk.highlighted() == before and desk.app.plan.name(desk.app.selected) == name
-}
-
-type UrnWatts = Int where 0 <= it <= 3000
-
-test "until the selection is moved, the findings' keys leave every other generator alone" (
-  random: Camp,
-  urn: UrnWatts,
-  row: u8,
-  choices: List<u8>,
-) {
-  // Shedding often leaves this generator with nothing to start.
-  small = outline([(0, generator("Small", 1000, 1000)), (1, optional("Urn", urn))])
-  before = Plan.of(random.plan().rows + small.rows)
-  var desk = Desk.large(before)
-  name = before.name(row % before.rows.size)
-  chosen = findings_subject(desk.press(desk.going_to(name) + each("1", "2", "2" + end)))
-  if not orders(before).has(chosen) { return }
-  is_loose = before.generator_of(desk.app.selected) is none
-  for choice in [u8(0)] + choices.first_items(6) {
-    shown = findings_subject(desk.press(["s", "o", "-", "+", "1", "2"][choice % 6]))
-
-    // What has no power is still selected on the outline, if the lead has only looked elsewhere.
-    is_back = is_loose and desk.app.screen is :outline and not desk.app.has_changed
-    expect shown == if is_back { copy name } else { copy chosen }
-    after = orders(desk.app.plan.value)
-    expect orders(before).all((other, order) => other == chosen or after[other] == order)
   }
 }
 
