@@ -122,6 +122,9 @@ pub fn Desk.can_read(edit self, whole: Str, key: Str, part: fn(Str) -> Text) -> 
 
 // Reading the tables
 
+// Returns the headings of the table that's under the tabs, with one space between their words.
+pub fn table_headings(screen: Str) -> Text { screen.lines()[2].words().list().join(" ") }
+
 // Returns the rows of the table that's under the tabs, with one space between their words.
 pub fn table_rows(screen: Str, count: Size) -> List<Text> {
   screen.lines()[3..3 + count].map(row => row.words().list().join(" "))

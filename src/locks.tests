@@ -6,7 +6,7 @@ import ./disk { plan_from }
 import ./model { wiring }
 import ./plan { Plan }
 import ./plan_file
-import ./samples { essential, generator, kitchen, locked, optional, outline, radio_on_big }
+import ./samples { cord, essential, generator, kitchen, locked, optional, outline, radio_on_big }
 
 test "l locks and unlocks an appliance, and each press is a step to undo" {
   var desk = Desk.new(kitchen())
@@ -170,4 +170,35 @@ test "if locks leave r no wiring, it names them, and only points to s where that
       + if kettle == 1001 { advice } else { "" }
   _ = desk.press("\r")
   expect desk.app.dialog is :closed and desk.app.plan.value == plan and not desk.app.can_undo()
+}
+
+test "r names each line that the locks overload, and then the locks that stop s" {
+  var desk = Desk.new(outline([
+    (0, generator("Honda", 2000, 2000, outlets: 2)),
+    (1, cord("Thin", 1000, outlets: 2)),
+    (2, locked(optional("Urn", 1500))),
+    (1, locked(essential("Oven", 900))),
+  ]))
+  expect desk.rewire() == [
+    "✗ Found no wiring that leaves the locked plugs alone, and passes.",
+    "✗ The locked appliances alone are too much for Honda.",
+    "✗ The locked appliances alone are too much for Thin.",
+    "! On Honda, locks leave no way to shed load. Locked: Urn, Oven.",
+  ]
+}
+
+test "an appliance that's locked into a loose cord stays in it, and gets power with it" {
+  var desk = Desk.new(outline([
+    (0, generator("Honda", 2000, 2000, outlets: 2)),
+    (0, cord("Spare", 1200)),
+    (1, locked(optional("Radio", 20))),
+    (1, optional("Fan", 100, surge: 150)),
+  ]))
+  expect desk.rewire()[1..]
+    == ["→ Move Fan from Spare to Honda.", "✗ Radio is left without power: locked."]
+  _ = desk.press("\r")
+  _ = desk.press(desk.going_to("Spare") + "p\r")
+  expect desk.locked_names() == ["Radio"] and wiring(desk.app.plan.value)["Radio"] == "Spare"
+  expect desk.step_rows()
+    == ["Honda 1 Fan 100 W +150 W ✓ 1,750 W on Honda", "Honda 2 Radio ◆ 20 W ✓ 1,180 W on Spare"]
 }

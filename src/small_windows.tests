@@ -1,6 +1,8 @@
 // What stays in sight when a window is too narrow or too short for everything.
 import /test/example { example }
-import ./desk { Columns, Desk, Rows, down, end, findings_part, home, ink, stray_key, table_rows }
+import ./desk {
+  Columns, Desk, Rows, down, end, findings_part, home, ink, stray_key, table_headings, table_rows,
+}
 import ./disk { plan_from }
 import ./model {
   Camp, appliance_at, generator_rows, order_below, room, rows_above, tripped, with_locks,
@@ -10,6 +12,22 @@ import ./samples {
   with_longer_names,
 }
 import ./view { Warning }
+
+test "each table leaves out some columns below 72, and more below 44" {
+  (columns, outline_headings, startup_headings) = each(
+    (
+      72,
+      "Item Outlets Running Startup peak Load",
+      "Generator Step Appliance Running Surge Least room",
+    ),
+    (each(71, 44), "Item Running Load", "Generator Step Appliance Least room"),
+    (43, "Item Load", "Step Appliance Least room"),
+  )
+  var desk = Desk.new(plan_from(example))
+  desk.session.resize((columns, 24))
+  expect table_headings(desk.press("1")) == outline_headings
+  expect table_headings(desk.press("2")).starts_with(startup_headings)
+}
 
 test "a narrow screen keeps the names, the loads and the warnings" {
   var desk = Desk.new(kitchen())

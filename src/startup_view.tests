@@ -1,9 +1,11 @@
 import /test/example { example }
-import ./desk { Desk, down, end, findings_subject, home, left_arrow, right_arrow, up }
+import ./desk {
+  Desk, delete, down, end, findings_subject, home, left_arrow, right_arrow, table_rows, up,
+}
 import ./disk { plan_from }
 import ./model { Camp, appliance_at, generator_rows, order_below, orders, room, rows_above }
 import ./plan { Plan }
-import ./samples { essential, generator, kitchen, optional, outline }
+import ./samples { cord, essential, generator, kitchen, optional, outline }
 
 test "the startup screen shows the step that fails, and steps can be moved" {
   var desk = Desk.new(kitchen())
@@ -84,6 +86,23 @@ test "a second s on the startup screen stays with the generator that the first e
   expect desk.highlighted().contains("Oven")
   _ = desk.press("s")
   expect desk.order("Honda") == "Hot box"
+}
+
+test "a generator with nothing to start has a row just while it or its cord is selected" {
+  var desk = Desk.new(outline([
+    (0, generator("Honda", 2000, 2000, outlets: 2)),
+    (1, optional("Urn", 1500)),
+    (0, generator("Small", 1000, 1000, outlets: 2)),
+    (1, cord("Lead", 1200)),
+  ]))
+  screen = desk.press(desk.going_to("Lead") + "2")
+  expect table_rows(screen, 2)[1] == "Small no appliances" and screen.contains("Small passes")
+  expect desk.press("-+") == screen and not desk.app.can_undo()
+
+  _ = desk.press("1" + delete)
+  expect desk.names() == ["Honda", "Urn", "Small"]
+  expect not desk.press("z2" + up).contains("Small")
+  expect desk.app.plan.name(desk.app.selected) == "Urn"
 }
 
 test "x deletes what was selected before a look at the startup screen" {

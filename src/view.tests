@@ -1,5 +1,5 @@
 // What holds across the screens. Each screen and dialog has its own tests beside it.
-import ./desk { Desk, delete, down, end, escape, home, table_rows }
+import ./desk { Desk, down, end, escape, home, table_rows }
 import ./model { Camp, orders, tripped, wiring }
 import ./plan { Plan }
 import ./samples { essential, generator, kitchen, outline }

@@ -1,8 +1,8 @@
 // These tests run the real main in several windows at once, each a process that can be killed.
 import extra/tui
 import server/scenarios {
-  HostProcess, power_loss, read_file, remove_file, run_command, set_disk_fault, start_command, wait,
-  write_file,
+  HostProcess, main_host, power_loss, read_file, remove_file, run_command, set_disk_fault,
+  start_command, wait, write_file,
 }
 import /test/example { example }
 import ./disk { saved_names }
@@ -259,6 +259,71 @@ test "w writes no checklists once the lead's own work has been replaced" {
     write_file("camp.json", example)
     expect press(window, "3w").contains("Not written. The plan's file has changed.")
     expect read_file("power-checklists.txt") is none
+  })
+}
+
+test "a w that finds the lead's work deleted writes it again, so that the next w works" {
+  with_camp(() => {
+    window = open_window()
+    _ = press(window, add_kettle + "3")
+    saved = read_file("camp.json")
+    remove_file("camp.json")
+    expect press(window, "w").contains("Not written. The plan's file has changed.")
+    expect read_file("camp.json") == saved and read_file("power-checklists.txt") is none
+    expect press(window, "w").contains("Wrote power-checklists.txt")
+    expect read_file("power-checklists.txt") == run_command("--print camp.json").stdout
+    _ = press(window, "q")
+    expect window.wait_for_exit(1s) == 0
+  })
+}
+
+test "an idle window's warning gives way to NOT SAVED once the lead makes a change there" {
+  with_camp(() => {
+    old_names = saved_names("camp.json")
+    (window, other) = (open_window(), open_window())
+    _ = press(other, "oq")
+    reordered = read_file("camp.json")
+    expect left_alone(window).lines().last_items(2)
+      == ["The plan's file has changed.", "Quit, and open it again."]
+
+    screen = press(window, add_kettle)
+    expect screen.lines().last_items(2) == [
+      "NOT SAVED: something else has changed the file",
+      "Your work is in power-plan-rescue-1.json",
+    ]
+    expect not screen.contains("file has changed") and not screen.contains("Quit, and")
+    expect saved_names("power-plan-rescue-1.json") == old_names + ["Kettle"]
+    _ = press(window, "q")
+    expect window.wait_for_exit(1s) == 1 and read_file("camp.json") == reordered
+  })
+}
+
+test "a rescue leaves a form open, and its file then gets the form's item too" {
+  with_camp(() => {
+    window = open_window()
+    _ = press(window, add_kettle + "aToas")
+    write_file("camp.json", example)
+    screen = left_alone(window)
+    expect screen.contains("New appliance") and screen.contains("Toas")
+    expect added_names("power-plan-rescue-1.json") == ["Kettle"]
+
+    _ = press(window, "ter\r800\r\r\r")
+    expect added_names("power-plan-rescue-1.json") == ["Kettle", "Toaster"]
+    expect read_file("power-plan-rescue-2.json") is none
+  })
+}
+
+test "an idle window says why it can't read the plan's file, and writes nothing" {
+  with_camp(() => {
+    window = open_window()
+    remove_file("camp.json")
+    main_host().edit_disk((edit disk) => { disk.folders["camp.json"] = true })
+    problem = `Can't tell whether the plan's file has changed: "camp.json": it's a folder`
+    expect left_alone(window).contains(problem)
+    expect press(window, "3w").words().list().join(" ").contains("Not written. {problem}")
+    _ = press(window, "q")
+    expect window.wait_for_exit(1s) == 0 and read_file("power-checklists.txt") is none
+    expect read_file("power-plan-rescue-1.json") is none
   })
 }
 
