@@ -6,7 +6,8 @@ import ./app { App }
 import ./model { generator_rows, order_below, orders }
 import ./plan { Plan }
 import ./review { Finding, Review }
-import ./view { Warning }
+import ./view
+import ./warning { Warning }
 import ./widgets { tone_mark }
 
 pub const up = "\x1b[A"

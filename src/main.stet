@@ -12,7 +12,8 @@ import ./checklist
 import ./plan { Plan }
 import ./plan_file { Failure, PlanFile }
 import ./rescue { Rescue }
-import ./view { Warning }
+import ./view
+import ./warning { Unsaved, Warning }
 
 // Plans a field kitchen's generators, cords and appliances, and the order to switch them on in.
 data Options {
@@ -40,23 +41,8 @@ const look_interval = 2s
 
 const save_retry_interval = 3s
 
-type State {
-  app: App,
-  file: PlanFile,
-  rescue: Rescue = Rescue.new(),
-  // This is set for as long as the latest save has failed.
-  unsaved: Unsaved? = none,
-  // Why the plan is out of date, in a window that has no work of its own to save.
-  staleness: Text? = none,
-}
-
-// `rescue_name` is the file that `plan` went to instead, if one could be written.
-data Unsaved { reason: Text, plan: Frozen<Plan>, rescue_name: Text? }
-
-fn Unsaved.whereabouts(self) -> Text {
-  name = @rescue_name else return "There's no rescue copy either."
-  "Your work is in {name}"
-}
+// `warning` is what the latest look or save found wrong with the plan's file.
+type State { app: App, file: PlanFile, rescue: Rescue = Rescue.new(), warning: Warning? = none }
 
 // Makes sure that the lead's work is in a file. A window with no work of its own writes nothing.
 fn State.save(edit self, path: Path) {
@@ -67,51 +53,44 @@ fn State.save(edit self, path: Path) {
   claim never uses files except [PlanFile.save, Rescue.write]
 
   if not @app.has_changed { return }
-  (@unsaved, @staleness) = (none, none)
-  @file.save(path, @app.plan.value) catch e {
-    rescue_name = @rescue.write(path, @app.plan.value)
-    @unsaved = Unsaved { reason: e.message, plan: @app.plan, rescue_name }
-  }
+  @warning = none
+  @file.save(path, @app.plan.value) catch e { _ = @write_rescue(path, e.message) }
+}
+
+// Rescues the plan that can't be saved for this reason. Returns whether a rescue file now has it.
+fn State.write_rescue(edit self, path: Path, take reason: Text) -> Bool {
+  rescue_name = @rescue.write(path, @app.plan.value)
+  @warning = :not_saved(Unsaved { reason, plan: @app.plan, rescue_name })
+  rescue_name is not none
 }
 
 // Returns why the file can't be taken for this window's plan, or none if it can.
-fn staleness(file: PlanFile, path: Path) -> Text? {
-  is_intact = file.is_intact(path) catch e {
-    return "Can't tell whether the plan's file has changed: {e.message}"
-  }
-
-  if is_intact { none } else { "The plan's file has changed." }
+fn check_file(file: PlanFile, path: Path) -> Warning? {
+  is_intact = file.is_intact(path) catch e { return :unreadable(e.message) }
+  if is_intact { none } else { :changed }
 }
 
 // Notices whatever has happened to the plan's file.
 fn State.look(edit self, path: Path) {
-  if @app.has_changed { @save(path) } else { @staleness = staleness(@file, path) }
+  if @app.has_changed { @save(path) } else { @warning = check_file(@file, path) }
 }
 
 // Saves each change at once, and a timer checks that it stays saved. After a failure the work goes
 // on in the rescue file, and a timer tries the save again.
-fn autosave(path: Path, edit state: State) {
-  if state.unsaved is none {
-    if ui.every("look", look_interval) or state.app.plan.value != state.file.plan {
-      state.look(path)
-    }
-  } else if ui.every("save", save_retry_interval) {
-    state.save(path)
-  } else if edit state.unsaved is some(unsaved) and unsaved.plan != state.app.plan {
-    unsaved.plan = state.app.plan
-    unsaved.rescue_name = state.rescue.write(path, state.app.plan.value)
+fn State.autosave(edit self, path: Path) {
+  some(:not_saved(unsaved)) = @warning else {
+    if ui.every("look", look_interval) or @app.plan.value != @file.plan { @look(path) }
+    return
+  }
+
+  if ui.every("save", save_retry_interval) {
+    @save(path)
+  } else if unsaved.plan != @app.plan {
+    is_rescued = @write_rescue(path, unsaved.reason)
 
     // With no rescue copy, a change can't wait for the timer.
-    if unsaved.rescue_name is none { state.save(path) }
+    if not is_rescued { @save(path) }
   }
-}
-
-fn State.warning(self) -> Warning? {
-  if @unsaved is some(unsaved) {
-    return Warning { problem: "NOT SAVED: {unsaved.reason}", outcome: unsaved.whereabouts() }
-  }
-
-  Warning { problem: try @staleness, outcome: "Quit, and open it again." }
 }
 
 // Returns what to tell the lead.
@@ -123,7 +102,7 @@ fn write_checklists(file: PlanFile, plan_path: Path, plan: Plan) -> Text {
   claim before io.save(target, _) { last io.is_same_file(plan_path, target) returned false }
   claim never uses files except [PlanFile.is_intact, io.is_same_file, io.save]
 
-  if staleness(file, plan_path) is some(reason) { return "Not written. {reason}" }
+  if check_file(file, plan_path) is some(found) { return "Not written. {found.problem()}" }
   {
     if io.is_same_file(plan_path, "power-checklists.txt") {
       return "Not written: that's the plan's own file."
@@ -157,8 +136,8 @@ fn edit_on_screen(path: Path) -> u8 {
   var state = State { app: App.new(file.plan), file }
   (ending, received) = terminal.full_screen(time_to_stop, screen => with ScreenIo = screen.io() {
     ui.run(edit state, (edit draft, edit provider) => with ui.View = edit provider {
-      view.show(edit draft.app, draft.warning())
-      autosave(path, edit draft)
+      view.show(edit draft.app, draft.warning)
+      draft.autosave(path)
       if replace(edit draft.app.wants_checklists, false) {
         draft.app.notice = Notice { text: write_checklists(draft.file, path, draft.app.plan.value) }
         draft.look(path)
@@ -173,10 +152,10 @@ fn edit_on_screen(path: Path) -> u8 {
   if received is some(signal) { Signals.exit_with_signal(signal) }
 
   state.save(path)
-  if state.unsaved is some(unsaved) {
+  if state.warning is some(warning) and warning is :not_saved(unsaved) {
     Console.print(plan_file.encode(state.app.plan.value))
     fail Failure {
-      message: "can't save the plan, so it's printed above: {unsaved.reason}. {unsaved.whereabouts()}",
+      message: "can't save the plan, so it's printed above: {unsaved.reason}. {warning.outcome()}",
     }
   }
 

@@ -1,6 +1,7 @@
 // Short ways to write items and plans in tests.
 import ./item { Appliance, Cord, Generator, Item, Outlets, Watts }
 import ./plan { Plan, Row }
+import ./warning { Unsaved, Warning }
 
 pub fn generator(name: Str, rating: Watts, surge_rating: Watts, outlets: Outlets = 4) -> Item {
   Item { name, kind: :generator(Generator { rating, surge_rating, outlets }) }
@@ -98,4 +99,9 @@ pub fn with_longer_names(plan: Plan, words: NameWords) -> Plan {
   var rows = copy plan.rows
   for edit row in rows { row.item.name = row.item.name + tail }
   Plan.of(rows)
+}
+
+// The warning after a failed save. No screen shows its plan.
+pub fn not_saved(reason: Str, take rescue_name: Text?) -> Warning {
+  :not_saved(Unsaved { reason, plan: Frozen.of(Plan.empty()), rescue_name })
 }

@@ -8,10 +8,9 @@ import ./model {
   Camp, appliance_at, generator_rows, order_below, room, rows_above, tripped, with_locks,
 }
 import ./samples {
-  NameWords, cord, crowded_cord, essential, generator, kitchen, locked, optional, outline,
-  with_longer_names,
+  NameWords, cord, crowded_cord, essential, generator, kitchen, locked, not_saved, optional,
+  outline, with_longer_names,
 }
-import ./view { Warning }
 
 test "each table leaves out some columns below 72, and more below 44" {
   (columns, outline_headings, startup_headings) = each(
@@ -149,7 +148,7 @@ test "with nothing to start, a long notice and a warning still leave a row of fi
   name = "Walk-in refrigerator by the north tent ".repeat(3).trim_end()
   var desk = Desk.new(outline([(0, generator("Honda", 3000, 3500)), (1, optional(name, 200))]))
   desk.session.resize((30, 14))
-  desk.warning = Warning { problem: "NOT SAVED: full", outcome: "There's no rescue copy either." }
+  desk.warning = not_saved("full", rescue_name: none)
   screen = desk.press(end + "x2")
   expect screen.contains("Deleted Walk-in") and screen.contains("no rescue copy either.")
   expect desk.can_read_findings("✓ Every surge fits in this order.")
@@ -165,11 +164,7 @@ test "after any keys, a window from 30 by 14 up shows all that matters, and the 
 ) {
   var desk = Desk.new(with_longer_names(with_locks(random.plan(), locks), words))
   file = rescue.map(number => "power-plan-rescue-{number}.json")
-  warning = file.map(name => Warning {
-    problem: "NOT SAVED: {"the disk is full, ".repeat(words * 3)}",
-    outcome: "Your work is in {name}",
-  })
-
+  warning = file.map(name => not_saved("the disk is full, ".repeat(words * 3), name))
   desk.session.resize(each((30, 14), (size.0, size.1)))
   for step, choice in choices.first_items(12) {
     screen = if step == 2 {

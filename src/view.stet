@@ -11,6 +11,7 @@ import ./plug_view
 import ./review { Finding, Tone }
 import ./rewire_view
 import ./startup_view
+import ./warning { Warning }
 import ./widgets { finding_rows, tone_mark, tone_style, verdict_words }
 import ./wrapping { shortened }
 
@@ -25,10 +26,6 @@ const trim_rows = 3
 // Whatever else there is to say, the window keeps its heading, the trim, the selected row, a row of
 // findings and a row of key help.
 const kept_rows = 2 + trim_rows + 3
-
-// Something that's wrong with the plan's file. `problem` may be shortened as far as its first
-// colon, but `outcome` is shown whole, since it may end in a file's name.
-pub data Warning { problem: Text, outcome: Text }
 
 // This runs again after every key or timer, so change the state only inside a handler.
 pub fn show(edit app: App, warning: Warning? = none) {
@@ -62,22 +59,6 @@ pub fn show(edit app: App, warning: Warning? = none) {
 
 fn labels(rows: [Text], tone: Tone) {
   for row in rows { ui.label(row, style: tone_style(tone)) }
-}
-
-fn Warning.rows(self, columns: Size, max_rows: Size) -> List<Text> {
-  if unicode.display_width(@outcome) <= columns {
-    return shortened(@problem, columns, max_rows - 1) + [@outcome]
-  }
-
-  // Wrapping would break a file's name at its hyphens.
-  (lead, name) = @outcome.cut_last(' ')
-  above = if max_rows > 2 {
-    shortened(@problem, columns, max_rows - 2) + [lead]
-  } else {
-    ["{@problem.cut(':').0}. {lead}"]
-  }
-
-  above + [name else ""]
 }
 
 // If the summary doesn't fit beside the tabs, it takes the place of the line under them.
