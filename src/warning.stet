@@ -4,7 +4,7 @@ import ./plan { Plan }
 import ./wrapping { shortened }
 
 // A window has at most one. Until the lead changes the plan it saves nothing, and can only find
-// that the file has changed or can't be read. From then on, either of those is a failed save.
+// that the file has changed or can't be read. From then on, only a failed save is warned of.
 pub type Warning = changed | unreadable(reason: Text) | not_saved(Unsaved)
 
 // `rescue_name` is the file that `plan` went to instead, if one could be written.
