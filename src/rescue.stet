@@ -90,4 +90,4 @@ fn is_plan_file(plan_path: Path, path: Path) -> Bool {
 
 fn file_name(number: Int) -> Text { "power-plan-rescue-{number}.json" }
 
-fn path_of(number: Int) -> Path { "./power-plan-rescue-{number}.json" }
+fn path_of(number: Int) -> Path { "./{file_name(number)}" }
