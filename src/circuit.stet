@@ -1,6 +1,6 @@
 // One generator and all that's plugged in below it, as numbers.
 import ./item { Kind }
-import ./line { Line, Load }
+import ./line { Line, Load, Role }
 import ./plan { Plan }
 
 // `lines` has the generator and then its cords, as in the outline. `order` has its appliances, as
@@ -77,18 +77,9 @@ pub fn Circuit.of(plan: Plan, generator: Size) -> Circuit {
     }
 
     end = plan.branch_end(row)
-    match plan.rows[row].item.kind {
-      :generator(entered) =>
-        lines.push(Line { row, end, rating: entered.rating, surge_rating: entered.surge_rating })
-      :cord(entered) =>
-        lines.push(Line { row, end, rating: entered.rating, surge_rating: entered.rating })
-      :appliance(entered) => loads.push(Load {
-        row,
-        running: entered.running,
-        surge: entered.surge,
-        is_essential: entered.is_essential,
-        is_locked: entered.is_locked,
-      })
+    match Role.of(plan.rows[row].item, row) {
+      :line(rating, surge_rating) => lines.push(Line { row, end, rating, surge_rating })
+      :load(load) => loads.push(load)
     }
   }
 

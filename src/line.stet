@@ -1,11 +1,29 @@
 // The arithmetic of one cord or generator: what passes through it, and whether that fits.
-import ./item { Watts }
+import ./item { Item, Watts }
 
 // An appliance, and its row in the plan.
 pub data Load { row: Size, running: Watts, surge: Watts, is_essential: Bool, is_locked: Bool }
 
 // A cord or a generator. It feeds the rows after its own and before `end`.
 pub data Line { row: Size, end: Size, rating: Watts, surge_rating: Watts }
+
+// What an item is to the arithmetic: a line with its two ratings, or a load.
+pub type Role = line(rating: Watts, surge_rating: Watts) | load(Load)
+
+// A cord has one rating, which its surges have to fit in too.
+pub fn Role.of(item: Item, row: Size) -> Role {
+  match item.kind {
+    :generator(entered) => :line(entered.rating, entered.surge_rating)
+    :cord(entered) => :line(entered.rating, entered.rating)
+    :appliance(entered) => :load(Load {
+      row,
+      running: entered.running,
+      surge: entered.surge,
+      is_essential: entered.is_essential,
+      is_locked: entered.is_locked,
+    })
+  }
+}
 
 pub fn Line.feeds(self, load: Load) -> Bool { @row < load.row < @end }
 

@@ -150,9 +150,7 @@ pub fn Review.apply(self, edit plan: Plan) {
   proof advice_names_appliances(self, before)
   plan.set_order(startup.best_order(@circuit.order).map(load => load.row))
   spec reordered = plan
-  if @verdict is :overloaded(proposal) {
-    plan.unplug((proposal.optional + proposal.essential).map(load => load.row))
-  }
+  if @verdict is :overloaded(proposal) { plan.unplug(proposal.rows()) }
 
   proof unplugging_nothing(reordered.rows)
   proof unplugging_ignores_turns(reordered.rows, before.rows, @proposed_rows())

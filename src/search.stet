@@ -33,8 +33,7 @@ fn after_shedding(site: Site, reviews: [Review]) -> Wiring {
   var cut = Set<Size>(), in_doubt = Set<Size>()
   for reviewed in reviews {
     match reviewed.verdict {
-      :overloaded(proposal) =>
-        cut.extend((proposal.optional + proposal.essential).map(load => load.row))
+      :overloaded(proposal) => cut.extend(proposal.rows())
       :locked_in(_) => in_doubt.extend(reviewed.circuit.order.map(load => load.row))
       :passes | :wrong_order => {}
     }

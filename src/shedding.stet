@@ -8,6 +8,9 @@ import ./startup { best_order }
 // The optional appliances are to be unplugged first, and then the essential ones.
 pub data Proposal { optional: List<Load>, essential: List<Load> }
 
+// Returns the plan's rows for all of the appliances that are to be unplugged.
+pub fn Proposal.rows(self) -> List<Size> { (@optional + @essential).map(load => load.row) }
+
 spec fn is_on_overloaded_line(lines: [Line], order: [Load], load: Load) -> Bool {
   any line in lines { line.feeds(load) and not line.is_safe(order) }
 }

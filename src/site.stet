@@ -1,6 +1,6 @@
 // All of a plan's powered lines and all of its appliances, as numbers, for trying other wirings.
 import ./item { Watts }
-import ./line { Load }
+import ./line { Load, Role }
 import ./plan { Plan }
 import ./startup
 
@@ -22,26 +22,15 @@ pub fn Site.of(plan: Plan) -> Site {
     parent = plan.parent(row).map(above => supply_at[above]) else none
     supply_at.push(none)
     plugged_into.push(parent)
-    (rating, surge_rating) = match entry.item.kind {
-      :generator(entered) => (entered.rating, entered.surge_rating)
-      :cord(_) if parent is none => continue
-      :cord(entered) => (entered.rating, entered.rating)
-      :appliance(entered) => {
-        loads.push(Load {
-          row,
-          running: entered.running,
-          surge: entered.surge,
-          is_essential: entered.is_essential,
-          is_locked: entered.is_locked,
-        })
-
-        continue
+    match Role.of(entry.item, row) {
+      :load(load) => loads.push(load)
+      :line(_, _) if entry.item.kind is :cord(_) and parent is none => {}  // It has no power.
+      :line(rating, surge_rating) => {
+        if parent is some(above) { supplies[above].outlets -= 1 }
+        supply_at[row] = supplies.size
+        supplies.push(Supply { row, parent, rating, surge_rating, outlets: entry.item.outlets() })
       }
     }
-
-    if parent is some(above) { supplies[above].outlets -= 1 }
-    supply_at[row] = supplies.size
-    supplies.push(Supply { row, parent, rating, surge_rating, outlets: entry.item.outlets() })
   }
 
   ordered = startup.best_order(loads)
