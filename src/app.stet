@@ -265,7 +265,7 @@ pub fn App.take_rewiring(edit self) {
       and rewiring.keeps_essentials_powered((old @plan).value, @plan.value, taken.places)
       and rewiring.keeps_locked_plugs((old @plan).value, @plan.value, taken.places)
       and rewiring.every_generator_passes(@plan.value)
-    :not_found(_) | :locked_in(_) => @plan.value == (old @plan).value
+    :not_found(_) | :overloaded_by_locks(_) => @plan.value == (old @plan).value
   }
 
   :rewire(offer) = replace(edit @dialog, :closed) else panic("a rewiring is on offer")

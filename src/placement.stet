@@ -11,25 +11,31 @@ pub const max_guests = 14
 const caution_cost = max_guests + 1
 const impossible = 1 << 40
 
-// What it costs to leave some loads without power. The lowest is best, and each part only breaks
-// ties in those before it. They count the essential ones that lose power, all the essential ones,
-// the optional ones that lose power, and all the optional ones.
-pub type Shortfall = (Int, Int, Int, Int)
+// Counts the loads that are left without power, and those of them that have it now and so lose it.
+// The lowest is best, and each field only breaks ties in those before it.
+data Shortfall {
+  essential_lost: Int = 0,
+  essential_unpowered: Int = 0,
+  optional_lost: Int = 0,
+  optional_unpowered: Int = 0,
+}
 
-pub fn shortfall(site: Site, unpowered: [Size]) -> Shortfall {
-  var essential_lost = 0, essential = 0, optional_lost = 0, optional = 0
+Shortfall is Ordered
+
+fn Shortfall.of(site: Site, unpowered: [Size]) -> Shortfall {
+  var shortfall = Shortfall {}
   for at in unpowered {
     lost = Int(site.present[at] is not none)
     if site.loads[at].is_essential {
-      essential_lost += lost
-      essential += 1
+      shortfall.essential_lost += lost
+      shortfall.essential_unpowered += 1
     } else {
-      optional_lost += lost
-      optional += 1
+      shortfall.optional_lost += lost
+      shortfall.optional_unpowered += 1
     }
   }
 
-  (essential_lost, essential, optional_lost, optional)
+  shortfall
 }
 
 // Rewires the guests for the least shortfall, then the fewest cautions, then the fewest moves.
@@ -138,7 +144,7 @@ fn best_set(site: Site, guests: [Size], costs: [Int]) -> Int {
       if not has_bit(set, bit) { unpowered.push(at) }
     }
 
-    candidate = (shortfall(site, unpowered), cost, set)
+    candidate = (Shortfall.of(site, unpowered), cost, set)
     if best is not some(least) or candidate < least { best = candidate }
   }
 

@@ -10,8 +10,9 @@ import ./startup
 // `draws` has one for each of the circuit's lines. `offer` is a better order, if there is one.
 pub data Review { circuit: Circuit, draws: List<Draw>, verdict: Verdict, offer: List<Load>? }
 
-// `locked_in` is an overload with no proposal, and has the locked loads that are in the way of one.
-pub type Verdict = passes | wrong_order | overloaded(Proposal) | locked_in(List<Load>)
+// `cannot_shed` is an overload with no proposal, and has the locked loads that are in the way of
+// one.
+pub type Verdict = passes | wrong_order | overloaded(Proposal) | cannot_shed(List<Load>)
 
 pub type Tone = good | bad | advice | caution
 pub data Finding { tone: Tone, text: Text }
@@ -30,7 +31,7 @@ pub fn Review.of(plan: Plan, generator: Size) -> Review {
   }
 
   // A proposal is only withheld if some lock is in its way.
-  claim if result.verdict is :locked_in(locks) {
+  claim if result.verdict is :cannot_shed(locks) {
     locks.size > 0 and locks == shedding.locks_in_the_way(result.circuit)
   }
 
@@ -43,7 +44,7 @@ pub fn Review.of(plan: Plan, generator: Size) -> Review {
   }
 
   // Unplugging is only proposed if the best order fails.
-  claim if result.verdict is :overloaded(_) | :locked_in(_) {
+  claim if result.verdict is :overloaded(_) | :cannot_shed(_) {
     any line in result.circuit.lines { not line.is_safe(startup.best_order(result.circuit.order)) }
   }
 
@@ -54,7 +55,7 @@ pub fn Review.of(plan: Plan, generator: Size) -> Review {
     :wrong_order
   } else {
     locks = shedding.locks_in_the_way(circuit)
-    if locks.is_empty() { :overloaded(shedding.propose(circuit)) } else { :locked_in(locks) }
+    if locks.is_empty() { :overloaded(shedding.propose(circuit)) } else { :cannot_shed(locks) }
   }
 
   draws = circuit.lines.map(line => line.draw(circuit.order))
@@ -195,7 +196,7 @@ pub fn Review.findings(self, plan: Plan) -> List<Finding> {
       })
     }
     :overloaded(proposal) => findings.push(Finding { tone: :advice, text: cuts(plan, proposal) })
-    :locked_in(locks) => findings.push(Finding {
+    :cannot_shed(locks) => findings.push(Finding {
       tone: :advice,
       text: "No order is enough, and {lock_words(plan, locks)}",
     })
@@ -252,7 +253,7 @@ fn cuts(plan: Plan, proposal: Proposal) -> Text {
   text
 }
 
-// Ends a sentence about a generator that's locked in.
+// Ends a sentence about a generator that can't shed load.
 pub fn lock_words(plan: Plan, locks: [Load]) -> Text {
   "locks leave no way to shed load. Locked: {names(plan, locks)}."
 }

@@ -87,8 +87,11 @@ spec fn starts_safely(circuit: Circuit) -> Bool {
 pub fn Rewiring.has_changes(self) -> Bool { not (@moves.is_empty() and @reordered.is_empty()) }
 
 // `not_found` has the essential appliances that have power, and are too big for any line.
-// `locked_in` has the lines that their locked appliances overload by themselves.
-pub type Outcome = found(Rewiring) | not_found(too_big: List<Size>) | locked_in(lines: List<Size>)
+// `overloaded_by_locks` has the lines that their locked appliances overload by themselves.
+pub type Outcome =
+  | found(Rewiring)
+  | not_found(too_big: List<Size>)
+  | overloaded_by_locks(lines: List<Size>)
 
 // `is_exact` says that every wiring was tried.
 pub data Answer { outcome: Outcome, is_exact: Bool }
@@ -98,7 +101,7 @@ pub fn propose(plan: Plan, reviews: [Review]) -> Answer {
 
   lines = reviews.flat_map(reviewed => shedding.lines_overloaded_by_locks(reviewed.circuit))
   if not lines.is_empty() {
-    return Answer { outcome: :locked_in(lines.map(line => line.row)), is_exact: true }
+    return Answer { outcome: :overloaded_by_locks(lines.map(line => line.row)), is_exact: true }
   }
 
   site = Site.of(plan)

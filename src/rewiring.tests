@@ -59,9 +59,9 @@ test "the proposal is the best wiring, or else no wiring keeps the essentials ru
   best = best_rank(plan, locked_alone(plan), unlocked_rows(plan))
   answer = propose(plan, review.all(plan))
   expect answer.is_exact
-    and (answer.outcome is :locked_in(_)) == not passes(plan, locked_alone(plan))
+    and (answer.outcome is :overloaded_by_locks(_)) == not passes(plan, locked_alone(plan))
   match answer.outcome {
-    :locked_in(lines) => {
+    :overloaded_by_locks(lines) => {
       locked =
         layout.keys().filter(at => layout[at] is not none and appliance_at(plan, at).is_locked)
       expect lines

@@ -8,7 +8,7 @@ pub fn findings(plan: Plan, reviews: [Review], answer: Answer) -> List<Finding> 
   match answer.outcome {
     :found(rewiring) => proposal(rewiring, answer.is_exact)
     :not_found(too_big) => refusal(plan, too_big, answer.is_exact) + ways_out(plan, reviews)
-    :locked_in(lines) => lock_refusal(plan, lines) + ways_out(plan, reviews)
+    :overloaded_by_locks(lines) => lock_refusal(plan, lines) + ways_out(plan, reviews)
   }
 }
 
@@ -89,7 +89,7 @@ fn lock_refusal(plan: Plan, lines: [Size]) -> List<Finding> {
 fn ways_out(plan: Plan, reviews: [Review]) -> List<Finding> {
   var found = List<Finding>()
   for reviewed in reviews {
-    :locked_in(locks) = reviewed.verdict else continue
+    :cannot_shed(locks) = reviewed.verdict else continue
     text = "On {plan.name(reviewed.generator())}, {review.lock_words(plan, locks)}"
     found.push(Finding { tone: :caution, text })
   }

@@ -34,7 +34,7 @@ fn after_shedding(site: Site, reviews: [Review]) -> Wiring {
   for reviewed in reviews {
     match reviewed.verdict {
       :overloaded(proposal) => cut.extend(proposal.rows())
-      :locked_in(_) => in_doubt.extend(reviewed.circuit.order.map(load => load.row))
+      :cannot_shed(_) => in_doubt.extend(reviewed.circuit.order.map(load => load.row))
       :passes | :wrong_order => {}
     }
   }

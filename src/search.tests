@@ -53,7 +53,7 @@ test "the search's wiring ranks at least as high as taking every generator's adv
 ) {
   set_time_limit(120s)
   plan = with_locks(random_plan(seed, lines, appliances), locks)
-  if review.all(plan).any(reviewed => reviewed.verdict is :locked_in(_)) { return }
+  if review.all(plan).any(reviewed => reviewed.verdict is :cannot_shed(_)) { return }
   var advised = copy plan
   for number in 0..generator_rows(plan).size {
     reviewed = review.all(advised)[number]

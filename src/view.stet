@@ -250,7 +250,7 @@ fn advice(app: App) -> Advice? {
         brief: "{offer}. Or r to rewire.",
       }
     }
-    :locked_in(_) => (none, "Press r to rewire what isn't locked.")
+    :cannot_shed(_) => (none, "Press r to rewire what isn't locked.")
     :passes | :wrong_order if reviewed.offer is none => return none
     :passes | :wrong_order => ('o', "Press o to take the better order.")
   }

@@ -30,10 +30,10 @@ pub table tone_mark(tone: Tone) -> Str {
 }
 
 pub table verdict_words(verdict: Verdict) -> (Tone, Str) {
-  :passes        => (:good, "passes")
-  :wrong_order   => (:bad, "needs a better order")
-  :overloaded(_) => (:bad, "is overloaded")
-  :locked_in(_)  => (:bad, "is overloaded")
+  :passes         => (:good, "passes")
+  :wrong_order    => (:bad, "needs a better order")
+  :overloaded(_)  => (:bad, "is overloaded")
+  :cannot_shed(_) => (:bad, "is overloaded")
 }
 
 pub fn finding_row(finding: Finding) {
