@@ -2,9 +2,10 @@
 import ./form { Field, Form, Mistake }
 import ./item { Item }
 import ./plan { Plan, Problem }
-import ./review { Finding, Review }
+import ./review { Review }
 import ./rewiring { Answer }
 import ./rewiring_report
+import ./wording { Finding }
 
 pub table Screen | title: Str {
   outline        | "1 Outline"

@@ -2,7 +2,9 @@
 import unicode
 import ./line { Load }
 import ./plan { Plan }
-import ./review { Review, watts }
+import ./review { Review }
+import ./review_report
+import ./wording { watts }
 import ./wrapping
 
 const page_columns = 76
@@ -41,7 +43,7 @@ fn page(plan: Plan, reviewed: Review) -> Text {
   claim if passes { startup_steps called }
 
   var text = heading("Checklist for {plan.name(reviewed.generator())}")
-  findings = reviewed.findings(plan)
+  findings = review_report.findings(plan, reviewed)
   if approved_order(reviewed) is some(order) {
     text.add(wiring_steps(plan, reviewed.generator()))
     text.add(startup_steps(plan, order))

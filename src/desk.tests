@@ -5,10 +5,12 @@ import extra/tui
 import ./app { App }
 import ./model { generator_rows, order_below, orders }
 import ./plan { Plan }
-import ./review { Finding, Review }
+import ./review { Review }
+import ./review_report
 import ./view
 import ./warning { Warning }
 import ./widgets { tone_mark }
+import ./wording { Finding }
 
 pub const up = "\x1b[A"
 pub const down = "\x1b[B"
@@ -168,7 +170,7 @@ fn marked(found: [Finding]) -> Text {
 
 // Returns all that the findings should say of the generator in this row.
 pub fn Desk.findings_for(self, generator: Size) -> Text {
-  marked(Review.of(@app.plan.value, generator).findings(@app.plan.value))
+  marked(review_report.findings(@app.plan.value, Review.of(@app.plan.value, generator)))
 }
 
 // Returns the part of the screen that's inside the findings' border.

@@ -4,8 +4,9 @@ import extra/tui { Style }
 import ./app { App }
 import ./line { Draw, Line }
 import ./plan { Plan }
-import ./review { Review, watts }
+import ./review { Review }
 import ./widgets { item_label, min_medium_columns, min_wide_columns, muted, tone_style }
+import ./wording { watts }
 
 const bar_cells = 8
 

@@ -2,8 +2,10 @@
 import extra/term_ui as ui
 import ./app { App }
 import ./plan { Plan }
-import ./review { Finding, Review }
-import ./widgets { finding_row, muted, verdict_words }
+import ./review { Review }
+import ./review_report { verdict_words }
+import ./widgets { finding_row, muted }
+import ./wording { Finding }
 
 const max_visible_targets = 10
 

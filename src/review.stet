@@ -1,8 +1,8 @@
-// The verdict on one generator's circuit, and how it's put to the lead.
+// The verdict on one generator's circuit, and the taking of its advice.
 part proofs/review
 
 import ./circuit { Circuit }
-import ./line { Draw, Line, Load }
+import ./line { Draw, Load }
 import ./plan { Plan, Row, has_same_wiring, is_selection, takes_turns, unplugged }
 import ./shedding { Proposal }
 import ./startup
@@ -13,9 +13,6 @@ pub data Review { circuit: Circuit, draws: List<Draw>, verdict: Verdict, offer: 
 // `cannot_shed` is an overload with no proposal, and has the locked loads that are in the way of
 // one.
 pub type Verdict = passes | wrong_order | overloaded(Proposal) | cannot_shed(List<Load>)
-
-pub type Tone = good | bad | advice | caution
-pub data Finding { tone: Tone, text: Text }
 
 pub fn Review.of(plan: Plan, generator: Size) -> Review {
   claim result.circuit == Circuit.of(plan, generator)
@@ -156,138 +153,4 @@ pub fn Review.apply(self, edit plan: Plan) {
   proof unplugging_nothing(reordered.rows)
   proof unplugging_ignores_turns(reordered.rows, before.rows, @proposed_rows())
   proof unplugging_keeps_order(before, reordered, plan, @proposed_rows(), @best_rows())
-}
-
-pub fn watts(amount: Int) -> Text { "{amount.with_commas()} W" }
-
-fn names(plan: Plan, loads: [Load]) -> Text {
-  loads.map(load => copy plan.name(load.row)).join(", ")
-}
-
-// What to do comes first, since a small screen shows only the first few rows.
-pub fn Review.findings(self, plan: Plan) -> List<Finding> {
-  proved require @is_of(plan)
-
-  // Each overloaded line is reported.
-  claim result.count(finding => finding.tone is :bad)
-    == @circuit.lines.count(line => not line.is_safe(@circuit.order))
-
-  // In a plan that passes, so is each line that a restart would take past its rating.
-  claim result.count(finding => finding.tone is :caution)
-    == if @verdict is :passes {
-      @circuit.lines.count(line => not line.survives_restarts(@circuit.order))
-    } else {
-      0
-    }
-
-  var findings = List<Finding>()
-  match @verdict {
-    :passes => {
-      findings.push(Finding { tone: :good, text: "Every surge fits in this order." })
-      if @offer is some(offer) {
-        findings.push(Finding { tone: :advice, text: @gain(plan, offer) })
-      }
-    }
-    :wrong_order => {
-      offer = @offer else panic("a wrong order comes with an offer")
-      findings.push(Finding {
-        tone: :advice,
-        text: "A better order would pass: {names(plan, offer)}.",
-      })
-    }
-    :overloaded(proposal) => findings.push(Finding { tone: :advice, text: cuts(plan, proposal) })
-    :cannot_shed(locks) => findings.push(Finding {
-      tone: :advice,
-      text: "No order is enough, and {lock_words(plan, locks)}",
-    })
-  }
-
-  for at, line in @circuit.lines {
-    invariant findings.count(finding => finding.tone is :bad)
-      == @circuit.lines[..at].count(done => not done.is_safe(@circuit.order))
-    invariant findings.count(finding => finding.tone is :caution)
-      == if @verdict is :passes {
-        @circuit.lines[..at].count(done => not done.survives_restarts(@circuit.order))
-      } else {
-        0
-      }
-
-    if overload(plan, line, @draws[at]) is some(text) {
-      findings.push(Finding { tone: :bad, text })
-    }
-
-    if @verdict is :passes and @restart_risk(plan, line, @draws[at]) is some(text) {
-      findings.push(Finding { tone: :caution, text })
-    }
-  }
-
-  findings
-}
-
-// Says how much room there is at this step of the order. An exact fit is good.
-pub fn Review.step_finding(self, plan: Plan, step: Size) -> Finding {
-  spec order = @circuit.order
-  spec fits = every line in @circuit.lines {
-    if line.feeds(order[step]) { line.room(order, step) >= 0 }
-  }
-
-  claim result.tone == if fits { :good } else { :bad }
-
-  (line, room) = @circuit.tightest_line(step)
-  name = plan.name(line.row)
-  if room < 0 {
-    Finding { tone: :bad, text: "{watts(-room)} over {name}" }
-  } else {
-    Finding { tone: :good, text: "{watts(room)} on {name}" }
-  }
-}
-
-fn cuts(plan: Plan, proposal: Proposal) -> Text {
-  var text = "No order is enough."
-  if not proposal.optional.is_empty() { text.add(" Unplug {names(plan, proposal.optional)}.") }
-  if not proposal.essential.is_empty() {
-    text.add(" The essentials alone are too much, so unplug {names(plan, proposal.essential)}")
-    text.add(" and find another outlet.")
-  }
-
-  text
-}
-
-// Ends a sentence about a generator that can't shed load.
-pub fn lock_words(plan: Plan, locks: [Load]) -> Text {
-  "locks leave no way to shed load. Locked: {names(plan, locks)}."
-}
-
-fn overload(plan: Plan, line: Line, draw: Draw) -> Text? {
-  name = plan.name(line.row)
-  if draw.running > line.rating {
-    return "{name} carries {watts(draw.running)}, and is rated for {watts(line.rating)}."
-  }
-
-  if draw.peak <= line.surge_rating { return none }
-  motor = draw.peak_load else panic("a peak above 0 has a load")
-  "{name} reaches {watts(draw.peak)} as {plan.name(motor.row)} starts, "
-    + "and is rated for {watts(line.surge_rating)}."
-}
-
-// Describes the line that the offer helps most.
-fn Review.gain(self, plan: Plan, offer: [Load]) -> Text {
-  order = @circuit.order
-  line = @circuit.lines.max_by(each_line => each_line.draw(order).peak - each_line.draw(offer).peak)
-    else panic("a circuit has its generator")
-  "A better order lowers the peak on {plan.name(line.row)} "
-    + "from {watts(line.draw(order).peak)} to {watts(line.draw(offer).peak)}."
-}
-
-// A thermostat starts its motor again later, on top of everything, whatever the order was.
-fn Review.restart_risk(self, plan: Plan, line: Line, draw: Draw) -> Text? {
-  claim if draw.running == line.total(@circuit.order) {
-    (result is none) == line.survives_restarts(@circuit.order)
-  }
-
-  motor = try @circuit.order.filter(load => line.feeds(load)).max_by(load => load.surge)
-  peak = draw.running + motor.surge
-  if peak <= line.surge_rating { return none }
-  "If {plan.name(motor.row)} restarts with everything on, {plan.name(line.row)} reaches "
-    + "{watts(peak)}, and is rated for {watts(line.surge_rating)}."
 }

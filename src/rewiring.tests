@@ -7,6 +7,7 @@ import ./layouts {
 import ./model {
   appliance_at, generator_rows, order_below, orders, rows_above, tripped, wiring, with_locks,
 }
+import ./review_report
 import ./samples { cord, essential, generator, kitchen, locked, optional, outline }
 
 fn rewired(plan: Plan) -> Rewiring? {
@@ -172,7 +173,7 @@ fn decisions(plan: Plan) -> Text {
   var text = "", results = List<Plan?>()
   for reviewed in review.all(plan) {
     offer = (reviewed.offer else []).map(load => load.row)
-    text.add("{reviewed.findings(plan).map(finding => finding.text)} {offer}\n")
+    text.add("{review_report.findings(plan, reviewed).map(finding => finding.text)} {offer}\n")
     var advised = copy plan
     reviewed.apply(edit advised)
     results.push(advised)

@@ -1,7 +1,9 @@
 // How a rewiring is put to the lead.
 import ./plan { Move, Plan }
-import ./review { Finding, Review }
+import ./review { Review }
+import ./review_report
 import ./rewiring { Answer, Rewiring }
+import ./wording { Finding }
 
 // The summary comes first, since a small screen shows only the first few rows.
 pub fn findings(plan: Plan, reviews: [Review], answer: Answer) -> List<Finding> {
@@ -31,7 +33,9 @@ fn proposal(rewiring: Rewiring, is_exact: Bool) -> List<Finding> {
   }
 
   for reviewed in review.all(rewiring.after) {
-    found.append(reviewed.findings(rewiring.after).filter(finding => finding.tone is :caution))
+    found.append(
+      review_report.findings(rewiring.after, reviewed).filter(finding => finding.tone is :caution)
+    )
   }
 
   for leftover in rewiring.leftovers {
@@ -90,7 +94,7 @@ fn ways_out(plan: Plan, reviews: [Review]) -> List<Finding> {
   var found = List<Finding>()
   for reviewed in reviews {
     :cannot_shed(locks) = reviewed.verdict else continue
-    text = "On {plan.name(reviewed.generator())}, {review.lock_words(plan, locks)}"
+    text = "On {plan.name(reviewed.generator())}, {review_report.lock_words(plan, locks)}"
     found.push(Finding { tone: :caution, text })
   }
 

@@ -2,8 +2,10 @@
 import extra/term_ui as ui
 import extra/tui { Style }
 import ./app { App }
-import ./review { Review, watts }
+import ./review { Review }
+import ./review_report
 import ./widgets { item_label, min_medium_columns, min_wide_columns, muted, tone_mark, tone_style }
+import ./wording { watts }
 
 table Column | title: Str                | width: ui.Length | align: ui.Align {
   generator  | "Generator"               | :at_most(14)     | :left
@@ -101,7 +103,7 @@ fn cell(app: App, step: Step, column: Column) {
     :running => ui.label(watts(load.running), align: :right)
     :surge => ui.label(if load.surge > 0 { "+{watts(load.surge)}" } else { "" }, align: :right)
     :room | :brief_room => {
-      finding = reviewed.step_finding(app.plan.value, index)
+      finding = review_report.step_finding(app.plan.value, reviewed.circuit, index)
       ui.label("{tone_mark(finding.tone)} {finding.text}", style: tone_style(finding.tone))
     }
   }

@@ -8,11 +8,12 @@ import ./form { Form }
 import ./form_view
 import ./outline_view
 import ./plug_view
-import ./review { Finding, Tone }
+import ./review_report { verdict_words }
 import ./rewire_view
 import ./startup_view
 import ./warning { Warning }
-import ./widgets { finding_rows, tone_mark, tone_style, verdict_words }
+import ./widgets { finding_rows, tone_mark, tone_style }
+import ./wording { Finding, Tone }
 import ./wrapping { shortened }
 
 const max_finding_rows = 6
@@ -203,7 +204,7 @@ fn findings(app: App, max_rows: Size) {
   (tone, words) = verdict_words(reviewed.verdict)
   title = "{app.plan.name(reviewed.generator())} {words}"
   ui.panel(title, height: :fit, border_style: tone_style(tone), () => {
-    paged(reviewed.findings(app.plan.value), max_rows)
+    paged(review_report.findings(app.plan.value, reviewed), max_rows)
   })
 }
 

@@ -2,7 +2,7 @@
 import extra/term_ui as ui
 import extra/tui { Run, Style }
 import ./item { Item }
-import ./review { Finding, Tone, Verdict }
+import ./wording { Finding, Tone }
 import ./wrapping
 
 pub const muted = Style { dim: true }
@@ -27,13 +27,6 @@ pub table tone_mark(tone: Tone) -> Str {
   :bad     => "✗"
   :advice  => "→"
   :caution => "!"
-}
-
-pub table verdict_words(verdict: Verdict) -> (Tone, Str) {
-  :passes         => (:good, "passes")
-  :wrong_order    => (:bad, "needs a better order")
-  :overloaded(_)  => (:bad, "is overloaded")
-  :cannot_shed(_) => (:bad, "is overloaded")
 }
 
 pub fn finding_row(finding: Finding) {
