@@ -2,10 +2,11 @@
 import extra/term_ui as ui
 import extra/tui { Style }
 import ./app { App }
+import ./item { Appliance, Watts }
 import ./line { Draw, Line }
 import ./plan { Plan }
-import ./review { Review }
-import ./widgets { item_label, min_medium_columns, min_wide_columns, muted, tone_style }
+import ./tables { Heading, figure, surge_figure }
+import ./widgets { item_label, muted, tone_style }
 import ./wording { watts }
 
 const bar_cells = 8
@@ -13,84 +14,97 @@ const bar_cells = 8
 // However deep an item is, its branch's lines leave this much for its name and marks.
 const min_name_columns = 10
 
-// A column is left out of a window that has fewer than `min_columns`.
-table Column | title: Str     | width: ui.Length  | align: ui.Align | min_columns: Size {
-  item       | "Item"         | :fill             | :left           | 0
-  outlets    | "Outlets"      | :fit              | :right          | min_wide_columns
-  running    | "Running"      | :fit              | :right          | min_medium_columns
-  peak       | "Startup peak" | :fit              | :right          | min_wide_columns
-  load       | "Load"         | :fixed(bar_cells) | :left           | 0
+type Column = item | outlets | running | peak | load
+
+table heading(column: Column) -> Heading {
+  :item    => Heading("Item", :fill, :left, :every_width)
+  :outlets => Heading("Outlets", :fit, :right, :wide)
+  :running => Heading("Running", :fit, :right, :medium_and_wide)
+  :peak    => Heading("Startup peak", :fit, :right, :wide)
+  :load    => Heading("Load", :fixed(bar_cells), :left, :every_width)
 }
 
 pub fn show(edit app: App) {
-  ui.with_size((width, _) => {
-    columns = Column.all.filter(column => width >= column.min_columns)
-    headings = columns.map(column => ui.TableColumn {
-      title: column.title,
-      width: column.width,
-      align: column.align,
-    })
-
-    app.selected = ui.table_list(
-      "outline {columns.size}",
-      headings,
-      app.plan.rows.size,
-      app.selected,
-      (at, index) => { cell(app, at, columns[index]) },
-    )
+  row_count = app.plan.rows.size
+  chosen = tables.show("outline", Column.all, heading, row_count, app.selected, (at, column) => {
+    cell(app, at, column)
   })
+
+  app.selected = chosen
 }
 
 fn cell(app: App, at: Size, column: Column) {
   item = app.plan.rows[at].item
-  reviewed = app.review_at(at)
-  style = Style { bold: item.kind is :generator(_), dim: reviewed is none }
-  if column is :item {
-    return ui.with_size(height: :fixed(1), (width, _) => {
-      item_label(item, branch_lines(app.plan.value, at, (width - min_name_columns) / 2), style)
-    })
-  }
-
-  if column is :outlets {
-    used = if item.outlets() > 0 { "{app.plan.plug_count(at)}/{item.outlets()}" } else { "" }
-    return ui.label(used, style: style, align: :right)
-  }
-
-  if column is :load and reviewed is none { return ui.label("no power", style: muted) }
-  match item.kind {
-    :appliance(appliance) => {
-      surge = if appliance.surge > 0 { "+{watts(appliance.surge)}" } else { "" }
-      text = match column {
-        :running => watts(appliance.running)
-        :peak => surge
-        else => ""
-      }
-
-      ui.label(text, style: style, align: :right)
+  has_power = app.review_at(at) is not none
+  style = Style { bold: item.kind is :generator(_), dim: not has_power }
+  match column {
+    :item => name_cell(app.plan.value, at, style)
+    :outlets => figure(outlets_in_use(app.plan.value, at), style)
+    :running => running_cell(Flow.of(app, at), style)
+    :peak => peak_cell(Flow.of(app, at), style)
+    :load => if has_power {
+      load_cell(Flow.of(app, at))
+    } else {
+      ui.label("no power", style: muted)
     }
-    :cord(cord) if reviewed is none => ui.label(share(0, cord.rating), style: style, align: :right)
-    :cord(_) | :generator(_) => line_cell(reviewed else panic("it has power"), at, column)
   }
 }
 
-fn line_cell(reviewed: Review, at: Size, column: Column) {
-  index =
-    reviewed.circuit.lines.find_where(line => line.row == at) else panic("it's in its circuit")
-  line = reviewed.circuit.lines[index]
-  draw = reviewed.draws[index]
-  match column {
-    :running => share_label(draw.running, line.rating)
-    :peak => share_label(draw.peak, line.surge_rating)
-    _ if line.is_exceeded_by(draw) => ui.label("✗ OVER", style: tone_style(:bad))
-    else => ui.label(bar(line, draw), style: tone_style(:good))
+fn name_cell(plan: Plan, at: Size, style: Style) {
+  ui.with_size(height: :fixed(1), (width, _) => {
+    item_label(plan.rows[at].item, branch_lines(plan, at, (width - min_name_columns) / 2), style)
+  })
+}
+
+fn outlets_in_use(plan: Plan, at: Size) -> Text {
+  outlets = plan.rows[at].item.outlets()
+  if outlets > 0 { "{plan.plug_count(at)}/{outlets}" } else { "" }
+}
+
+// What a row's watts come from. A `line` is a generator, or a cord that has power.
+type Flow = appliance(Appliance) | loose_cord(rating: Watts) | line(Line, Draw)
+
+fn Flow.of(app: App, at: Size) -> Flow {
+  match (app.plan.rows[at].item.kind, app.review_at(at)) {
+    (:appliance(appliance), _) => :appliance(appliance)
+    (:cord(cord), none) => :loose_cord(cord.rating)
+    (:generator(_), none) => panic("a generator has power")
+    (:cord(_) | :generator(_), some(reviewed)) => {
+      lines = reviewed.circuit.lines
+      index = lines.find_where(line => line.row == at) else panic("it's in its circuit")
+      :line(lines[index], reviewed.draws[index])
+    }
+  }
+}
+
+fn running_cell(flow: Flow, style: Style) {
+  match flow {
+    :appliance(appliance) => figure(watts(appliance.running), style)
+    :loose_cord(rating) => figure(share(0, rating), style)
+    :line(line, draw) => share_figure(draw.running, line.rating)
+  }
+}
+
+fn peak_cell(flow: Flow, style: Style) {
+  match flow {
+    :appliance(appliance) => surge_figure(appliance.surge, style)
+    :loose_cord(rating) => figure(share(0, rating), style)
+    :line(line, draw) => share_figure(draw.peak, line.surge_rating)
+  }
+}
+
+fn load_cell(flow: Flow) {
+  match flow {
+    :appliance(_) | :loose_cord(_) => ui.label("")
+    :line(line, draw) if line.is_exceeded_by(draw) => ui.label("✗ OVER", style: tone_style(:bad))
+    :line(line, draw) => ui.label(bar(line, draw), style: tone_style(:good))
   }
 }
 
 fn share(load: Int, rating: Int) -> Text { "{load.with_commas()}/{watts(rating)}" }
 
-fn share_label(load: Int, rating: Int) {
-  style = if load > rating { tone_style(:bad) } else { Style {} }
-  ui.label(share(load, rating), style: style, align: :right)
+fn share_figure(load: Int, rating: Int) {
+  figure(share(load, rating), if load > rating { tone_style(:bad) } else { Style {} })
 }
 
 // The running load is solid and the peak is shaded, each as a share of its own rating.

@@ -4,30 +4,21 @@ import extra/tui { Style }
 import ./app { App }
 import ./review { Review }
 import ./review_report
-import ./widgets { item_label, min_medium_columns, min_wide_columns, muted, tone_mark, tone_style }
+import ./tables { Heading, figure, surge_figure }
+import ./widgets { item_label, muted, tone_mark, tone_style }
 import ./wording { watts }
 
-table Column | title: Str                | width: ui.Length | align: ui.Align {
-  generator  | "Generator"               | :at_most(14)     | :left
-  number     | "Step"                    | :fit             | :right
-  appliance  | "Appliance"               | :weighted(2)     | :left
-  running    | "Running"                 | :fit             | :right
-  surge      | "Surge"                   | :fit             | :right
-  room       | "Least room as it starts" | :weighted(3)     | :left
-  brief_room | "Least room"              | :fixed(10)       | :left
-}
+type Column = generator | number | appliance | running | surge | room | brief_room
 
-// In the narrowest table, it's left to the findings to name the generator.
-fn columns_for(width: Size) -> List<Column> {
-  if width >= min_wide_columns {
-    return [:generator, :number, :appliance, :running, :surge, :room]
-  }
-
-  if width >= min_medium_columns {
-    [:generator, :number, :appliance, :room]
-  } else {
-    [:number, :appliance, :brief_room]
-  }
+// In a narrow window, it's left to the findings to name the generator.
+table heading(column: Column) -> Heading {
+  :generator  => Heading("Generator", :at_most(14), :left, :medium_and_wide)
+  :number     => Heading("Step", :fit, :right, :every_width)
+  :appliance  => Heading("Appliance", :weighted(2), :left, :every_width)
+  :running    => Heading("Running", :fit, :right, :wide)
+  :surge      => Heading("Surge", :fit, :right, :wide)
+  :room       => Heading("Least room as it starts", :weighted(3), :left, :medium_and_wide)
+  :brief_room => Heading("Least room", :fixed(10), :left, :narrow)
 }
 
 // A row of the table: an index into the reviews, and one into that circuit's order, unless it's
@@ -63,24 +54,11 @@ pub fn show(edit app: App) {
   current = steps.find_where(step => step.plan_row == subject)
     else steps.find_where(step => app.reviews.value[step.review].generator() == generator)
     else panic("the subject's generator has a row")
-  ui.with_size((width, _) => {
-    columns = columns_for(width)
-    headings = columns.map(column => ui.TableColumn {
-      title: column.title,
-      width: column.width,
-      align: column.align,
-    })
-
-    chosen = ui.table_list(
-      "steps {columns.size}",
-      headings,
-      steps.size,
-      current,
-      (at, index) => cell(app, steps[at], columns[index]),
-    )
-    if chosen != current { app.selected = steps[chosen].plan_row }
+  chosen = tables.show("steps", Column.all, heading, steps.size, current, (at, column) => {
+    cell(app, steps[at], column)
   })
 
+  if chosen != current { app.selected = steps[chosen].plan_row }
   if steps[current].index is none { return }
   at = steps[current].plan_row
   if ui.is_pressed(:char('-'), help: "earlier") { app.move_in_order(at, -1) }
@@ -98,10 +76,10 @@ fn cell(app: App, step: Step, column: Column) {
       bold: index == 0,
       dim: index > 0,
     })
-    :number => ui.label("{index + 1}", align: :right)
+    :number => figure("{index + 1}")
     :appliance => item_label(app.plan.rows[load.row].item)
-    :running => ui.label(watts(load.running), align: :right)
-    :surge => ui.label(if load.surge > 0 { "+{watts(load.surge)}" } else { "" }, align: :right)
+    :running => figure(watts(load.running))
+    :surge => surge_figure(load.surge)
     :room | :brief_room => {
       finding = review_report.step_finding(app.plan.value, reviewed.circuit, index)
       ui.label("{tone_mark(finding.tone)} {finding.text}", style: tone_style(finding.tone))

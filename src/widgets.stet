@@ -7,12 +7,6 @@ import ./wrapping
 
 pub const muted = Style { dim: true }
 
-// On a screen that's narrower than this, each table gives two of its columns' room to the names.
-pub const min_wide_columns = 72
-
-// Below this, it gives up one more.
-pub const min_medium_columns = 44
-
 const scroll_bar_columns = 1
 
 pub table tone_style(tone: Tone) -> Style {
