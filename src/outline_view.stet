@@ -1,7 +1,8 @@
-// The outline of what's plugged into what, with the load on each cord and generator.
+// The outline of what's plugged into what, with the load on each line, and its keys.
 import extra/term_ui as ui
 import extra/tui { Style }
 import ./app { App }
+import ./form { Form }
 import ./item { Appliance, Watts }
 import ./line { Draw, Line }
 import ./plan { Plan }
@@ -31,6 +32,31 @@ pub fn show(edit app: App) {
   })
 
   app.selected = chosen
+}
+
+// The keys that add items, and change the selected one.
+pub fn keys(edit app: App) {
+  if ui.is_pressed(:char('g'), help: "generator") {
+    app.dialog = :form(Form { subject: :generator })
+  }
+
+  if ui.is_pressed(:char('c'), help: "cord") { app.dialog = :form(Form { subject: :cord }) }
+  if ui.is_pressed(:char('a'), help: "appliance") {
+    app.dialog = :form(Form { subject: :appliance })
+  }
+
+  if not app.has_items() { return }
+  if ui.is_pressed(:char('e'), help: "edit") or ui.is_pressed(:enter) { app.open_selected() }
+  if app.plan.rows[app.selected].item.kind is not :generator(_) {
+    if ui.is_pressed(:char('p'), help: "plug in") { app.choose_outlet() }
+    if ui.is_pressed(:char('u'), help: "unplug") { app.unplug_selected() }
+  }
+
+  if ui.is_pressed(:char('x'), help: "delete") or ui.is_pressed(:delete) { app.remove_selected() }
+  if app.plan.rows.get(app.selected)?.item.kind is some(:appliance(appliance))
+      and ui.is_pressed(:char('l'), help: if appliance.is_locked { "unlock" } else { "lock" }) {
+    app.toggle_lock()
+  }
 }
 
 fn cell(app: App, at: Size, column: Column) {

@@ -1,25 +1,20 @@
 // The frame around every screen, and the keys that work on all of them.
-import unicode
 import extra/term_ui as ui
-import extra/tui { Run }
-import ./app { App, Screen }
+import ./app { App }
 import ./checklist_view
-import ./form { Form }
 import ./form_view
+import ./heading_view
 import ./outline_view
 import ./plug_view
 import ./review_report { verdict_words }
 import ./rewire_view
 import ./startup_view
 import ./warning { Warning }
-import ./widgets { finding_rows, tone_mark, tone_style }
+import ./widgets { finding_rows, tone_style }
 import ./wording { Finding, Tone }
 import ./wrapping { shortened }
 
 const max_finding_rows = 6
-
-// The columns that the three tabs take.
-const tabs_width = 38
 
 // A table's headings, and the findings' border.
 const trim_rows = 3
@@ -44,7 +39,7 @@ pub fn show(edit app: App, warning: Warning? = none) {
       []
     }
 
-    heading(edit app, columns)
+    heading_view.show(edit app, columns)
     ui.with_size((_, body_rows) => body(edit app, body_rows))
     labels(advised, :advice)
     labels(noticed, :caution)
@@ -60,24 +55,6 @@ pub fn show(edit app: App, warning: Warning? = none) {
 
 fn labels(rows: [Text], tone: Tone) {
   for row in rows { ui.label(row, style: tone_style(tone)) }
-}
-
-// If the summary doesn't fit beside the tabs, it takes the place of the line under them.
-fn heading(edit app: App, columns: Size) {
-  runs = summary(app)
-  fits = tabs_width + runs.sum(run => unicode.display_width(run.text)) <= columns
-  ui.row(() => {
-    screen_tabs(edit app)
-    if fits {
-      ui.styled_text(runs, wraps: false, align: :right, width: :fill)
-    }
-  })
-
-  if fits or runs.is_empty() {
-    ui.separator()
-  } else {
-    ui.styled_text(runs, wraps: false, align: :right)
-  }
 }
 
 fn body(edit app: App, rows: Size) {
@@ -102,45 +79,11 @@ fn keys(edit app: App) {
   }
 
   if has_findings(app) and ui.is_pressed(:char('r'), help: "rewire") { app.propose_rewiring() }
-  if app.screen is :outline or not app.has_items() { item_keys(edit app) }
+  if app.screen is :outline or not app.has_items() { outline_view.keys(edit app) }
   if app.can_undo() and ui.is_pressed(:char('z'), help: "undo") { app.undo() }
   if app.can_redo() and ui.is_pressed(:char('y'), help: "redo") { app.redo() }
   if ui.is_pressed(:char('q'), help: "quit") { ui.quit() }
   expire_notice(edit app)
-}
-
-fn screen_tabs(edit app: App) {
-  var tab = Size(Int(app.screen))
-  ui.tabs("screens", Screen.all.map(screen => screen.title), edit tab, takes_focus: false)
-  for at, digit in "123".char_list() {
-    if ui.is_pressed(:char(digit)) { tab = at }
-  }
-
-  app.screen = Screen.all[tab]
-}
-
-fn item_keys(edit app: App) {
-  if ui.is_pressed(:char('g'), help: "generator") {
-    app.dialog = :form(Form { subject: :generator })
-  }
-
-  if ui.is_pressed(:char('c'), help: "cord") { app.dialog = :form(Form { subject: :cord }) }
-  if ui.is_pressed(:char('a'), help: "appliance") {
-    app.dialog = :form(Form { subject: :appliance })
-  }
-
-  if not app.has_items() { return }
-  if ui.is_pressed(:char('e'), help: "edit") or ui.is_pressed(:enter) { app.open_selected() }
-  if app.plan.rows[app.selected].item.kind is not :generator(_) {
-    if ui.is_pressed(:char('p'), help: "plug in") { app.choose_outlet() }
-    if ui.is_pressed(:char('u'), help: "unplug") { app.unplug_selected() }
-  }
-
-  if ui.is_pressed(:char('x'), help: "delete") or ui.is_pressed(:delete) { app.remove_selected() }
-  if app.plan.rows.get(app.selected)?.item.kind is some(:appliance(appliance))
-      and ui.is_pressed(:char('l'), help: if appliance.is_locked { "unlock" } else { "lock" }) {
-    app.toggle_lock()
-  }
 }
 
 fn expire_notice(edit app: App) {
@@ -159,26 +102,6 @@ fn welcome() {
     ui.text("Enter each item from its label: g for a generator, c for a cord, a for an appliance.")
     ui.text("Then select a cord or an appliance, and press p to plug it in.")
   })
-}
-
-// One line on the whole plan, since most of it may be out of sight.
-fn summary(app: App) -> List<Run> {
-  reviews = app.reviews.value
-  failing = reviews.count(reviewed => reviewed.verdict is not :passes)
-  stranded = app.plan.unpowered_appliances().size
-  var runs = List<Run>()
-  if failing > 0 {
-    runs.push(badge(:bad, "{failing.with_noun("generator fails", "generators fail")}"))
-  } else if not reviews.is_empty() {
-    runs.push(badge(:good, "{reviews.size.with_noun("generator passes", "generators pass")}"))
-  }
-
-  if stranded > 0 { runs.push(badge(:caution, "{stranded} without power")) }
-  runs
-}
-
-fn badge(tone: Tone, text: Str) -> Run {
-  Run { text: "  {tone_mark(tone)} {text}", style: tone_style(tone) }
 }
 
 // Says how things stand with the selected item's generator.
