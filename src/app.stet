@@ -51,6 +51,8 @@ pub fn App.new(take plan: Plan) -> App {
 
 pub fn App.has_items(self) -> Bool { not @plan.rows.is_empty() }
 
+pub fn App.shows_findings(self) -> Bool { @has_items() and @screen is not :checklists }
+
 // Returns the review of the generator that powers this row.
 pub fn App.review_at(self, at: Size) -> read Review? {
   claim (result is not none) == @plan.value.has_power(at)
