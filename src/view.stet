@@ -9,49 +9,42 @@ import ./heading_view
 import ./outline_view
 import ./plug_view
 import ./rewire_view
+import ./row_budget
 import ./startup_view
 import ./warning { Warning }
 import ./widgets { tone_style }
 import ./wording { Tone }
 import ./wrapping { shortened }
 
-const max_finding_rows = 6
-
-// A table's headings, and the findings' border.
-const trim_rows = 3
-
-// Whatever else there is to say, the window keeps its heading, the trim, the selected row, a row of
-// findings and a row of key help.
-const kept_rows = 2 + trim_rows + 3
-
 // This runs again after every key or timer, so change the state only inside a handler.
 pub fn show(edit app: App, warning: Warning? = none) {
   ui.with_size((columns, rows) => {
-    // The warning and the advice each get up to a third of the other rows, and the notice what they
-    // leave. Two rows each are enough, which is what a window of 14 has.
-    spare = rows - kept_rows
-    share = max(spare / 3, 2)
-    warned = if warning is some(given) { given.rows(columns, share) } else { [] }
-    advised = if Advice.of(app) is some(given) { given.rows(columns, share) } else { [] }
-    left = spare - warned.size - advised.size
-    noticed = if app.notice is some(given) {
-      shortened(given.text, columns, max(left, 1))
-    } else {
-      []
-    }
-
+    footer = Footer.of(app, warning, columns, rows)
     heading_view.show(edit app, columns)
     ui.with_size((_, body_rows) => body(edit app, body_rows))
-    labels(advised, :advice)
-    labels(noticed, :caution)
+    labels(footer.advice, :advice)
+    labels(footer.notice, :caution)
     keys(edit app)
-    ui.column(height: :at_most(1 + max(left - noticed.size, 0)), () => ui.key_help())
-    labels(warned, :bad)
+    ui.column(height: :at_most(footer.max_help_rows), () => ui.key_help())
+    labels(footer.warning, :bad)
   })
 
   form_view.show(edit app)
   plug_view.show(edit app)
   rewire_view.show(edit app)
+}
+
+// The messages under the body, each cut to its share of the window, and the key help's share.
+data Footer { advice: List<Text>, notice: List<Text>, warning: List<Text>, max_help_rows: Size }
+
+fn Footer.of(app: App, file_warning: Warning?, columns: Size, rows: Size) -> Footer {
+  share = row_budget.for_warning_or_advice(rows)
+  warning = file_warning.map(given => given.rows(columns, share)) else []
+  advice = Advice.of(app).map(given => given.rows(columns, share)) else []
+  notice_share = row_budget.for_notice(rows, taken: warning.size + advice.size)
+  notice = app.notice.map(given => shortened(given.text, columns, notice_share)) else []
+  max_help_rows = row_budget.for_key_help(rows, taken: warning.size + advice.size + notice.size)
+  Footer { advice, notice, warning, max_help_rows }
 }
 
 fn labels(rows: [Text], tone: Tone) {
@@ -66,10 +59,7 @@ fn body(edit app: App, rows: Size) {
     :checklists => checklist_view.show(edit app)
   }
 
-  // The findings leave the table at least half of the room.
-  if app.shows_findings() {
-    findings_view.show(app, ((rows - trim_rows) / 2).clamp(1, max_finding_rows))
-  }
+  if app.shows_findings() { findings_view.show(app, row_budget.for_findings(rows)) }
 }
 
 fn keys(edit app: App) {
