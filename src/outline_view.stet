@@ -3,9 +3,10 @@ import extra/term_ui as ui
 import extra/tui { Style }
 import ./app { App }
 import ./form { Form }
-import ./item { Appliance, Watts }
+import ./item { Appliance, Kind, Watts }
 import ./line { Draw, Line }
 import ./plan { Plan }
+import ./review { Review }
 import ./tables { Heading, figure, surge_figure }
 import ./widgets { item_label, muted, tone_style }
 import ./wording { watts }
@@ -61,18 +62,15 @@ pub fn keys(edit app: App) {
 
 fn cell(app: App, at: Size, column: Column) {
   item = app.plan.rows[at].item
-  has_power = app.review_at(at) is not none
-  style = Style { bold: item.kind is :generator(_), dim: not has_power }
+  reviewed = app.review_at(at)
+  style = Style { bold: item.kind is :generator(_), dim: reviewed is none }
   match column {
     :item => name_cell(app.plan.value, at, style)
     :outlets => figure(outlets_in_use(app.plan.value, at), style)
-    :running => running_cell(Flow.of(app, at), style)
-    :peak => peak_cell(Flow.of(app, at), style)
-    :load => if has_power {
-      load_cell(Flow.of(app, at))
-    } else {
-      ui.label("no power", style: muted)
-    }
+    :running => running_cell(Flow.of(item.kind, at, reviewed), style)
+    :peak => peak_cell(Flow.of(item.kind, at, reviewed), style)
+    :load if reviewed is none => ui.label("no power", style: muted)
+    :load => load_cell(Flow.of(item.kind, at, reviewed))
   }
 }
 
@@ -90,12 +88,13 @@ fn outlets_in_use(plan: Plan, at: Size) -> Text {
 // What a row's watts come from. A `line` is a generator, or a cord that has power.
 type Flow = appliance(Appliance) | loose_cord(rating: Watts) | line(Line, Draw)
 
-fn Flow.of(app: App, at: Size) -> Flow {
-  match (app.plan.rows[at].item.kind, app.review_at(at)) {
-    (:appliance(appliance), _) => :appliance(appliance)
-    (:cord(cord), none) => :loose_cord(cord.rating)
-    (:generator(_), none) => panic("a generator has power")
-    (:cord(_) | :generator(_), some(reviewed)) => {
+// `source` is the review of the generator that powers the row.
+fn Flow.of(kind: Kind, at: Size, source: read Review?) -> Flow {
+  match kind {
+    :appliance(appliance) => :appliance(appliance)
+    :cord(cord) if source is none => :loose_cord(cord.rating)
+    :cord(_) | :generator(_) => {
+      reviewed = source else panic("it has power")
       lines = reviewed.circuit.lines
       index = lines.find_where(line => line.row == at) else panic("it's in its circuit")
       :line(lines[index], reviewed.draws[index])
