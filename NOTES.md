@@ -31,15 +31,14 @@ None.
 These are the ones that neither SPEC.md nor README.md gives.
 
 ### Names
-- In a file, names only have to differ by more than case and the spaces at their ends. Any new name that such an item is given in the form is checked in full, even one that only changes the case.
+- In a file, names only have to differ by more than case and the spaces at their ends. If the form would refuse an item's name, any other name that it's given is checked, even one that only changes the case.
 - The invisible characters are Unicode's default ignorable and format characters. A blank Braille cell counts as a space. An accent with no letter isn't a visible name.
 
 ### Plugs, ratings and orders
-- A new item isn't plugged in. What has no power isn't checked, and its appliances are listed on a last sheet after the checklists.
+- What has no power isn't checked, and its appliances are listed on a last sheet after the checklists.
 - A cord that's moved or unplugged takes along all that's plugged into it, even a locked appliance, since a lock only holds the appliance's own plug. Deleting an item leaves those things in the plan, unplugged.
 - With `p`, an appliance that's new to a generator starts last. One that moves to another cord of the same generator keeps its turn.
-- A cord has one rating, and surges have to fit in it. Only a generator may have a higher one for starting. No safety margin is taken off either.
-- A plan that a motor's restart would overload passes, with a caution on the screen and the checklist.
+- A cord has one rating, and surges have to fit in it. Only a generator may have a higher one for starting. No safety margin is taken off any rating.
 - `o` only offers an order that passes. If none does, it offers nothing, even where another order would lower a peak.
 - My order and my wiring only change at a key.
 

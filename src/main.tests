@@ -4,6 +4,7 @@ import system { FakeDisk, FakeEnv, FakeLog, FakeStdin, FakeStdout }
 import tasks
 import unix { FakeTerminal }
 import extra/tui
+import ./desk { down }
 import ./disk { on_disk, saved_names }
 import ./samples { cord, kitchen, outline }
 
@@ -14,6 +15,31 @@ with Env = FakeEnv.new(),
   Stdin = FakeStdin { input: [], stays_open: true },
   Stdout, Console = FakeStdout.new(),
   Terminal = FakeTerminal.new()
+
+test "the README's walk from the labels to a checklist runs as it's shown" {
+  run_as_written()
+  Env.arguments = ["kitchen.json"]
+  Stdin.after(1s, "gHonda\r3000\r3500\r2\r" + "cOrange cord\r15A 120V\r3\rp\r")
+  Stdin.after(2s, "aSoup warmer\r800\r\r\rp{down}\r" + "aFridge\r200\r1200\r \rp{down}\r")
+  Stdin.after(4s, "o3wq")
+  (exit_code, _) = tasks.all(
+    () => main(),
+    () => {
+      _ = tasks.sleep(3s)
+      expect is_in_readme(screen_text().lines()[2..7].join("\n"))
+    },
+  )
+
+  sheet = Fs.files["power-checklists.txt"].utf8() else panic("it's text")
+  expect exit_code == 0 and sheet.starts_with("Checklist for Honda") and is_in_readme(sheet)
+}
+
+const readme: [u8] = embed "../README.md"
+
+// Whether README.md shows this text as an indented block.
+fn is_in_readme(text: Str) -> Bool {
+  readme.contains(text.lines().map(line => copy "    {line}".trim_end()).join("\n"))
+}
 
 test "q quits, and the terminal is put back" {
   // If the q were lost, the program would rightly keep running.
