@@ -99,6 +99,7 @@ These rules hold for every plan. The proofs cover the decisions, and not the wor
 - **Edits.** Plugging with `p`, unplugging and reordering lose no item and change no rating or lock. `p` puts the item in the line that was chosen. Adding, changing or deleting an item leaves the other items' names and ratings alone, and an edit that's refused changes nothing.
 - **Undo and redo.** `z` keeps the plan that it leaves, and `y` gives back exactly the latest one that was kept, which `z` can then take back. That nothing but a change drops those is only tested.
 - **Rounding.** A line's rating is rounded down and an appliance's draw up, by less than a watt. Reading the amount that you typed is only tested.
+- **Short windows.** From 14 rows up, the rows that are allowed for messages and key help leave one for the table and one for the findings. That the screen keeps to those shares is only tested.
 - **Saving.** Files are only written by the save, the rescue and the checklists. A window only saves if it's marked as changed, and then it always tries a save on leaving. A save only succeeds if it writes the plan, or if that's unchanged and a look finds the file intact. If it fails, a rescue is tried. The checklists are only written after such a look too. Unless the plan was piped in or has no file yet, that look reads the file and finds just the bytes that the window remembers. The checklists and a rescue are only written after a check that their file isn't the plan's. That the right plan goes to the right file, that the mark, the remembered bytes and the rescue's check are right, and that the file is looked at in time, are only tested.
 
 ## What's checked as it runs
